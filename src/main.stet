@@ -1,11 +1,13 @@
 // The command line.
 import cli
 import io
+import ./grammar
 import ./muffle
 
 // Draws the frost that a remark would grow, if you made it with your tongue stuck to a gatepost.
 type Command =
   | say(sentence: Text)  // print how the sentence comes out, breath by breath
+  | rules                // print the standard rules, ready to be rewritten
 
 Command is cli.Cli
 
@@ -22,6 +24,7 @@ fn transcript(sentence: Str) -> Text {
 fn run(command: Command) {
   match command {
     :say(sentence) => io.with_stdout(add => add(transcript(sentence)))
+    :rules => io.with_stdout(add => add(grammar.standard_text()))
   }
 }
 

@@ -18,3 +18,11 @@ test "a wrong command line exits with 2" with scenarios {
     expect run_command("--help").stdout.contains("usage")
   })
 }
+
+test "rules prints a file that reads back as the standard grammar" with scenarios {
+  with_tool(() => {
+    printed = run_command("rules").stdout
+    expect printed.contains("\nee = F")
+    expect grammar.Grammar.rewritten(printed) == grammar.Grammar.standard()
+  })
+}

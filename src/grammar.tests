@@ -1,0 +1,47 @@
+test "a rewritten rule replaces that sound's and no other" {
+  grammar = Grammar.rewritten("# mine\n\nee = F[+90 50% next]self  # square\r\n")
+  expect grammar.rule(:ee).steps
+    == [:forward, :open(6), :left(90), :scale(50), :hand_over, :close, :repeat]
+  for sound in Sound.all {
+    expect (grammar.rule(sound) == Grammar.standard().rule(sound)) == (sound != :ee)
+  }
+}
+
+test "a rule's text reads back as the same rule" (steps: List<Step>) {
+  // Each step gets a bracket of its own, after an F, so that any list makes a valid rule.
+  inner = steps.filter(step => step is not (:open(_) | :close)).map(step => step.text())
+  rule = Rule.parse("F {inner.join(" ")} [{inner.map(text => "[{text}]").join("")}]")
+  expect Rule.parse(rule.text()) == rule
+}
+
+test "each standard rule's text is as it's written in the file" {
+  sound = each(Sound.all)
+  expect standard_text()
+    .contains("\n{sound.spelling.pad_end(2)} = {Grammar.standard().rule(sound).text()}\n")
+}
+
+fn problem_in(text: Str) -> BadLine? {
+  _ = Grammar.rewritten(text) catch bad { return bad }
+  none
+}
+
+test "each mistake is reported with its line" {
+  expect problem_in("\nee F") == BadLine { number: 2, problem: :no_equals_sign }
+  expect problem_in("t = F")?.problem == :unknown_sound("t")
+  expect problem_in("i = F\nI = F") == BadLine { number: 2, problem: :second_rule(:eye) }
+  expect problem_in("h = F G")?.problem == :unknown_step("G")
+  expect problem_in(each("h = [F", "h = F]", "h = ]F["))?.problem == :unmatched_bracket
+}
+
+test "numbers are checked against their ranges" {
+  word = each("+361", "-", "~1.5", "0%", "401%", "+99999999999999999999999", "--1")
+  expect problem_in("h = F {word}")?.problem == :out_of_range(word)
+  expect problem_in("h = +0 -360 ~360 1% 400%") is none
+}
+
+test "a rule that would call itself without growing is refused" {
+  expect problem_in(each("h = self", "h = [F] next", "h = [+9 self] F"))?.problem
+    == :call_before_growth
+}
+
+test "no text makes the parser panic" (text: Text) { _ = problem_in("h = {text}") }

@@ -1,0 +1,42 @@
+# Each sound has a rule, which grows a branch from left to right.
+#
+#   F        grow one step forward, or stop here if something is in the way
+#   +60 -60  turn left or right by that many degrees (0 to 360)
+#   ~10      turn at random by up to that many degrees (0 to 360)
+#   40%      change the length of a step (1% to 400%)
+#   flip     swap left and right from here on
+#   [ ]      grow what's inside as a side branch
+#   self     grow this sound's rule again from here
+#   next     grow the rule of the next sound in the breath
+#
+# A branch needs an F before self or next. A sound that you leave out keeps its standard rule.
+
+# Long vowels stretch into ferns.
+ee = F [+60 34% self] [-60 34% next] flip 92% self
+ay = F [+45 36% self] [-45 36% next] ~4 92% self
+i  = F [+60 36% self] [-60 36% self] F [+60 30% next] [-60 30% next] 86% self
+oh = F [+65 36% self] [-55 30% next] +7 92% self
+oo = F [+70 28% next] [-50 38% self] -10 93% self
+ah = F [+80 34% self] [-80 34% next] flip ~3 91% self
+or = F [+55 36% self] [-55 36% next] +4 92% self
+er = F [+60 40% self] -12 F [-60 34% next] +12 87% self
+ow = F [+50 42% self] [-70 30% next] -6 ~5 90% self
+
+# Short vowels are spurs.
+ih = F [+60 32% self] [-60 32% self] F [+60 45% next] [-60 45% next] 62% self
+eh = F F [+60 48% next] [-60 48% self] flip 60% self
+a  = F F [+60 42% self] [-60 42% self] [+120 30% next] [-120 30% next] 55% self
+o  = F F [+90 45% self] [-90 45% self] 55% next
+
+# Huffs feather.
+h  = [+35 F +8 F] [-35 F -8 F] 40% F +2 235% self
+
+# Grunts fork.
+uh = F ~8 F [+30 70% self] [-30 62% next] [-30 70% self]
+g  = F F [+60 62% self] [-60 62% self] 45% next
+ng = F ~12 F [+22 76% self] [-38 66% self] +80 40% next
+
+# A hum winds into a hexagonal scroll, and glides curl.
+m  = F [-60 50% next] F +60 88% self
+y  = F [-50 42% next] +18 90% self
+w  = F [+50 42% next] -24 91% self
