@@ -1,0 +1,97 @@
+// All the frost that has grown so far. It only takes a twig that crosses nothing.
+import ./twigs { Coordinate, Point, Twig, distant_twigs_stay_off, extent, max_span, stays_off }
+
+const cell_size = 64
+const cells_across = extent / cell_size
+
+// The space that's kept between strangers, so that their strokes don't run together on paper.
+pub const clearance = 13
+
+// `cells` is a grid, which files each twig under its root.
+pub type Thicket { pub readonly twigs: List<Twig>, cells: List<List<Twig>> }
+  // Branches never cross: a twig touches older frost at its own root, or not at all.
+  claim every later in 0..@twigs.size {
+    every earlier in 0..later { stays_off(@twigs[later], @twigs[earlier]) }
+  }
+  claim @cells.size == cells_across * cells_across
+  claim every twig in @twigs { @cells[cell_of(twig.root)].has(twig) }
+
+pub fn Thicket.new() -> Thicket {
+  Thicket { twigs: [], cells: List.filled(cells_across * cells_across, List<Twig>()) }
+}
+
+fn cell_of(point: Point) -> Int { point.y / cell_size * cells_across + point.x / cell_size }
+
+// The rows or columns of the grid that hold every twig that comes within `margin` of `a` to `b`.
+fn cells_near(a: Coordinate, b: Coordinate, margin: Coordinate) -> (Int, Int) {
+  low = max(min(a, b) - margin - max_span, 0)
+  high = min(max(a, b) + margin + max_span, extent - 1)
+  (low / cell_size, high / cell_size + 1)
+}
+
+// Returns false, and changes nothing, if there's no room for the twig.
+pub fn Thicket.add(edit self, twig: Twig) -> Bool {
+  claim @twigs == if result { old @twigs + [twig] } else { old @twigs }
+
+  if not @has_room_for(twig) { return false }
+  @twigs.push(twig)
+  @cells[cell_of(twig.root)].push(twig)
+  true
+}
+
+fn Thicket.has_room_for(self, twig: Twig) -> Bool {
+  claim if result {
+    every older in @twigs { stays_off(twig, older) }
+  }
+
+  (first_row, end_row) = cells_near(twig.root.y, twig.tip.y, clearance)
+  (first_column, end_column) = cells_near(twig.root.x, twig.tip.x, clearance)
+  for row in first_row..end_row {
+    invariant every older in @twigs {
+      if first_row <= older.root.y / cell_size < row
+          and first_column <= older.root.x / cell_size < end_column {
+        stays_off(twig, older)
+      }
+    }
+
+    for column in first_column..end_column {
+      invariant every older in @twigs {
+        if older.root.y / cell_size == row and first_column <= older.root.x / cell_size < column {
+          stays_off(twig, older)
+        }
+      }
+
+      if not @cells[row * cells_across + column].all(older => may_adjoin(twig, older)) {
+        return false
+      }
+    }
+  }
+
+  // A twig that's filed in any other cell is too far away to be touched.
+  prove every older in @twigs { stays_off(twig, older) } by { distant_twigs_stay_off(twig, older) }
+  true
+}
+
+// Twigs that share a joint have to be close, so only the others are held apart.
+fn may_adjoin(twig: Twig, older: Twig) -> Bool {
+  claim if result { stays_off(twig, older) }
+
+  if not twig.avoids(older) { return false }
+  if twig.root == older.root or twig.root == older.tip { return true }
+  not older.is_within(clearance, twig.tip) and not twig.is_within(clearance, older.tip)
+}
+
+// Whether there's no frost within `radius` of `point`.
+pub fn Thicket.is_bare(self, point: Point, radius: Coordinate) -> Bool {
+  (first_row, end_row) = cells_near(point.y, point.y, radius)
+  (first_column, end_column) = cells_near(point.x, point.x, radius)
+  for row in first_row..end_row {
+    for column in first_column..end_column {
+      if @cells[row * cells_across + column].any(twig => twig.is_within(radius, point)) {
+        return false
+      }
+    }
+  }
+
+  true
+}

@@ -1,0 +1,123 @@
+// The straight pieces that frost is made of. Their ends are whole numbers, which go into the SVG as
+// they are, so no rounding can make two of them cross after they've been checked.
+
+pub const units_per_mm = 10
+pub const extent = 16_384
+pub type Coordinate = Int where 0 <= it < extent
+pub data Point { x: Coordinate, y: Coordinate }
+
+// The farthest that a twig runs along either axis. A longer step is grown as several twigs.
+pub const max_span = 64
+
+// `spoken` is the position in the speech of the sound whose rule grew the twig, and `step` is the
+// length of the whole step that the twig is part of.
+pub data Twig { root: Point, tip: Point, spoken: Size, step: Size }
+  where (tip.x - root.x).abs() <= max_span and (tip.y - root.y).abs() <= max_span
+
+// The point `s / d` of the way along `twig` is the point `t / d` of the way along `other`.
+pub spec fn meet_at(twig: Twig, other: Twig, s: Int, t: Int, d: Int) -> Bool {
+  (d - s) * twig.root.x + s * twig.tip.x == (d - t) * other.root.x + t * other.tip.x
+    and (d - s) * twig.root.y + s * twig.tip.y == (d - t) * other.root.y + t * other.tip.y
+}
+
+// No point of `twig`, apart from its root, is on `older`.
+pub spec fn stays_off(twig: Twig, older: Twig) -> Bool {
+  every s: Int, t: Int, d: Int {
+    if 0 < s <= d and 0 <= t <= d { not meet_at(twig, older, s, t, d) }
+  }
+}
+
+type Component = Int where -max_span <= it <= max_span
+
+fn height(point: Point, x: Component, y: Component) -> Int { x * point.x + y * point.y }
+
+// Looking in the direction (x, y), all of `twig` but its root lies beyond all of `older`.
+pub fn is_beyond(twig: Twig, older: Twig, x: Component, y: Component) -> Bool {
+  claim if result { stays_off(twig, older) }
+
+  top = max(height(older.root, x, y), height(older.tip, x, y))
+  if height(twig.root, x, y) < top or height(twig.tip, x, y) <= top { return false }
+  prove every s: Int, t: Int, d: Int {
+    if 0 < s <= d and 0 <= t <= d { not meet_at(twig, older, s, t, d) }
+  } by {
+    heights_differ(twig, older, x, y, top, s, t, d)
+  }
+
+  true
+}
+
+// A point on a twig is as high as the same blend of its ends' heights. So the point on `twig` is
+// above `top`, and the one on `older` isn't.
+proof fn heights_differ(
+  twig: Twig,
+  older: Twig,
+  x: Component,
+  y: Component,
+  top: Int,
+  s: Int,
+  t: Int,
+  d: Int,
+) {
+  require height(older.root, x, y) <= top, height(older.tip, x, y) <= top
+  require height(twig.root, x, y) >= top, height(twig.tip, x, y) > top
+  claim if 0 < s <= d and 0 <= t <= d { not meet_at(twig, older, s, t, d) }
+
+  if 0 < s <= d and 0 <= t <= d and meet_at(twig, older, s, t, d) {
+    prove (d - s) * height(twig.root, x, y) + s * height(twig.tip, x, y)
+      == (d - t) * height(older.root, x, y) + t * height(older.tip, x, y)
+    mul_monotonic(top, height(twig.root, x, y), d - s)
+    mul_monotonic(top + 1, height(twig.tip, x, y), s)
+    mul_monotonic(height(older.root, x, y), top, d - t)
+    mul_monotonic(height(older.tip, x, y), top, t)
+  }
+}
+
+// Twigs whose bounding boxes are apart have no point in common.
+pub proof fn distant_twigs_stay_off(twig: Twig, older: Twig) {
+  claim if boxes_are_apart(twig, older) { stays_off(twig, older) }
+
+  prove if boxes_are_apart(twig, older) {
+    is_beyond(twig, older, 1, 0)
+      or is_beyond(twig, older, -1, 0)
+      or is_beyond(twig, older, 0, 1)
+      or is_beyond(twig, older, 0, -1)
+  }
+}
+
+pub spec fn boxes_are_apart(a: Twig, b: Twig) -> Bool {
+  max(a.root.x, a.tip.x) < min(b.root.x, b.tip.x)
+    or max(b.root.x, b.tip.x) < min(a.root.x, a.tip.x)
+    or max(a.root.y, a.tip.y) < min(b.root.y, b.tip.y)
+    or max(b.root.y, b.tip.y) < min(a.root.y, a.tip.y)
+}
+
+// If anything separates two twigs, a line along or across one of them does.
+pub fn Twig.avoids(self, older: Twig) -> Bool {
+  claim if result { stays_off(self, older) }
+
+  x = @tip.x - @root.x
+  y = @tip.y - @root.y
+  older_x = older.tip.x - older.root.x
+  older_y = older.tip.y - older.root.y
+  is_beyond(self, older, x, y)
+    or is_beyond(self, older, -x, -y)
+    or is_beyond(self, older, y, -x)
+    or is_beyond(self, older, -y, x)
+    or is_beyond(self, older, older_y, -older_x)
+    or is_beyond(self, older, -older_y, older_x)
+}
+
+// Whether some point of the twig is nearer to `point` than `distance`.
+pub fn Twig.is_within(self, distance: Coordinate, point: Point) -> Bool {
+  x = @tip.x - @root.x
+  y = @tip.y - @root.y
+  along = x * (point.x - @root.x) + y * (point.y - @root.y)
+  if along <= 0 { return squared_distance(@root, point) < distance * distance }
+  if along >= x * x + y * y { return squared_distance(@tip, point) < distance * distance }
+  across = x * (point.y - @root.y) - y * (point.x - @root.x)
+  across * across < distance * distance * (x * x + y * y)
+}
+
+pub fn squared_distance(a: Point, b: Point) -> Int {
+  (a.x - b.x) * (a.x - b.x) + (a.y - b.y) * (a.y - b.y)
+}
