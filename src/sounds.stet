@@ -102,3 +102,9 @@ pub fn Speech.breath_text(self, breath: Breath) -> Text {
     .map(word => spell(word))
     .join(" ")
 }
+
+// The position of the next sound in the same breath. The breath's first sound follows its last.
+pub fn Speech.after(self, position: Size) -> Size {
+  breath = @breaths[@spoken[position].breath]
+  if position + 1 < breath.end { position + 1 } else { breath.first }
+}

@@ -1,0 +1,38 @@
+import random
+import ./muffle
+
+// Grows the first sound of "oh ee" upward from the middle of the post, in steps of 5 mm.
+fn grown(rules: Str) -> List<Twig> {
+  speech = muffle.hear("oh ee").speech
+  grammar = Grammar.rewritten(rules)
+  var grower = Grower(speech, grammar, random.new(1))
+  grower.grow([Bud { at: Point { x: 3200, y: 3000 }, heading: 90.0, step: 5.0, spoken: 0 }])
+  grower.thicket.twigs
+}
+
+// Each twig's tip, from the seed, and the sound that grew it.
+fn tips(rules: Str) -> List<(Int, Int, Int)> {
+  grown(rules).map(twig => (twig.tip.x - 3200, twig.tip.y - 3000, Int(twig.spoken))).sorted()
+}
+
+test "each step does what standard.rules says" {
+  expect tips("oh = F +90 F") == [(-50, -50, 0), (0, -50, 0)]
+  expect tips("oh = F flip +90 F") == [(0, -50, 0), (50, -50, 0)]
+  expect tips("oh = [-90 40% F] F") == [(0, -50, 0), (20, 0, 0)]
+  expect tips("oh = 200% F") == [(0, -100, 0), (0, -50, 0)]
+  expect tips("oh = F 50% self") == [(0, -75, 0), (0, -50, 0)]
+  expect tips("oh = ~30 F") != tips("oh = F")
+  expect tips("oh =").is_empty()
+}
+
+test "next hands over to the following sound, and comes round to the first again" {
+  expect tips("oh = F -90 60% next\nee = F +90 60% next")
+    == [(0, -50, 0), (30, -68, 0), (30, -50, 1)]
+}
+
+test "a branch that meets itself stops" { expect grown("oh = F +90 self").size == 3 }
+
+test "a branch that never shrinks stops soon after the iron does" {
+  rule = each("oh = F self", "oh = F 400% self", "oh = F {"400% ".repeat(600)} F")
+  expect grown(rule).all(twig => twig.tip.y > 100)
+}
