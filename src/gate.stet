@@ -1,8 +1,8 @@
 // The ironwork, and the tongue that's stuck to it.
 import ./plane { Spot, distance, spot }
 
-pub const width = 1280.0
-pub const height = 900.0
+pub const width = 1280
+pub const height = 900
 pub const ground = 860.0
 
 pub type Kind = post | hinge | bar

@@ -108,3 +108,13 @@ pub fn Speech.after(self, position: Size) -> Size {
   breath = @breaths[@spoken[position].breath]
   if position + 1 < breath.end { position + 1 } else { breath.first }
 }
+
+// The position at which each different sound is first spoken, in order.
+pub fn Speech.first_uses(self) -> List<Size> {
+  var seen = Set<Sound>(), positions = List<Size>()
+  for position, spoken in @spoken {
+    if seen.add(spoken.sound) { positions.push(position) }
+  }
+
+  positions
+}

@@ -1,0 +1,60 @@
+import ./muffle
+import ./sounds { Word }
+
+fn frost_of(sentence: Str, seed: u64 = 1) -> Frost {
+  grow(muffle.hear(sentence).speech, Grammar.standard(), seed)
+}
+
+fn Frost.count_on(self, kind: gate.Kind) -> Int {
+  @twigs().count(twig => gate.part_at(spot_of(twig.tip))?.kind == kind)
+}
+
+test "sentences that muffle alike grow identical frost from the same seed" {
+  expect frost_of("I did it for science").twigs() == frost_of("Eye lit, in for SCIENCE!").twigs()
+}
+
+test "another seed or another sound grows other frost" {
+  expect frost_of("oh", 1).twigs() != frost_of("oh", 2).twigs()
+  expect frost_of("oh").twigs() != frost_of("ow").twigs()
+}
+
+test "any lone sound frosts the post, the hinges and the bars" {
+  frost = grow(Speech([[each(Sound.all)]]), Grammar.standard(), 1)
+  expect frost.count_on(:post) > 3000
+  expect frost.count_on(:hinge) > 500 and frost.count_on(:bar) > 2000
+}
+
+test "a sound that's spoken once in a long speech still grows a branch" {
+  var words = List.filled<Word>(3000, [:ee, :m])
+  position = each(0, 1500, 3000)
+  for sound in Sound.all { words.insert(position, [sound]) }
+  frost = grow(Speech(words), Grammar.standard(), 1)
+  expect Set.of(frost.twigs().map(twig => frost.sound_of(twig))).size == Sound.all.size
+}
+
+test "each breath's frost lies farther from the tongue than the last one's" {
+  frost = frost_of("I did it for science")
+  ranges = [0, 1, 2].map(breath => {
+    own = frost.twigs().filter(twig => frost.speech.spoken[twig.spoken].breath == breath)
+    own.sum(twig => plane.distance(spot_of(twig.tip), gate.contact)) / F64(own.size)
+  })
+
+  expect [
+    ranges[0],
+    frost.fronts[0],
+    ranges[1],
+    frost.fronts[1],
+    ranges[2],
+    frost.fronts[2],
+  ].is_sorted()
+}
+
+test "no frost grows on the tongue" {
+  expect frost_of("aah").twigs().all(twig => not gate.is_near_tongue(spot_of(twig.tip), 0.0))
+}
+
+test "only huffs hang far off the edges" {
+  frost = frost_of("he huffed")
+  hanging = frost.twigs().filter(twig => not gate.is_near_iron(spot_of(twig.tip), 21.0))
+  expect hanging.size > 100 and hanging.all(twig => frost.sound_of(twig) == :h)
+}
