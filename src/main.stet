@@ -1,15 +1,31 @@
-// The command line.
+// The command line. Only this module reads or writes anything.
 import cli
 import io
-import ./grammar
+import system
+import ./blueprint
+import ./frost
+import ./grammar { BadLine, Grammar }
 import ./muffle
 
 // Draws the frost that a remark would grow, if you made it with your tongue stuck to a gatepost.
 type Command =
-  | say(sentence: Text)  // print how the sentence comes out, breath by breath
-  | rules                // print the standard rules, ready to be rewritten
+  | draw(sentence: Text, Options)  // draw sheet 1, the frost as found, as SVG
+  | say(sentence: Text)            // print how the sentence comes out, breath by breath
+  | rules                          // print the standard rules, ready to be rewritten
+
+data Options {
+  out: cli.File?,    // save the drawing here instead of printing it
+  seed: u64 = 1,     // another seed grows other frost from the same sounds
+  rules: cli.File?,  // a file of rules to use in place of the standard ones
+}
 
 Command is cli.Cli
+
+Options is cli.Cli {
+  out as "-o --out FILE", seed as "--seed N", rules as "--rules FILE"
+}
+
+type Failure = bad_input(Text) | not_saved(Text)
 
 fn transcript(sentence: Str) -> Text {
   speech = muffle.hear(sentence).speech
@@ -21,16 +37,43 @@ fn transcript(sentence: Str) -> Text {
   text
 }
 
+fn load_grammar(options: Options) -> Grammar {
+  file = options.rules else return Grammar.standard()
+  text = io.read_text(file.path()) catch e { fail Failure.bad_input("{e}") }
+  if options.out is some(out) {
+    is_same = io.is_same_file(out.path(), file.path()) catch e { fail Failure.not_saved("{e}") }
+    if is_same { fail Failure.bad_input("--out would overwrite the rules") }
+  }
+
+  Grammar.rewritten(text) catch BadLine(bad) {
+    fail Failure.bad_input("{file.text()}, line {bad.number}: {bad.problem.message()}")
+  }
+}
+
+fn deliver(text: Str, out: Path?) {
+  io.save_or_print(out, add => add(text)) catch e { fail Failure.not_saved("{e}") }
+}
+
 fn run(command: Command) {
   match command {
-    :say(sentence) => io.with_stdout(add => add(transcript(sentence)))
-    :rules => io.with_stdout(add => add(grammar.standard_text()))
+    :draw(sentence, options) => {
+      remark = muffle.hear(sentence)
+      grown = frost.grow(remark.speech, load_grammar(options), options.seed)
+      deliver(blueprint.draw(remark, grown, options.seed), options.out?.path())
+    }
+    :say(sentence) => deliver(transcript(sentence), none)
+    :rules => deliver(grammar.standard_text(), none)
   }
 }
 
 fn main() -> u8 {
   command = cli.read<Command>("frost") catch e { return cli.report(e) }
-  run(command) catch e { return io.report(1, "frost: {e}") }
+  run(command) catch failure {
+    return match failure {
+      :bad_input(message) => io.report(2, "frost: {system.unquoted_line(message)}")
+      :not_saved(message) => io.report(1, "frost: {system.unquoted_line(message)}")
+    }
+  }
 
   0
 }

@@ -1,5 +1,5 @@
 // These tests run the real main on a simulated machine.
-import server/scenarios { CommandResult, run_command }
+import server/scenarios { CommandResult, read_file, run_command, write_file }
 
 fn with_tool(scene: fn()) { scenarios.run(main, autostart: false, scene) }
 
@@ -24,5 +24,54 @@ test "rules prints a file that reads back as the standard grammar" with scenario
     printed = run_command("rules").stdout
     expect printed.contains("\nee = F")
     expect grammar.Grammar.rewritten(printed) == grammar.Grammar.standard()
+  })
+}
+
+// The frost on each elevation of a sheet, as it's written in the SVG.
+fn frost_in(svg: Str) -> List<Text> {
+  groups = svg.split_text("<g class=\"frost\"").map(rest => copy rest.cut_text("</g>\n</g>").0)
+  copy groups[1..]
+}
+
+test "draw prints a sheet, or saves the same one" with scenarios {
+  with_tool(() => {
+    printed = run_command("draw 'I did it for <science> & you'").stdout
+    expect printed.starts_with("<svg ") and printed.ends_with("</svg>\n")
+    expect printed.contains("“I did it for &lt;science&gt; &amp; you”")
+    expect run_command("draw 'I did it for <science> & you' -o a.svg") == CommandResult {}
+    expect read_file("a.svg") == printed
+  })
+}
+
+test "the frost that's drawn depends only on the sounds, the seed and the rules" with scenarios {
+  with_tool(() => {
+    write_file("mine", "ih = F F [+90 50% self]")
+    drawn = frost_in(run_command("draw 'tin lid'").stdout)
+    expect drawn.size == 1
+    expect frost_in(run_command("draw 'Did it!' --seed 1").stdout) == drawn
+    expect frost_in(run_command("draw 'tin lid' --seed 2").stdout) != drawn
+    expect frost_in(run_command("draw 'tin lid' --rules mine").stdout) != drawn
+  })
+}
+
+test "bad rules are reported, and nothing is saved or overwritten" with scenarios {
+  with_tool(() => {
+    write_file("bad", "\nee = F [")
+    expect run_command("draw ee --rules bad -o a.svg")
+      == CommandResult { exit_code: 2, stderr: "frost: bad, line 2: the brackets don't match\n" }
+    expect run_command("draw ee --rules missing -o a.svg").exit_code == 2
+    expect read_file("a.svg") is none
+
+    write_file("good", "ee = F")
+    expect run_command("draw ee --rules good -o ./good")
+      == CommandResult { exit_code: 2, stderr: "frost: --out would overwrite the rules\n" }
+    expect read_file("good") == "ee = F"
+    expect run_command("draw ee --rules good -o new.svg") == CommandResult {}
+  })
+}
+
+test "a drawing that can't be saved exits with 1" with scenarios {
+  with_tool(() => {
+    expect run_command("draw ee -o no/such/folder.svg").exit_code == 1
   })
 }

@@ -1,0 +1,76 @@
+// The draughtsman's tools, which each return a piece of SVG. style.html says how each ink looks.
+import markup
+import unicode
+import ./plane { Spot, spot }
+
+pub type Ink =
+  | paper
+  | grid
+  | heavy
+  | medium
+  | thin
+  | faint
+  | dashed
+  | chain
+  | iron
+  | blank
+  | halo
+  | solid
+
+pub type Face = plain | bold | quiet
+pub type Anchor = start | middle | end
+
+// The lettering is monospaced, and a letter is this wide for each unit of its size.
+pub const letter_width = 0.602
+
+pub fn number(value: F64) -> Text { value.to_fixed(1).trim_suffix(".0") }
+
+pub fn pair(at: Spot) -> Text { "{number(at.x)} {number(at.y)}" }
+
+pub fn path(ink: Ink, commands: Str) -> Html { "<path class=\"{ink.name}\" d=\"{commands}\"/>\n" }
+
+pub fn line(ink: Ink, points: [Spot]) -> Html { path(ink, "M{points.map(pair).join("L")}") }
+
+pub fn polygon(ink: Ink, corners: [Spot]) -> Html { path(ink, "M{corners.map(pair).join("L")}Z") }
+
+pub fn box(ink: Ink, corner: Spot, size: Spot) -> Html {
+  path(ink, "M{pair(corner)}h{number(size.x)}v{number(size.y)}h{number(-size.x)}Z")
+}
+
+pub fn circle(ink: Ink, centre: Spot, radius: F64) -> Html {
+  "<circle class=\"{ink.name}\" cx=\"{number(centre.x)}\" cy=\"{number(centre.y)}\" r=\"{number(radius)}\"/>\n"
+}
+
+// `at` is on the baseline.
+pub fn label(text: Str, at: Spot, size: F64, face: Face = :plain, anchor: Anchor = :start) -> Html {
+  "<text class=\"{face.name}\" x=\"{number(at.x)}\" y=\"{number(at.y)}\" font-size=\"{number(size)}\" text-anchor=\"{anchor.name}\">{text}</text>\n"
+}
+
+// Cuts `text` short, with an ellipsis, if it's wider than `width` at this size.
+pub fn shortened(text: Str, size: F64, width: F64) -> Text {
+  unicode.truncate(text, (width / size / letter_width).to_int_clamped(1, 1000))
+}
+
+// Letters `text` at `size`, or as small as half that if it needs to be, and then cuts it short.
+pub fn fitted(text: Str, at: Spot, size: F64, width: F64, face: Face = :plain) -> Html {
+  snug = (width / letter_width / F64(unicode.display_width(text) + 1)).clamp(size / 2.0, size)
+  label(shortened(text, snug, width), at, snug, face)
+}
+
+// Draws `content` with its origin at `origin`.
+pub fn placed(content: Html, origin: Spot, scale: F64 = 1.0) -> Html {
+  "<g transform=\"translate({pair(origin)}) scale({scale})\">\n{content}</g>\n"
+}
+
+pub fn caption(title: Str, note: Str, at: Spot) -> Html {
+  half = spot(F64(title.char_count()) * 15.0 * letter_width / 2.0, 0.0)
+  Html.join([
+    label(title, at, 15.0, :bold, :middle),
+    line(:thin, [at - half + spot(0.0, 5.0), at + half + spot(0.0, 5.0)]),
+    label(note, at + spot(0.0, 21.0), 12.0, :quiet, :middle),
+  ])
+}
+
+expect label("<b> & co", spot(1.0, 2.26), 9.0).text().contains("y=\"2.3\"")
+expect label("<b> & co", spot(1.0, 2.0), 9.0).text().contains(">&lt;b&gt; &amp; co<")
+expect fitted("a".repeat(500), spot(0.0, 0.0), 20.0, 61.0).text().contains(">aaaaaaaaa…<")
