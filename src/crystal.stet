@@ -19,7 +19,7 @@ pub data Bud {
 }
 
 // A step that's any shorter ends its branch.
-const shortest_step = 1.5
+const shortest_step = 0.9
 const longest_twig = F64(max_span - 1) / F64(units_per_mm)
 
 // The longest steps go first, so that stems claim their room before side branches do.

@@ -20,14 +20,14 @@ test "each step does what standard.rules says" {
   expect tips("oh = F flip +90 F") == [(0, -50, 0), (50, -50, 0)]
   expect tips("oh = [-90 40% F] F") == [(0, -50, 0), (20, 0, 0)]
   expect tips("oh = 200% F") == [(0, -100, 0), (0, -50, 0)]
-  expect tips("oh = F 50% self") == [(0, -75, 0), (0, -50, 0)]
+  expect tips("oh = F 50% self") == [(0, -87, 0), (0, -75, 0), (0, -50, 0)]
   expect tips("oh = ~30 F") != tips("oh = F")
   expect tips("oh =").is_empty()
 }
 
 test "next hands over to the following sound, and comes round to the first again" {
   expect tips("oh = F -90 60% next\nee = F +90 60% next")
-    == [(0, -50, 0), (30, -68, 0), (30, -50, 1)]
+    == [(0, -50, 0), (30, -68, 0), (30, -50, 1), (41, -68, 1)]
 }
 
 test "a branch that meets itself stops" { expect grown("oh = F +90 self").size == 3 }

@@ -5,7 +5,7 @@ import ./gate
 import ./pen { circle, line, pair }
 import ./plane { spot }
 import ./sounds { Sound }
-import ./twigs { Point, Twig, units_per_mm }
+import ./twigs { Point, Twig, Weight, units_per_mm }
 
 pub fn ironwork() -> Html {
   var marks = gate.parts.map(part => pen.polygon(:iron, part.corners))
@@ -30,20 +30,6 @@ pub fn tongue() -> Html {
   Html.join([pen.path(:blank, outline), line(:thin, [start + spot(18.0, 0.0), gate.contact])])
 }
 
-// Stems are drawn more heavily than their side branches. A width is in a twig's units, and none
-// is as wide as the thicket's clearance.
-table Weight | least_step: Int | width: Int {
-  stem       | 85              | 12
-  limb       | 48              | 9
-  sprig      | 26              | 6
-  hair       | 0               | 4
-}
-
-fn weight_of(twig: Twig) -> Weight {
-  Weight.all.first_where(weight => twig.step >= weight.least_step)
-    else panic("any step is a hair's")
-}
-
 // Draws `shown`, which are some of the frost's twigs, in a group for each sound.
 pub fn branches(frost: Frost, shown: [Twig], role: Str, stroke_scale: F64 = 1.0) -> Html {
   var groups = List<Html>()
@@ -51,7 +37,7 @@ pub fn branches(frost: Frost, shown: [Twig], role: Str, stroke_scale: F64 = 1.0)
     own = shown.filter(twig => frost.sound_of(twig) == sound)
     if own.is_empty() { continue }
     strokes: List<Html> = Weight.all.map(weight => {
-      commands = path_commands(own.filter(twig => weight_of(twig) == weight))
+      commands = path_commands(own.filter(twig => twig.weight() == weight))
       "<path stroke-width=\"{pen.number(F64(weight.width) * stroke_scale)}\" d=\"{commands}\"/>\n"
     })
 

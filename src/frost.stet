@@ -23,7 +23,7 @@ data Tier { step: F64, room: Coordinate }
 const large = Tier { step: 14.0, room: 520 }
 const medium = Tier { step: 9.5, room: 260 }
 const small = Tier { step: 6.0, room: 130 }
-const feather = Tier { step: 7.5, room: 50 }
+const feather = Tier { step: 8.5, room: 60 }
 
 pub fn grow(speech: Speech, grammar: Grammar, seed: u64) -> Frost {
   dice = i128(seed) * (1 << 32) + i128(fnv.hash_32(speech.text()))

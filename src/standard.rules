@@ -12,15 +12,15 @@
 # A branch needs an F before self or next. A sound that you leave out keeps its standard rule.
 
 # Long vowels stretch into ferns.
-ee = F [+60 34% self] [-60 34% next] flip 92% self
-ay = F [+45 36% self] [-45 36% next] ~4 92% self
-i  = F [+60 36% self] [-60 36% self] F [+60 30% next] [-60 30% next] 86% self
-oh = F [+65 36% self] [-55 30% next] +7 92% self
-oo = F [+70 28% next] [-50 38% self] -10 93% self
-ah = F [+80 34% self] [-80 34% next] flip ~3 91% self
-or = F [+55 36% self] [-55 36% next] +4 92% self
-er = F [+60 40% self] -12 F [-60 34% next] +12 87% self
-ow = F [+50 42% self] [-70 30% next] -6 ~5 90% self
+ee = F [+60 F 30% next] [-60 F 30% next] F [+60 44% self] [-60 44% self] 87% self
+ay = F [+45 40% self] [-45 40% self] [+110 22% next] flip ~4 91% self
+i  = F [+60 36% self] [-60 36% self] [+125 20% next] flip 92% self
+oh = F [+65 38% self] [-55 32% self] [-125 22% next] +6 92% self
+oo = F [+70 30% self] [-50 40% self] [+130 20% next] -9 92% self
+ah = F [+80 36% self] [-80 36% self] [+35 18% next] flip ~3 91% self
+or = F [+55 37% self] [-55 37% self] [-120 22% next] +3 92% self
+er = F [+60 44% self] -12 F [-60 44% self] [+90 26% next] +12 86% self
+ow = F [+50 42% self] [-70 32% self] [+120 20% next] -5 ~5 90% self
 
 # Short vowels are spurs.
 ih = F [+60 32% self] [-60 32% self] F [+60 45% next] [-60 45% next] 62% self
@@ -29,10 +29,10 @@ a  = F F [+60 42% self] [-60 42% self] [+120 30% next] [-120 30% next] 55% self
 o  = F F [+90 45% self] [-90 45% self] 55% next
 
 # Huffs feather.
-h  = [+35 F +8 F] [-35 F -8 F] 40% F +2 235% self
+h  = [+30 F +12 70% F] [-30 F -12 70% F] 65% F +3 140% self
 
 # Grunts fork.
-uh = F ~8 F [+30 70% self] [-30 62% next] [-30 70% self]
+uh = F ~8 F [+30 70% self] [-30 70% self] [-100 30% next]
 g  = F F [+60 62% self] [-60 62% self] 45% next
 ng = F ~12 F [+22 76% self] [-38 66% self] +80 40% next
 

@@ -1,11 +1,14 @@
 // All the frost that has grown so far. It only takes a twig that crosses nothing.
-import ./twigs { Coordinate, Point, Twig, distant_twigs_stay_off, extent, max_span, stays_off }
+import ./twigs {
+  Coordinate, Point, Twig, Weight, distant_twigs_stay_off, extent, max_span, stays_off,
+}
 
 const cell_size = 64
 const cells_across = extent / cell_size
 
-// The space that's kept between strangers, so that their strokes don't run together on paper.
-pub const clearance = 13
+// The paper that's kept bare between two strokes, so that they don't seem to touch.
+const gap = 4
+const max_clearance = Weight.stem.width + gap
 
 // `cells` is a grid, which files each twig under its root.
 pub type Thicket { pub readonly twigs: List<Twig>, cells: List<List<Twig>> }
@@ -44,8 +47,8 @@ fn Thicket.has_room_for(self, twig: Twig) -> Bool {
     every older in @twigs { stays_off(twig, older) }
   }
 
-  (first_row, end_row) = cells_near(twig.root.y, twig.tip.y, clearance)
-  (first_column, end_column) = cells_near(twig.root.x, twig.tip.x, clearance)
+  (first_row, end_row) = cells_near(twig.root.y, twig.tip.y, max_clearance)
+  (first_column, end_column) = cells_near(twig.root.x, twig.tip.x, max_clearance)
   for row in first_row..end_row {
     invariant every older in @twigs {
       if first_row <= older.root.y / cell_size < row
@@ -78,6 +81,7 @@ fn may_adjoin(twig: Twig, older: Twig) -> Bool {
 
   if not twig.avoids(older) { return false }
   if twig.root == older.root or twig.root == older.tip { return true }
+  clearance = (twig.weight().width + older.weight().width) / 2 + gap
   not older.is_within(clearance, twig.tip) and not twig.is_within(clearance, older.tip)
 }
 

@@ -14,6 +14,18 @@ pub const max_span = 64
 pub data Twig { root: Point, tip: Point, spoken: Size, step: Size }
   where (tip.x - root.x).abs() <= max_span and (tip.y - root.y).abs() <= max_span
 
+// Stems are drawn more heavily than their side branches.
+pub table Weight | least_step: Int | width: Int {
+  stem           | 85              | 13
+  limb           | 48              | 9
+  sprig          | 24              | 6
+  hair           | 0               | 4
+}
+
+pub fn Twig.weight(self) -> Weight {
+  Weight.all.first_where(weight => @step >= weight.least_step) else panic("any step is a hair's")
+}
+
 // The point `s / d` of the way along `twig` is the point `t / d` of the way along `other`.
 pub spec fn meet_at(twig: Twig, other: Twig, s: Int, t: Int, d: Int) -> Bool {
   (d - s) * twig.root.x + s * twig.tip.x == (d - t) * other.root.x + t * other.tip.x
