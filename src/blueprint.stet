@@ -1,5 +1,6 @@
 // Sheet 1, which shows the frost as the inspector found it.
 import markup
+import ./callouts
 import ./elevation
 import ./frost { Frost }
 import ./muffle { Remark }
@@ -12,6 +13,7 @@ pub fn draw(remark: Remark, frost: Frost, seed: u64) -> Text {
     elevation.ironwork(),
     elevation.branches(frost, frost.twigs(), "frost"),
     elevation.tongue(),
+    callouts.draw(remark, frost),
   ])
   block = TitleBlock {
     title: "FROST FROM MUFFLED SPEECH",

@@ -32,7 +32,7 @@ const reading_rows: List<(Text, Place, Text)> = [
   ("tion sion", :anywhere, "S uh T"),
   ("eigh", :anywhere, "ay"),
   ("ough augh", :anywhere, "or"),
-  ("igh", :anywhere, "i"),
+  ("igh uy", :anywhere, "i"),
   ("oing", :end, "oh ih N"),
   ("ien iet", :anywhere, "i eh T"),
   ("ind ild", :end, "i T"),

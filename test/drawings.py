@@ -1,0 +1,113 @@
+#!/usr/bin/env python3
+"""Reads the built program's drawings as a stranger would, and checks what's really on the paper."""
+import collections
+import math
+import os
+import re
+import subprocess
+import xml.etree.ElementTree as xml
+
+SVG = "{http://www.w3.org/2000/svg}"
+EVERY_SOUND = "See, they buy no new far corner cow; it gets that hot, young ugly mum, wow"
+
+
+def sheet(*arguments):
+    printed = subprocess.run([os.environ["PROGRAM"], *arguments], check=True, capture_output=True)
+    return xml.fromstring(printed.stdout)
+
+
+def groups(parent, name):
+    return [child for child in parent if child.get("class") == name]
+
+
+def views(drawing, name):
+    """The elements that directly hold a group of this name."""
+    return [view for view in drawing.iter(SVG + "g") if groups(view, name)]
+
+
+def twigs(layer):
+    """Each twig in a layer of frost, as (root, tip, sound), in tenths of a millimetre."""
+    found = []
+    for group in layer:
+        sound = group.get("class").removeprefix("sound-")
+        for path in group:
+            for command, x, y in re.findall(r"([Ml])(-?\d+) (-?\d+)", path.get("d")):
+                if command == "M":
+                    at = (int(x), int(y))
+                else:
+                    root, at = at, (at[0] + int(x), at[1] + int(y))
+                    found.append((root, at, sound))
+    return found
+
+
+def turn(a, b, c):
+    return (b[0] - a[0]) * (c[1] - a[1]) - (b[1] - a[1]) * (c[0] - a[0])
+
+
+def is_inside(point, a, b):
+    return turn(a, b, point) == 0 and min(a, b) < point < max(a, b)
+
+
+def clash(one, other):
+    """Whether two twigs have anything in common but an end."""
+    a, b, c, d = one[0], one[1], other[0], other[1]
+    if turn(a, b, c) * turn(a, b, d) < 0 and turn(c, d, a) * turn(c, d, b) < 0:
+        return True
+    return ({a, b} == {c, d} or is_inside(a, c, d) or is_inside(b, c, d)
+            or is_inside(c, a, b) or is_inside(d, a, b))
+
+
+def check_nothing_crosses(found):
+    squares = collections.defaultdict(list)
+    for twig in found:
+        (x1, y1), (x2, y2), _ = twig
+        for column in range(min(x1, x2) // 30, max(x1, x2) // 30 + 1):
+            for row in range(min(y1, y2) // 30, max(y1, y2) // 30 + 1):
+                for other in squares[column, row]:
+                    assert not clash(twig, other), f"{twig} crosses {other}"
+                squares[column, row].append(twig)
+
+    # Two branches could also cross at a joint, but only if both ran into it.
+    assert len({tip for _, tip, _ in found}) == len(found), "two branches run into one joint"
+
+
+def distance(point, twig):
+    (x1, y1), (x2, y2), _ = twig
+    dx, dy = x2 - x1, y2 - y1
+    along = min(1, max(0, ((point[0] - x1) * dx + (point[1] - y1) * dy) / (dx * dx + dy * dy)))
+    return math.dist(point, (x1 + along * dx, y1 + along * dy))
+
+
+def check_callout(callout, found):
+    """Returns the sound that the callout names, which has to be that of the twig under its dot."""
+    dot = groups(callout, "solid")[0]
+    point = (float(dot.get("cx")) * 10, float(dot.get("cy")) * 10)
+    nearest = min(found, key=lambda twig: distance(point, twig))
+    name = groups(callout, "bold")[0].text
+    assert distance(point, nearest) < 1, f"the callout for {name} points at nothing"
+    assert nearest[2] == name, f"the callout for {name} points at a branch of {nearest[2]}"
+    return name
+
+
+def check_elevations(drawing):
+    """Returns the sounds that are called out on each elevation."""
+    named = []
+    for view in views(drawing, "frost"):
+        found = twigs(groups(view, "frost")[0])
+        check_nothing_crosses(found)
+        names = sorted(check_callout(callout, found) for callout in groups(view, "callout"))
+        assert names == sorted({sound for _, _, sound in found}), "a sound has no callout"
+        named.append(names)
+    return named
+
+
+assert clash(((0, 0), (9, 9)), ((0, 9), (9, 0))) and not clash(((0, 0), (9, 9)), ((9, 9), (9, 0)))
+
+assert check_elevations(sheet("draw", "I did it for science")) == [["eh", "h", "i", "ih", "or", "y"]]
+assert check_elevations(sheet("draw", "\x01 \uffff")) == [["m"]]
+assert len(check_elevations(sheet("draw", EVERY_SOUND, "--seed", "7"))[0]) == 20
+
+# These rules never shrink, double back and aim at each other.
+with open("hostile.rules", "w") as file:
+    file.write("oh = F [+180 self] [+1 next] [~360 self] +91 self\nee = F [+170 F] -7 101% next\n")
+assert check_elevations(sheet("draw", "oh ee", "--rules", "hostile.rules")) == [["ee", "oh"]]
