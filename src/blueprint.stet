@@ -1,6 +1,7 @@
 // Sheet 1, which shows the frost as the inspector found it.
 import markup
 import ./callouts
+import ./details
 import ./elevation
 import ./frost { Frost }
 import ./muffle { Remark }
@@ -8,11 +9,15 @@ import ./pen
 import ./plane { spot }
 import ./sheet { TitleBlock }
 
+const detail_spots = [spot(1495.0, 200.0), spot(1800.0, 200.0), spot(1495.0, 545.0)]
+
 pub fn draw(remark: Remark, frost: Frost, seed: u64) -> Text {
+  magnified = details.choose(frost, [:a, :b, :c])
   view = Html.join([
     elevation.ironwork(),
     elevation.branches(frost, frost.twigs(), "frost"),
     elevation.tongue(),
+    Html.join(magnified.map(detail => detail.ring())),
     callouts.draw(remark, frost),
   ])
   block = TitleBlock {
@@ -26,5 +31,8 @@ pub fn draw(remark: Remark, frost: Frost, seed: u64) -> Text {
     sheet.heading(remark, 70.0, 1250.0),
     pen.placed(view, spot(50.0, 140.0)),
     pen.caption("ELEVATION, AS FOUND", "scale 1:1", spot(720.0, 1042.0)),
+    Html.join(List.filled_by(magnified.size, at => {
+      pen.placed(magnified[at].view(remark, frost), detail_spots[at])
+    })),
   ])
 }

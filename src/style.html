@@ -14,6 +14,7 @@ text { fill: #fff; font-family: 'DejaVu Sans Mono', Menlo, Consolas, monospace }
 .halo { stroke: #143d77; stroke-width: 4.5 }
 .solid { fill: #fff; stroke: none }
 .plain, .bold, .quiet { stroke: #143d77; stroke-width: 4; stroke-linejoin: round; paint-order: stroke }
+.dim { opacity: .42 }
 .bold { font-weight: bold }
 .quiet { fill: #b4cbec }
 </style>

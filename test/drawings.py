@@ -78,10 +78,10 @@ def distance(point, twig):
     return math.dist(point, (x1 + along * dx, y1 + along * dy))
 
 
-def check_callout(callout, found):
+def check_callout(callout, found, to_gate=lambda x, y: (x, y)):
     """Returns the sound that the callout names, which has to be that of the twig under its dot."""
     dot = groups(callout, "solid")[0]
-    point = (float(dot.get("cx")) * 10, float(dot.get("cy")) * 10)
+    point = [mm * 10 for mm in to_gate(float(dot.get("cx")), float(dot.get("cy")))]
     nearest = min(found, key=lambda twig: distance(point, twig))
     name = groups(callout, "bold")[0].text
     assert distance(point, nearest) < 1, f"the callout for {name} points at nothing"
@@ -101,9 +101,25 @@ def check_elevations(drawing):
     return named
 
 
+def check_details(drawing):
+    """Returns how many details there are. Each has to show frost that's on an elevation."""
+    whole = {twig for view in views(drawing, "frost") for twig in twigs(groups(view, "frost")[0])}
+    details = [view for view in views(drawing, "callout") if view.find(SVG + "clipPath") is not None]
+    for view in details:
+        scene = views(view, "own")[0]
+        left, top, scale = map(float, re.findall(r"-?[\d.]+", scene.get("transform")))
+        found = twigs(groups(scene, "own")[0]) + twigs(groups(scene, "dim")[0])
+        assert whole.issuperset(found), "a detail shows frost that isn't on the gate"
+        check_callout(groups(view, "callout")[0], found,
+                      lambda x, y: ((x - left) / scale, (y - top) / scale))
+    return len(details)
+
+
 assert clash(((0, 0), (9, 9)), ((0, 9), (9, 0))) and not clash(((0, 0), (9, 9)), ((9, 9), (9, 0)))
 
-assert check_elevations(sheet("draw", "I did it for science")) == [["eh", "h", "i", "ih", "or", "y"]]
+science = sheet("draw", "I did it for science")
+assert check_elevations(science) == [["eh", "h", "i", "ih", "or", "y"]]
+assert check_details(science) == 3
 assert check_elevations(sheet("draw", "\x01 \uffff")) == [["m"]]
 assert len(check_elevations(sheet("draw", EVERY_SOUND, "--seed", "7"))[0]) == 20
 
