@@ -8,15 +8,18 @@ import ./muffle { Remark }
 import ./pen
 import ./plane { spot }
 import ./sheet { TitleBlock }
+import ./tongue
 
-const detail_spots = [spot(1495.0, 200.0), spot(1800.0, 200.0), spot(1495.0, 545.0)]
+const detail_spots = [spot(1475.0, 200.0), spot(1785.0, 200.0), spot(1475.0, 545.0)]
 
 pub fn draw(remark: Remark, frost: Frost, seed: u64) -> Text {
   magnified = details.choose(frost, [:a, :b, :c])
   view = Html.join([
     elevation.ironwork(),
     elevation.branches(frost, frost.twigs(), "frost"),
-    elevation.tongue(),
+    elevation.fronts(frost),
+    tongue.outline(),
+    tongue.owner(),
     Html.join(magnified.map(detail => detail.ring())),
     callouts.draw(remark, frost),
   ])
@@ -30,7 +33,8 @@ pub fn draw(remark: Remark, frost: Frost, seed: u64) -> Text {
   sheet.document(block, [
     sheet.heading(remark, 70.0, 1250.0),
     pen.placed(view, spot(50.0, 140.0)),
-    pen.caption("ELEVATION, AS FOUND", "scale 1:1", spot(720.0, 1042.0)),
+    pen.caption("ELEVATION, AS FOUND", "ironwork and frost", spot(190.0, 1036.0)),
+    pen.placed(tongue.dimensioned(), spot(1785.0, 545.0)),
     Html.join(List.filled_by(magnified.size, at => {
       pen.placed(magnified[at].view(remark, frost), detail_spots[at])
     })),

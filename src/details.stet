@@ -7,6 +7,7 @@ import ./muffle { Remark }
 import ./pen { circle, label }
 import ./plane { distance, spot, toward }
 import ./sounds { Sound }
+import ./tongue
 import ./twigs { Twig, units_per_mm }
 
 pub type Letter = a | b | c | d
@@ -74,7 +75,7 @@ pub fn Detail.view(self, remark: Remark, frost: Frost) -> Html {
   seen = frost.twigs().filter(twig => is_in_field(twig, @twig, 4))
   others = elevation.branches(frost, seen.filter(twig => frost.sound_of(twig) != sound), "dim", 0.6)
   own = elevation.branches(frost, seen.filter(twig => frost.sound_of(twig) == sound), "own", 0.7)
-  scene = Html.join([others, own, elevation.tongue()])
+  scene = Html.join([others, own, tongue.outline()])
   scale = F64(magnification)
   origin = spot(0.0, 0.0)
   lens: Html = """

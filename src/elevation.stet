@@ -2,13 +2,15 @@
 import markup
 import ./frost { Frost }
 import ./gate
-import ./pen { circle, line, pair }
-import ./plane { spot }
+import ./pen { circle, label, line }
+import ./plane { spot, toward }
 import ./sounds { Sound }
 import ./twigs { Point, Twig, Weight, units_per_mm }
 
 pub fn ironwork() -> Html {
-  var marks = gate.parts.map(part => pen.polygon(:iron, part.corners))
+  var marks = gate.parts.map(
+    part => pen.polygon(if part.kind is :hinge { :fitting } else { :iron }, part.corners)
+  )
   for y in gate.hinge_levels {
     for x in [412.0, 545.0, 660.0, 770.0] { marks.push(circle(:iron, spot(x, y), 8.0)) }
     marks.push(pen.path(:faint, "M455 {y - 22.0}h40M455 {y + 22.0}h40"))
@@ -19,15 +21,6 @@ pub fn ironwork() -> Html {
   marks.push(pen.path(:faint, hatching))
   marks.push(line(:medium, [spot(100.0, gate.ground), spot(1250.0, gate.ground)]))
   Html.join(marks)
-}
-
-// The tongue is broken off at the left, as its owner isn't part of the works.
-pub fn tongue() -> Html {
-  radius = gate.tongue_radius
-  start = spot(gate.tongue_start, gate.contact.y)
-  outline = "M{pair(start - spot(0.0, radius))}H{gate.contact.x}"
-    + "a{radius} {radius} 0 0 1 0 {2.0 * radius}H{start.x}v-16l-6 -5l12 -6l-6 -5Z"
-  Html.join([pen.path(:blank, outline), line(:thin, [start + spot(18.0, 0.0), gate.contact])])
 }
 
 // Draws `shown`, which are some of the frost's twigs, in a group for each sound.
@@ -56,4 +49,27 @@ fn path_commands(run: [Twig]) -> Text {
   }
 
   commands
+}
+
+// A dashed arc shows how far each breath got, with a running dimension below the ground. A breath
+// that would crowd the one before it is left unmarked.
+pub fn fronts(frost: Frost) -> Html {
+  level = gate.ground + 42.0
+  var marks = List<Html>(), last_marked = 0.0
+  for index, range in frost.fronts {
+    if range - last_marked < 76.0 { continue }
+    arc = List.filled_by(161, degrees => gate.contact + toward(F64(degrees - 80)) * range)
+    marks.push(line(:dashed, arc.filter(at => 90.0 < at.y < gate.ground)))
+
+    from = spot(gate.contact.x + last_marked, level)
+    to = spot(gate.contact.x + range, level)
+    marks.push(line(:faint, [spot(to.x, gate.contact.y), to + spot(0.0, 6.0)]))
+    marks.push(pen.arrow(from, to))
+    marks.push(label("BREATH {index + 1}", to - spot(4.0, 7.0), 11.0, :plain, :end))
+    marks.push(label("R{range.to_fixed(0)}", to + spot(-4.0, 15.0), 11.0, :quiet, :end))
+    last_marked = range
+  }
+
+  marks.push(line(:faint, [spot(gate.contact.x, gate.ground), spot(gate.contact.x, level + 6.0)]))
+  Html.join(marks)
 }

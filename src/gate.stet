@@ -76,7 +76,6 @@ pub fn part_at(at: Spot) -> read Part? {
 // The tongue comes in from the left, and ends in a half circle around `contact`.
 pub const contact = spot(296.0, 450.0)
 pub const tongue_radius = 24.0
-pub const tongue_start = 160.0
 
 pub fn is_near_tongue(at: Spot, margin: F64) -> Bool {
   distance(at, spot(min(at.x, contact.x), contact.y)) < tongue_radius + margin

@@ -38,6 +38,7 @@ test "draw prints a sheet, or saves the same one" with scenarios {
     printed = run_command("draw 'I did it for <science> & you'").stdout
     expect printed.starts_with("<svg ") and printed.ends_with("</svg>\n")
     expect printed.contains("“I did it for &lt;science&gt; &amp; you”")
+    expect printed.contains(">BREATH 1<") and printed.contains(">120 STUCK<")
     expect run_command("draw 'I did it for <science> & you' -o a.svg") == CommandResult {}
     expect read_file("a.svg") == printed
   })

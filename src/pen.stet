@@ -1,7 +1,7 @@
 // The draughtsman's tools, which each return a piece of SVG. style.html says how each ink looks.
 import markup
 import unicode
-import ./plane { Spot, spot }
+import ./plane { Spot, distance, spot }
 
 pub type Ink =
   | paper
@@ -13,6 +13,7 @@ pub type Ink =
   | dashed
   | chain
   | iron
+  | fitting
   | blank
   | halo
   | solid
@@ -60,6 +61,27 @@ pub fn fitted(text: Str, at: Spot, size: F64, width: F64, face: Face = :plain) -
 // Draws `content` with its origin at `origin`.
 pub fn placed(content: Html, origin: Spot, scale: F64 = 1.0) -> Html {
   "<g transform=\"translate({pair(origin)}) scale({scale})\">\n{content}</g>\n"
+}
+
+pub fn arrow(from: Spot, to: Spot) -> Html {
+  back = (from - to).normalize_or_zero() * 7.0
+  side = spot(back.y, -back.x) * 0.28
+  Html.join([line(:thin, [from, to]), polygon(:solid, [to, to + back + side, to + back - side])])
+}
+
+// Measures from `a` to `b`, on a line that's `offset` to the left as one goes from `a` to `b`.
+pub fn dimension(a: Spot, b: Spot, offset: F64, note: Str = "") -> Html {
+  along = (b - a).normalize_or_zero()
+  out = spot(along.y, -along.x)
+  middle = a.mix(b, 0.5) + out * offset
+  figure = "{number(distance(a, b))} {note}"
+  Html.join([
+    line(:faint, [a + out * 2.0, a + out * (offset + 4.0)]),
+    line(:faint, [b + out * 2.0, b + out * (offset + 4.0)]),
+    arrow(middle, a + out * offset),
+    arrow(middle, b + out * offset),
+    label(figure.trim(), middle + spot(out.x * 11.0, out.y * 8.0 + 3.5), 10.0, :plain, :middle),
+  ])
 }
 
 pub fn caption(title: Str, note: Str, at: Spot) -> Html {
