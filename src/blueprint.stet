@@ -4,6 +4,7 @@ import ./callouts
 import ./details
 import ./elevation
 import ./frost { Frost }
+import ./legend
 import ./muffle { Remark }
 import ./pen
 import ./plane { spot }
@@ -12,7 +13,7 @@ import ./tongue
 
 const detail_spots = [spot(1475.0, 200.0), spot(1785.0, 200.0), spot(1475.0, 545.0)]
 
-pub fn draw(remark: Remark, frost: Frost, seed: u64) -> Text {
+pub fn draw(remark: Remark, frost: Frost) -> Text {
   magnified = details.choose(frost, [:a, :b, :c])
   view = Html.join([
     elevation.ironwork(),
@@ -27,13 +28,14 @@ pub fn draw(remark: Remark, frost: Frost, seed: u64) -> Text {
     title: "FROST FROM MUFFLED SPEECH",
     subject: remark.speech.text(),
     number: "1 of 2",
-    seed,
+    seed: frost.seed,
   }
 
   sheet.document(block, [
     sheet.heading(remark, 70.0, 1250.0),
     pen.placed(view, spot(50.0, 140.0)),
     pen.caption("ELEVATION, AS FOUND", "ironwork and frost", spot(190.0, 1036.0)),
+    pen.placed(legend.draw(frost), spot(40.0, 1080.0)),
     pen.placed(tongue.dimensioned(), spot(1785.0, 545.0)),
     Html.join(List.filled_by(magnified.size, at => {
       pen.placed(magnified[at].view(remark, frost), detail_spots[at])

@@ -73,9 +73,7 @@ pub fn Detail.ring(self) -> Html {
 pub fn Detail.view(self, remark: Remark, frost: Frost) -> Html {
   sound = frost.sound_of(@twig)
   seen = frost.twigs().filter(twig => is_in_field(twig, @twig, 4))
-  others = elevation.branches(frost, seen.filter(twig => frost.sound_of(twig) != sound), "dim", 0.6)
-  own = elevation.branches(frost, seen.filter(twig => frost.sound_of(twig) == sound), "own", 0.7)
-  scene = Html.join([others, own, tongue.outline()])
+  scene = Html.join([elevation.featuring(frost, seen, sound, 0.7), tongue.outline()])
   scale = F64(magnification)
   origin = spot(0.0, 0.0)
   lens: Html = """

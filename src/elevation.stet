@@ -40,6 +40,14 @@ pub fn branches(frost: Frost, shown: [Twig], role: Str, stroke_scale: F64 = 1.0)
   "<g class=\"{role}\" transform=\"scale({1.0 / F64(units_per_mm)})\">\n{groups}</g>\n"
 }
 
+// Like `branches`, with the twigs of every sound but `featured` dimmed.
+pub fn featuring(frost: Frost, shown: [Twig], featured: Sound, stroke_scale: F64) -> Html {
+  Html.join([
+    branches(frost, shown.filter(twig => frost.sound_of(twig) != featured), "dim", stroke_scale),
+    branches(frost, shown.filter(twig => frost.sound_of(twig) == featured), "own", stroke_scale),
+  ])
+}
+
 fn path_commands(run: [Twig]) -> Text {
   var commands = "", pen_at: Point? = none
   for twig in run {

@@ -8,10 +8,16 @@ import ./plane { heading_of, point_of, spot_of, toward }
 import ./sites { Site, share_start }
 import ./sounds { Breath, Sound, Speech }
 import ./thicket { Thicket }
-import ./twigs { Coordinate, Twig }
+import ./twigs { Coordinate, Point, Twig }
 
 // `fronts` has how far from the tongue each breath got, in millimetres.
-pub type Frost { pub readonly speech: Speech, thicket: Thicket, pub readonly fronts: List<F64> }
+pub type Frost {
+  pub readonly speech: Speech,
+  pub readonly grammar: Grammar,
+  pub readonly seed: u64,
+  pub readonly fronts: List<F64>,
+  thicket: Thicket,
+}
 
 pub fn Frost.twigs(self) -> [Twig] { @thicket.twigs }
 
@@ -46,7 +52,14 @@ pub fn grow(speech: Speech, grammar: Grammar, seed: u64) -> Frost {
   for breath in speech.breaths { sower.sow_faces(breath, small) }
 
   fronts = speech.breaths.map(breath => all_sites[max(sower.share_start(breath.end), 1) - 1].range)
-  Frost { speech, thicket: sower.grower.thicket, fronts }
+  Frost { speech, grammar, seed, fronts, thicket: sower.grower.thicket }
+}
+
+// A single branch of the sound at `position`, grown on a bare post.
+pub fn Frost.specimen(self, position: Size) -> Frost {
+  var grower = Grower(@speech, @grammar, random.new(@seed))
+  grower.grow([Bud { at: Point { x: 3200, y: 3400 }, heading: 90.0, step: 11.0, spoken: position }])
+  Frost { speech: @speech, grammar: @grammar, seed: @seed, fronts: [], thicket: grower.thicket }
 }
 
 type Sower { speech: read Speech, sites: [Site], grower: Grower, rng: Rng }

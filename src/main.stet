@@ -59,7 +59,7 @@ fn run(command: Command) {
     :draw(sentence, options) => {
       remark = muffle.hear(sentence)
       grown = frost.grow(remark.speech, load_grammar(options), options.seed)
-      deliver(blueprint.draw(remark, grown, options.seed), options.out?.path())
+      deliver(blueprint.draw(remark, grown), options.out?.path())
     }
     :say(sentence) => deliver(transcript(sentence), none)
     :rules => deliver(grammar.standard_text(), none)

@@ -1,6 +1,7 @@
 // The draughtsman's tools, which each return a piece of SVG. style.html says how each ink looks.
 import markup
 import unicode
+import unicode/wrapping
 import ./plane { Spot, distance, spot }
 
 pub type Ink =
@@ -23,6 +24,7 @@ pub type Anchor = start | middle | end
 
 // The lettering is monospaced, and a letter is this wide for each unit of its size.
 pub const letter_width = 0.602
+const leading = 1.3
 
 pub fn number(value: F64) -> Text { value.to_fixed(1).trim_suffix(".0") }
 
@@ -56,6 +58,29 @@ pub fn shortened(text: Str, size: F64, width: F64) -> Text {
 pub fn fitted(text: Str, at: Spot, size: F64, width: F64, face: Face = :plain) -> Html {
   snug = (width / letter_width / F64(unicode.display_width(text) + 1)).clamp(size / 2.0, size)
   label(shortened(text, snug, width), at, snug, face)
+}
+
+// Wraps `text` into a box, and letters it smaller if that's what it takes to show all of it.
+pub fn paragraph(text: Str, corner: Spot, room: Spot, size: F64, face: Face = :plain) -> Html {
+  require room.x > 0.0, room.y > 0.0
+
+  var scale = 1.0
+  loop {
+    rows = wrapped(text, size * scale, room.x)
+    if F64(rows.size) * size * scale * leading <= room.y {
+      lettered = List.filled_by(rows.size, row => {
+        label(rows[row], spot(0.0, size * (1.0 + leading * F64(row))), size, face)
+      })
+
+      return placed(Html.join(lettered), corner, scale)
+    }
+
+    scale *= 0.93
+  }
+}
+
+fn wrapped(text: Str, size: F64, width: F64) -> List<Text> {
+  wrapping.at_spaces(text, width / size / letter_width, word => F64(unicode.display_width(word)))
 }
 
 // Draws `content` with its origin at `origin`.

@@ -1,0 +1,23 @@
+import ./frost { grow }
+import ./grammar { Grammar }
+import ./muffle
+
+// All the words of the legend, in order, without the markup between them.
+fn wording(sentence: Str, rules: Str) -> Text {
+  svg = draw(grow(muffle.hear(sentence).speech, Grammar.rewritten(rules), 1)).into_text()
+  svg.split_text("</text>").map(piece => copy (piece.cut_last('>').1 else "")).join(" ")
+}
+
+test "the legend has the rule of each sound that was spoken, and no other" {
+  words = wording("oh shh", "h = F [+5 next]")
+  expect words.contains("oh = {Grammar.standard().rule(:oh).text()}")
+  expect words.contains("h = F [+5 next]")
+  expect words.count(" = ") == 2
+}
+
+test "a long rule is lettered in full" {
+  rule = "F {"[+50 30% F] ".repeat(200)}90% self"
+  expect wording("oh", "oh = {rule}").contains("oh = {rule}")
+}
+
+expect wording("oh", "oh =").contains("nil oh long vowel, 0 twigs")
