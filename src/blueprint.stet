@@ -4,6 +4,7 @@ import ./callouts
 import ./details
 import ./elevation
 import ./frost { Frost }
+import ./inspector
 import ./legend
 import ./muffle { Remark }
 import ./pen
@@ -24,6 +25,8 @@ pub fn draw(remark: Remark, frost: Frost) -> Text {
     Html.join(magnified.map(detail => detail.ring())),
     callouts.draw(remark, frost),
   ])
+  notes = inspector.findings(remark, frost)
+  margin = inspector.margin("INSPECTOR'S NOTES", notes, "DO NOT PULL", 566.0, 440.0)
   block = TitleBlock {
     title: "FROST FROM MUFFLED SPEECH",
     subject: remark.speech.text(),
@@ -36,6 +39,7 @@ pub fn draw(remark: Remark, frost: Frost) -> Text {
     pen.placed(view, spot(50.0, 140.0)),
     pen.caption("ELEVATION, AS FOUND", "ironwork and frost", spot(190.0, 1036.0)),
     pen.placed(legend.draw(frost), spot(40.0, 1080.0)),
+    pen.placed(margin, spot(sheet.column_left + 20.0, 760.0)),
     pen.placed(tongue.dimensioned(), spot(1785.0, 545.0)),
     Html.join(List.filled_by(magnified.size, at => {
       pen.placed(magnified[at].view(remark, frost), detail_spots[at])

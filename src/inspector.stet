@@ -1,0 +1,105 @@
+// The inspector's marginal notes. Every figure in them is counted from the frost that's drawn.
+import markup
+import random
+import unicode
+import ./frost { Frost }
+import ./gate
+import ./muffle { Remark }
+import ./pen { label }
+import ./plane { distance, spot, spot_of }
+import ./sounds { Family, Sound, spell }
+import ./twigs { Twig }
+
+table opinion_of(family: Family) -> Str {
+  :long_vowel  => "Ferns of this length suggest that the subject expected sympathy."
+  :short_vowel => "The spurs are clipped and regular, as of someone being brave."
+  :huff        => "The feathering is consistent with indignation."
+  :grunt       => "The forking indicates that the subject tried pulling."
+  :hum         => "Hexagonal scrollwork of this kind is the mark of a whimper."
+  :glide       => "The curls show where a consonant was looked for and not found."
+}
+
+const parting_words = [
+  "The gatepost was found to be in good order, and to taste of gatepost.",
+  "This is the third such report from this gate. A sign has been requisitioned.",
+  "Asked whether it was a dare, the subject declined to nod.",
+  "The gate is not to be opened while the subject is attached.",
+  "The inspector did not laugh. The inspector has a cough.",
+  "A sheep was present throughout, and has been asked for a statement.",
+]
+
+pub fn metres(some_twigs: [Twig]) -> Text {
+  (some_twigs.sum(twig => distance(spot_of(twig.root), spot_of(twig.tip))) / 1000.0).to_fixed(1)
+}
+
+pub fn findings(remark: Remark, frost: Frost) -> List<Text> {
+  speech = frost.speech
+  var notes: List<Text> = [
+    "The subject attempted {speech.words.size.with_noun("word", "words")} and achieved "
+      + "{speech.spoken.size.with_noun("sound", "sounds")}, in "
+      + "{speech.breaths.size.with_noun("breath", "breaths")}.",
+  ]
+  if ambiguity(remark) is some(note) { notes.push(note) }
+  notes.append(growth_notes(frost))
+
+  var rng = random.stream(frost.seed, frost.twigs().size)
+  notes.push(parting_words[rng.below(parting_words.size)])
+  notes
+}
+
+// Notes the first two different words that came out the same.
+fn ambiguity(remark: Remark) -> Text? {
+  var first_meanings = Map<Text, Text>()
+  for index, word in remark.speech.words {
+    meant = remark.meant[index]
+    earlier = first_meanings.get_or_insert(spell(word), meant)
+    if earlier != meant {
+      return "{quoted(spell(word))} is made to serve for both {quoted(earlier)} and "
+        + "{quoted(meant)}. The inspector has given the benefit of the doubt."
+    }
+  }
+
+  none
+}
+
+fn quoted(word: Str) -> Text { "“{unicode.truncate(word, 24)}”" }
+
+fn growth_notes(frost: Frost) -> List<Text> {
+  all = frost.twigs()
+  if all.is_empty() { return ["Nothing grew. The inspector suspects the grammar."] }
+  chief = Sound.all.max_by(sound => all.count(twig => frost.sound_of(twig) == sound))
+    else panic("there are sounds")
+  on_hinges = all.filter(twig => gate.part_at(spot_of(twig.tip))?.kind == :hinge)
+  var notes: List<Text> = [
+    "The frost runs to {metres(all)} m, in {all.size.with_commas()} twigs. None crosses another, "
+      + "which is more than can be said for the subject's eyes.",
+    "The most prolific sound is {quoted(chief.spelling)}. {opinion_of(chief.family)}",
+    "The hinges carry {metres(on_hinges)} m of the remark, for which they are not rated.",
+  ]
+
+  marked = Set.of(all.map(twig => frost.speech.spoken[twig.spoken].breath))
+  wasted = frost.speech.breaths.size - marked.size
+  if wasted > 0 {
+    notes.push("{wasted.with_noun("breath", "breaths")} left no mark. Brevity is advised.")
+  }
+
+  notes
+}
+
+// Letters numbered notes down a column from the origin, with a rubber stamp at the top right.
+pub fn margin(title: Str, notes: [Text], stamp: Str, width: F64, height: F64) -> Html {
+  numbered = List.filled_by(notes.size, at => "{at + 1}. {notes[at]}")
+  stamp_width = F64(stamp.char_count()) * 17.0 * pen.letter_width + 26.0
+  impression = Html.join([
+    pen.box(:heavy, spot(-stamp_width, -18.0), spot(stamp_width, 36.0)),
+    pen.box(:thin, spot(4.0 - stamp_width, -14.0), spot(stamp_width - 8.0, 28.0)),
+    label(stamp, spot(-stamp_width / 2.0, 6.0), 17.0, :bold, :middle),
+  ])
+  tilted: Html = "<g transform=\"rotate(-4)\">{impression}</g>"
+  Html.join([
+    label(title, spot(0.0, 24.0), 15.0, :bold),
+    pen.line(:thin, [spot(0.0, 32.0), spot(width - stamp_width - 20.0, 32.0)]),
+    pen.placed(tilted, spot(width, 10.0)),
+    pen.paragraph(numbered.join("\n\n"), spot(0.0, 50.0), spot(width, height - 50.0), 15.0),
+  ])
+}

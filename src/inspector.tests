@@ -1,0 +1,20 @@
+import ./frost { grow }
+import ./grammar { Grammar }
+import ./muffle
+
+fn notes_on(sentence: Str, rules: Str = "") -> Text {
+  remark = muffle.hear(sentence)
+  findings(remark, grow(remark.speech, Grammar.rewritten(rules), 1)).join("\n")
+}
+
+test "the notes report what was said" {
+  notes = notes_on("I did it for science")
+  expect notes.contains("attempted 5 words and achieved 9 sounds, in 3 breaths.")
+  expect notes.contains("“ih” is made to serve for both “did” and “it”.")
+  expect not notes.contains("left no mark")
+}
+
+expect notes_on("mm").contains("The most prolific sound is “m”. Hexagonal")
+expect not notes_on("no no").contains("made to serve")
+expect notes_on("mm", "m =").contains("Nothing grew.")
+expect notes_on("hello mmm", "m =").contains("1 breath left no mark")
