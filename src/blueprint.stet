@@ -15,7 +15,7 @@ import ./tongue
 const detail_spots = [spot(1475.0, 200.0), spot(1785.0, 200.0), spot(1475.0, 545.0)]
 
 pub fn draw(remark: Remark, frost: Frost) -> Text {
-  magnified = details.choose(frost, [:a, :b, :c])
+  magnified = details.choose(frost, ["A", "B", "C"])
   view = Html.join([
     elevation.ironwork(),
     elevation.branches(frost, frost.twigs(), "frost"),

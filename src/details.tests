@@ -4,7 +4,7 @@ import ./muffle
 
 fn subjects(sentence: Str, rules: Str = "") -> List<Sound> {
   frost = grow(muffle.hear(sentence).speech, Grammar.rewritten(rules), 1)
-  choose(frost, [:a, :b, :c]).map(detail => frost.sound_of(detail.twig))
+  choose(frost, ["A", "B", "C"]).map(detail => frost.sound_of(detail.twig))
 }
 
 test "the details show different families of sound where they can" {

@@ -1,5 +1,6 @@
 // What every sheet has: the paper, the border and the title block.
 import markup
+import ./lens
 import ./muffle { Remark }
 import ./pen { box, fitted, label, line }
 import ./plane { spot }
@@ -18,7 +19,7 @@ pub fn document(block: TitleBlock, content: [Html]) -> Text {
   page: Html = """
     <svg xmlns="http://www.w3.org/2000/svg" width="{width}" height="{height}" viewBox="0 0 {width} {height}">
     <title>{block.title}: {block.subject}</title>
-    {style}{paper()}{content}{title_block(block)}</svg>
+    {style}{lens.definition()}{paper()}{content}{title_block(block)}</svg>
 
     """
   page.xml()

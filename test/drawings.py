@@ -104,7 +104,7 @@ def check_elevations(drawing):
 def check_details(drawing):
     """Returns how many details there are. Each has to show frost that's on an elevation."""
     whole = {twig for view in views(drawing, "frost") for twig in twigs(groups(view, "frost")[0])}
-    details = [view for view in views(drawing, "callout") if view.find(SVG + "clipPath") is not None]
+    details = [view for view in views(drawing, "callout") if view.find("*[@clip-path]") is not None]
     for view in details:
         scene = views(view, "own")[0]
         left, top, scale = map(float, re.findall(r"-?[\d.]+", scene.get("transform")))
