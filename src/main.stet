@@ -6,12 +6,14 @@ import ./blueprint
 import ./frost
 import ./grammar { BadLine, Grammar }
 import ./muffle
+import ./rescue
 
 // Draws the frost that a remark would grow, if you made it with your tongue stuck to a gatepost.
 type Command =
-  | draw(sentence: Text, Options)  // draw sheet 1, the frost as found, as SVG
-  | say(sentence: Text)            // print how the sentence comes out, breath by breath
-  | rules                          // print the standard rules, ready to be rewritten
+  | draw(sentence: Text, Options)    // draw sheet 1, the frost as found, as SVG
+  | rescue(sentence: Text, Options)  // draw sheet 2, the rescue, as SVG
+  | say(sentence: Text)              // print how the sentence comes out, breath by breath
+  | rules                            // print the standard rules, ready to be rewritten
 
 data Options {
   out: cli.File?,    // save the drawing here instead of printing it
@@ -60,6 +62,11 @@ fn run(command: Command) {
       remark = muffle.hear(sentence)
       grown = frost.grow(remark.speech, load_grammar(options), options.seed)
       deliver(blueprint.draw(remark, grown), options.out?.path())
+    }
+    :rescue(sentence, options) => {
+      remark = muffle.hear(sentence)
+      grown = frost.grow(remark.speech, load_grammar(options), options.seed)
+      deliver(rescue.draw(remark, grown), options.out?.path())
     }
     :say(sentence) => deliver(transcript(sentence), none)
     :rules => deliver(grammar.standard_text(), none)

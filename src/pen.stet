@@ -15,6 +15,8 @@ pub type Ink =
   | chain
   | iron
   | fitting
+  | water
+  | pool
   | blank
   | halo
   | solid

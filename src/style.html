@@ -11,6 +11,9 @@ text { fill: #fff; font-family: 'DejaVu Sans Mono', Menlo, Consolas, monospace }
 .chain { stroke-width: .6; stroke-opacity: .7; stroke-dasharray: 16 4 2 4 }
 .iron { fill: #0f3265; stroke-width: 1.1; stroke-opacity: .7 }
 .fitting { fill: #21508f; stroke-width: 1.4; stroke-opacity: .85 }
+.water { fill: #3572bd; stroke-width: 1 }
+.pool { fill: #3572bd; stroke: none }
+.melted { opacity: .26 }
 .blank { fill: #143d77; stroke-width: 1.3 }
 .halo { stroke: #143d77; stroke-width: 4.5 }
 .solid { fill: #fff; stroke: none }

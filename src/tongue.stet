@@ -1,7 +1,7 @@
 // The tongue, its owner and its dimensions.
 import markup
 import ./gate { contact, post_left, tongue_radius }
-import ./pen { circle, dimension, label, line, path }
+import ./pen { Ink, circle, dimension, label, line, path }
 import ./plane { spot }
 
 const mouth = 140.0
@@ -12,11 +12,11 @@ const neck = 182.0
 const neck_radius = 15.0
 
 // Drawn where it is on the gate.
-pub fn outline() -> Html {
+pub fn outline(ink: Ink = :blank) -> Html {
   y = contact.y
   Html.join([
     path(
-      :blank,
+      ink,
       "M{mouth} {y - 19.0}Q{neck - 20.0} {y - neck_radius} {neck} {y - neck_radius}"
         + "C220 {y - neck_radius} 250 {y - tongue_radius} {contact.x} {y - tongue_radius}"
         + "a{tongue_radius} {tongue_radius} 0 0 1 0 {2.0 * tongue_radius}"
@@ -24,6 +24,16 @@ pub fn outline() -> Html {
         + "Q{neck - 20.0} {y + neck_radius} {mouth} {y + 19.0}q-12 -19 0 -38Z",
     ),
     line(:thin, [spot(mouth + 14.0, y), contact]),
+  ])
+}
+
+// The tongue at its usual length, inside a phantom of where it was.
+pub fn freed() -> Html {
+  Html.join([
+    outline(:dashed),
+    path(:blank, "M{mouth} {contact.y - 19.0}h22a19 19 0 0 1 0 38h-22q-12 -19 0 -38Z"),
+    line(:thin, [spot(mouth + 4.0, contact.y), spot(mouth + 28.0, contact.y)]),
+    pen.arrow(contact, spot(post_left - 12.0, contact.y)),
   ])
 }
 

@@ -115,11 +115,34 @@ def check_details(drawing):
     return len(details)
 
 
+def check_rescue(found_sheet, rescue_sheet):
+    """The rescue has the same frost, melted where the water is drawn and nowhere else."""
+    whole = twigs(groups(views(found_sheet, "frost")[0], "frost")[0])
+    view = views(rescue_sheet, "standing")[0]
+    standing, melted = twigs(groups(view, "standing")[0]), twigs(groups(view, "melted")[0])
+    assert melted and sorted(standing + melted) == sorted(whole)
+
+    squares = collections.defaultdict(list)
+    for pool in re.findall(r"M([\d.]+) ([\d.]+)m-([\d.]+)", groups(view, "pool")[0].get("d")):
+        x, y, radius = (round(float(mm) * 10) for mm in pool)
+        for column in range((x - radius) // 100 - 1, (x + radius) // 100 + 2):
+            for row in range((y - radius) // 100 - 1, (y + radius) // 100 + 2):
+                squares[column, row].append(((x, y), radius))
+
+    def depth(twig):
+        near = squares[twig[0][0] // 100, twig[0][1] // 100]
+        return max((radius - distance(centre, twig) for centre, radius in near), default=-1)
+
+    assert all(depth(twig) < 1e-9 for twig in standing), "frost is standing in the water"
+    assert all(depth(twig) > 0 for twig in melted), "dry frost has melted"
+
+
 assert clash(((0, 0), (9, 9)), ((0, 9), (9, 0))) and not clash(((0, 0), (9, 9)), ((9, 9), (9, 0)))
 
 science = sheet("draw", "I did it for science")
 assert check_elevations(science) == [["eh", "h", "i", "ih", "or", "y"]]
 assert check_details(science) == 3
+check_rescue(science, sheet("rescue", "I did it for science"))
 assert check_elevations(sheet("draw", "\x01 \uffff")) == [["m"]]
 assert len(check_elevations(sheet("draw", EVERY_SOUND, "--seed", "7"))[0]) == 20
 
