@@ -1,7 +1,7 @@
 // Sheet 1, which shows the frost as the inspector found it.
 import markup
 import ./callouts
-import ./details
+import ./details { Detail }
 import ./elevation
 import ./frost { Frost }
 import ./inspector
@@ -16,15 +16,7 @@ const detail_spots = [spot(1475.0, 200.0), spot(1785.0, 200.0), spot(1475.0, 545
 
 pub fn draw(remark: Remark, frost: Frost) -> Text {
   magnified = details.choose(frost, ["A", "B", "C"])
-  view = Html.join([
-    elevation.ironwork(),
-    elevation.branches(frost, frost.twigs(), "frost"),
-    elevation.fronts(frost),
-    tongue.outline(),
-    tongue.owner(),
-    Html.join(magnified.map(detail => detail.ring())),
-    callouts.draw(remark, frost),
-  ])
+  view = annotated_elevation(remark, frost, magnified)
   notes = inspector.findings(remark, frost)
   margin = inspector.margin("INSPECTOR'S NOTES", notes, "DO NOT PULL", 566.0, 440.0)
   block = TitleBlock {
@@ -44,5 +36,17 @@ pub fn draw(remark: Remark, frost: Frost) -> Text {
     Html.join(List.filled_by(magnified.size, at => {
       pen.placed(magnified[at].view(remark, frost), detail_spots[at])
     })),
+  ])
+}
+
+pub fn annotated_elevation(remark: Remark, frost: Frost, magnified: [Detail]) -> Html {
+  Html.join([
+    elevation.ironwork(),
+    elevation.branches(frost, frost.twigs(), "frost"),
+    elevation.fronts(frost),
+    tongue.outline(),
+    tongue.owner(),
+    Html.join(magnified.map(detail => detail.ring())),
+    callouts.draw(remark, frost),
   ])
 }

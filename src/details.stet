@@ -30,7 +30,7 @@ pub fn choose(frost: Frost, letters: [Text]) -> List<Detail> {
 fn by_variety(frost: Frost) -> List<Sound> {
   grown = frost.speech.first_uses()
     .map(position => frost.speech.spoken[position].sound)
-    .filter(sound => frost.twigs().any(twig => frost.sound_of(twig) == sound))
+    .filter(sound => frost.twig_count(sound) > 0)
   grown.sorted_by(sound => grown.first_where(other => other.family == sound.family) != sound)
 }
 

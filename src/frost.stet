@@ -23,6 +23,10 @@ pub fn Frost.twigs(self) -> [Twig] { @thicket.twigs }
 
 pub fn Frost.sound_of(self, twig: Twig) -> Sound { @speech.spoken[twig.spoken].sound }
 
+pub fn Frost.twig_count(self, sound: Sound) -> Int {
+  @twigs().count(twig => @sound_of(twig) == sound)
+}
+
 // A size of crystal: its first step in millimetres, and the bare iron it needs, in a twig's units.
 data Tier { step: F64, room: Coordinate }
 

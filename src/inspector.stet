@@ -67,8 +67,7 @@ fn quoted(word: Str) -> Text { "“{unicode.truncate(word, 24)}”" }
 fn growth_notes(frost: Frost) -> List<Text> {
   all = frost.twigs()
   if all.is_empty() { return ["Nothing grew. The inspector suspects the grammar."] }
-  chief = Sound.all.max_by(sound => all.count(twig => frost.sound_of(twig) == sound))
-    else panic("there are sounds")
+  chief = Sound.all.max_by(sound => frost.twig_count(sound)) else panic("there are sounds")
   on_hinges = all.filter(twig => gate.part_at(spot_of(twig.tip))?.kind == :hinge)
   var notes: List<Text> = [
     "The frost runs to {metres(all)} m, in {all.size.with_commas()} twigs. None crosses another, "

@@ -36,7 +36,7 @@ fn entry(frost: Frost, position: Size, cell: Spot) -> Html {
   side = min(cell.y, cell.x * 0.42)
   size = (cell.y / 8.0).clamp(10.0, 15.0)
   top = max(cell.y / 2.0 - 3.2 * size, 2.0)
-  count = frost.twigs().count(twig => frost.sound_of(twig) == sound)
+  count = frost.twig_count(sound)
   left = side + 6.0
   Html.join([
     pen.box(:faint, spot(0.0, 0.0), cell),

@@ -3,6 +3,7 @@ import cli
 import io
 import system
 import ./blueprint
+import ./comparison { Exhibit }
 import ./frost
 import ./grammar { BadLine, Grammar }
 import ./muffle
@@ -10,10 +11,11 @@ import ./rescue
 
 // Draws the frost that a remark would grow, if you made it with your tongue stuck to a gatepost.
 type Command =
-  | draw(sentence: Text, Options)    // draw sheet 1, the frost as found, as SVG
+  | draw(sentence: Text, Options)  // draw sheet 1, the frost as found, as SVG
   | rescue(sentence: Text, Options)  // draw sheet 2, the rescue, as SVG
-  | say(sentence: Text)              // print how the sentence comes out, breath by breath
-  | rules                            // print the standard rules, ready to be rewritten
+  | compare(first: Text, second: Text, Options)  // draw two remarks side by side, as SVG
+  | say(sentence: Text)  // print how the sentence comes out, breath by breath
+  | rules  // print the standard rules, ready to be rewritten
 
 data Options {
   out: cli.File?,    // save the drawing here instead of printing it
@@ -56,17 +58,26 @@ fn deliver(text: Str, out: Path?) {
   io.save_or_print(out, add => add(text)) catch e { fail Failure.not_saved("{e}") }
 }
 
+fn examine(sentence: Str, rules: Grammar, seed: u64) -> Exhibit {
+  remark = muffle.hear(sentence)
+  Exhibit { remark, frost: frost.grow(remark.speech, rules, seed) }
+}
+
 fn run(command: Command) {
   match command {
     :draw(sentence, options) => {
-      remark = muffle.hear(sentence)
-      grown = frost.grow(remark.speech, load_grammar(options), options.seed)
-      deliver(blueprint.draw(remark, grown), options.out?.path())
+      found = examine(sentence, load_grammar(options), options.seed)
+      deliver(blueprint.draw(found.remark, found.frost), options.out?.path())
     }
     :rescue(sentence, options) => {
-      remark = muffle.hear(sentence)
-      grown = frost.grow(remark.speech, load_grammar(options), options.seed)
-      deliver(rescue.draw(remark, grown), options.out?.path())
+      found = examine(sentence, load_grammar(options), options.seed)
+      deliver(rescue.draw(found.remark, found.frost), options.out?.path())
+    }
+    :compare(first, second, options) => {
+      rules = load_grammar(options)
+      left = examine(first, rules, options.seed)
+      right = examine(second, rules, options.seed)
+      deliver(comparison.draw(left, right), options.out?.path())
     }
     :say(sentence) => deliver(transcript(sentence), none)
     :rules => deliver(grammar.standard_text(), none)

@@ -76,3 +76,30 @@ test "a drawing that can't be saved exits with 1" with scenarios {
     expect run_command("draw ee -o no/such/folder.svg").exit_code == 1
   })
 }
+
+test "compare shows the same frost for each remark as draw does" with scenarios {
+  with_tool(() => {
+    compared = run_command("compare 'oh no' help --seed 5").stdout
+    expect frost_in(compared)
+      == frost_in(run_command("draw 'oh no' --seed 5").stdout)
+        + frost_in(run_command("draw help --seed 5").stdout)
+    expect compared.contains(">DIFFERENT<") and compared.contains("Only on the left: oh.")
+    expect compared.contains("Only on the right: eh, h, m.")
+  })
+}
+
+test "compare finds remarks that muffle alike identical" with scenarios {
+  with_tool(() => {
+    compared = run_command("compare 'tin lid' 'Did it!'").stdout
+    expect compared.contains(">IDENTICAL<") and frost_in(compared)[0] == frost_in(compared)[1]
+  })
+}
+
+test "every sheet can be drawn when the rules grow nothing" with scenarios {
+  with_tool(() => {
+    write_file("bare", "m =")
+    result = run_command("{each("draw ''", "rescue ''", "compare '' mm")} --rules bare")
+    expect result.exit_code == 0 and result.stdout.ends_with("</svg>\n")
+    expect not result.stdout.contains("NaN") and not result.stdout.contains("\"callout\"")
+  })
+}

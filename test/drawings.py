@@ -150,3 +150,7 @@ assert len(check_elevations(sheet("draw", EVERY_SOUND, "--seed", "7"))[0]) == 20
 with open("hostile.rules", "w") as file:
     file.write("oh = F [+180 self] [+1 next] [~360 self] +91 self\nee = F [+170 F] -7 101% next\n")
 assert check_elevations(sheet("draw", "oh ee", "--rules", "hostile.rules")) == [["ee", "oh"]]
+
+compared = sheet("compare", "Ow", "Help me")
+assert check_elevations(compared) == [["ow"], ["ee", "eh", "h", "m"]]
+assert check_details(compared) == 4
