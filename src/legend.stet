@@ -34,7 +34,7 @@ pub fn draw(frost: Frost) -> Html {
 fn entry(frost: Frost, position: Size, cell: Spot) -> Html {
   sound = frost.speech.spoken[position].sound
   side = min(cell.y, cell.x * 0.42)
-  size = (cell.y / 8.0).clamp(10.0, 15.0)
+  size = min(cell.y / 8.0, cell.x / 29.0).clamp(10.0, 26.0)
   top = max(cell.y / 2.0 - 3.2 * size, 2.0)
   count = frost.twig_count(sound)
   left = side + 6.0

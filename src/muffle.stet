@@ -11,6 +11,10 @@ pub fn hear(sentence: Str) -> Remark {
   var meant = words_of(sentence)
   if meant.is_empty() { meant.push("mm") }  // Someone with nothing to say still whimpers.
   speech = Speech(meant.map(word => muffle(english.pronounce(word))))
+  for edit word in meant {
+    if word == "i" { word = "I" }
+  }
+
   Remark { sentence: unicode.words(sentence).join(" "), meant, speech }
 }
 
