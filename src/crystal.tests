@@ -30,6 +30,10 @@ test "next hands over to the following sound, and comes round to the first again
     == [(0, -50, 0), (30, -68, 0), (30, -50, 1), (41, -68, 1)]
 }
 
+test "hundreds of side branches from one joint make a fan and not a blot" {
+  expect 12 < grown("oh = {"[~360 F]".repeat(500)}").size <= 32
+}
+
 test "a branch that meets itself stops" { expect grown("oh = F +90 self").size == 3 }
 
 test "a branch that never shrinks stops soon after the iron does" {

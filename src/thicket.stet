@@ -75,14 +75,22 @@ fn Thicket.has_room_for(self, twig: Twig) -> Bool {
   true
 }
 
-// Twigs that share a joint have to be close, so only the others are held apart.
+// Twigs that share a joint have to be close, so they're held apart by their angle instead.
 fn may_adjoin(twig: Twig, older: Twig) -> Bool {
   claim if result { stays_off(twig, older) }
 
   if not twig.avoids(older) { return false }
-  if twig.root == older.root or twig.root == older.tip { return true }
+  if twig.root == older.root { return not is_narrow_fork(twig.root, twig.tip, older.tip) }
+  if twig.root == older.tip { return not is_narrow_fork(twig.root, twig.tip, older.root) }
   clearance = (twig.weight().width + older.weight().width) / 2 + gap
   not older.is_within(clearance, twig.tip) and not twig.is_within(clearance, older.tip)
+}
+
+// Whether the ways from `joint` to `a` and to `b` are less than about 11 degrees apart.
+fn is_narrow_fork(joint: Point, a: Point, b: Point) -> Bool {
+  along = (a.x - joint.x) * (b.x - joint.x) + (a.y - joint.y) * (b.y - joint.y)
+  across = (a.x - joint.x) * (b.y - joint.y) - (a.y - joint.y) * (b.x - joint.x)
+  5 * across.abs() < along
 }
 
 // Whether there's no frost within `radius` of `point`.

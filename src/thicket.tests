@@ -24,6 +24,8 @@ test "a twig that crosses, touches, doubles back or crowds is refused" {
   expect not is_taken(twig(130, 70, 130, 88))
   expect not is_taken(twig(170, 70, 170, 130))
   expect not is_taken(twig(160, 100, 160, 100))
+  expect not is_taken(twig(100, 100, 150, 109))
+  expect not is_taken(twig(160, 100, 110, 91))
 }
 
 test "twigs can grow in the corners of the grid" {
