@@ -4,6 +4,7 @@ import random { Rng }
 import ./crystal { Bud, Grower }
 import ./gate
 import ./grammar { Grammar }
+import ./muffle { hear }
 import ./plane { heading_of, point_of, spot_of, toward }
 import ./sites { Site, share_start }
 import ./sounds { Breath, Sound, Speech }
@@ -35,7 +36,7 @@ const medium = Tier { step: 9.5, room: 260 }
 const small = Tier { step: 6.0, room: 130 }
 const feather = Tier { step: 8.5, room: 60 }
 
-pub fn grow(speech: Speech, grammar: Grammar, seed: u64) -> Frost {
+pub fn grow(speech: Speech, grammar: Grammar, seed: u64) -> Frost uses nothing {
   dice = i128(seed) * (1 << 32) + i128(fnv.hash_32(speech.text()))
   var rng = random.stream(dice, 0)
   all_sites = sites.scatter(speech, edit rng)
@@ -57,6 +58,13 @@ pub fn grow(speech: Speech, grammar: Grammar, seed: u64) -> Frost {
 
   fronts = speech.breaths.map(breath => all_sites[max(sower.share_start(breath.end), 1) - 1].range)
   Frost { speech, grammar, seed, fronts, thicket: sower.grower.thicket }
+}
+
+// Sentences that muffle to the same words grow identical frost from the same seed and rules.
+pub proof fn alike_sentences_grow_alike(one: Str, other: Str, grammar: Grammar, seed: u64) {
+  claim if hear(one).speech.words == hear(other).speech.words {
+    identical(grow(hear(one).speech, grammar, seed), grow(hear(other).speech, grammar, seed))
+  }
 }
 
 // A single branch of the sound at `position`, grown on a bare post.

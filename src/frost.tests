@@ -1,4 +1,3 @@
-import ./muffle
 import ./sounds { Word }
 
 fn frost_of(sentence: Str, seed: u64 = 1) -> Frost {

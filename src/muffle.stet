@@ -8,6 +8,9 @@ import ./sounds { Sound, Speech, Word }
 pub data Remark { sentence: Text, meant: List<Text>, speech: Speech }
 
 pub fn hear(sentence: Str) -> Remark {
+  // The speech is made from its muffled words alone.
+  claim identical(result.speech, Speech(result.speech.words))
+
   var meant = words_of(sentence)
   if meant.is_empty() { meant.push("mm") }  // Someone with nothing to say still whimpers.
   speech = Speech(meant.map(word => muffle(english.pronounce(word))))

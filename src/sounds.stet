@@ -78,6 +78,7 @@ const lung_capacity = 4
 
 pub fn Speech.new(words: [Word]) -> Speech {
   require words.size > 0
+  claim result.words == words
 
   var spoken = List<Spoken>(), breaths = List<Breath>(), first = 0
   for index, word in words {
