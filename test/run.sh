@@ -1,5 +1,21 @@
 #!/bin/sh
-# Runs the built program, $PROGRAM, in an empty folder.
+# Runs each command of the built program, $PROGRAM, on about the longest argument that Linux allows.
 set -e
 
 test "$("$PROGRAM" say 'I did it for science' | head -n 1)" = 'I ih ih hor hiyeh'
+
+speech=$(yes 'I did it for science, and I regret nothing.' | head -n 2900 | tr '\n' ' ')
+word=$(yes 'ab' | head -n 64000 | tr -d '\n')
+"$PROGRAM" rules > standard.rules
+
+for sentence in "$speech" "$word"; do
+  "$PROGRAM" say "$sentence" > said
+  grep -q 'breath 1:' said
+  "$PROGRAM" draw "$sentence" --rules standard.rules -o draw.svg
+  "$PROGRAM" rescue "$sentence" -o rescue.svg
+  "$PROGRAM" compare "$sentence" "$speech" -o compare.svg
+  for sheet in draw.svg rescue.svg compare.svg; do
+    test "$(tail -n 1 $sheet)" = '</svg>'
+    rm $sheet
+  done
+done
