@@ -8,6 +8,18 @@
 1. Sentences that muffle alike grow identical frost from the same seed, on every sheet.
 2. Branches never cross, whatever rules I write.
 3. Every callout names the sound that really grew the branch it points at.
-4. Whatever I say, even a lone whimper, grows frost on the post, the hinges and the bars.
+4. With the standard rules, whatever I say, even a lone whimper, grows frost on the post, the hinges and the bars.
 5. The legend shows the rules that really grew the frost.
 6. The rescue melts the frost in the water's channel and no other, and the channel reaches the tongue.
+
+## Other rules that a user would notice
+- T, d, n and l are lost. A hiss becomes "h", unless it comes after the word's last vowel, where it's lost. B and p become "m", k becomes "g" and r becomes "w". Two vowels that meet get a "y" or a "w" between them.
+- Pronunciation is guessed from English spelling. Case and accents are ignored, and digits are read one at a time.
+- A word with no surviving sound, or in another alphabet, is the grunt "uh". A sentence with no words is the whimper "m".
+- A hyphen in muffled text parts two sounds that would read as one: "a-h" isn't "ah".
+- A breath is as many whole words as fit in four sounds, or one longer word. More breaths cover more of the gate.
+- The gate has only so much room, so in a very long speech some breaths leave no mark, and the inspector says how many. Long text is cut short with an ellipsis, but the frost grows from all of it.
+- A branch stops at other frost, the tongue, the ground or a little past the iron. It also stops at a step under 0.9 mm, or a fork narrower than about 11 degrees.
+- A rewritten rule may be empty. Its sound then grows nothing and gets no callout.
+- The legend lists only the sounds that were spoken.
+- `--out` may replace any file but the one given to `--rules`.
