@@ -75,11 +75,20 @@ proof fn heights_differ(
   claim if 0 < s <= d and 0 <= t <= d { not meet_at(twig, older, s, t, d) }
 
   if 0 < s <= d and 0 <= t <= d and meet_at(twig, older, s, t, d) {
+    // If the points were the same, their heights would be.
     prove (d - s) * height(twig.root, x, y) + s * height(twig.tip, x, y)
       == (d - t) * height(older.root, x, y) + t * height(older.tip, x, y)
+
+    // But the root is at least as high as `top`,
     mul_monotonic(top, height(twig.root, x, y), d - s)
+
+    // the tip is higher and has some share in the blend,
     mul_monotonic(top + 1, height(twig.tip, x, y), s)
+
+    // and `top` bounds the older twig's root
     mul_monotonic(height(older.root, x, y), top, d - t)
+
+    // and its tip.
     mul_monotonic(height(older.tip, x, y), top, t)
   }
 }
