@@ -1,9 +1,5 @@
 # Notes
 
-## Open questions
-- Does punctuation change how a sentence muffles? The spec doesn't say. Here it doesn't, so "I did it, for science!" grows the same frost as "i did it for science".
-- The spec allows sound as WAV, but asks for nothing to be heard. The program makes SVG and text only.
-
 ## Rules that must always hold
 1. Sentences that muffle alike grow identical frost from the same seed, on every sheet.
 2. Branches never cross, whatever rules I write.
@@ -15,6 +11,7 @@
 ## Other rules that a user would notice
 - T, d, n and l are lost. A hiss becomes "h", unless it comes after the word's last vowel, where it's lost. B and p become "m", k becomes "g" and r becomes "w". Two vowels that meet get a "y" or a "w" between them.
 - Pronunciation is guessed from English spelling. Case and accents are ignored, and digits are read one at a time.
+- Punctuation between words doesn't change the muffling or the breaths, so "I did it, for science!" grows the same frost as "i did it for science".
 - A word with no surviving sound, or in another alphabet, is the grunt "uh". A sentence with no words is the whimper "m".
 - A hyphen in muffled text parts two sounds that would read as one: "a-h" isn't "ah".
 - A breath is as many whole words as fit in four sounds, or one longer word. More breaths cover more of the gate.
@@ -23,3 +20,4 @@
 - A rewritten rule may be empty. Its sound then grows nothing and gets no callout.
 - The legend lists only the sounds that were spoken.
 - `--out` may replace any file but the one given to `--rules`.
+- The program makes SVG and text only. No sound file is asked for.
