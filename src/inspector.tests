@@ -18,3 +18,12 @@ expect notes_on("mm").contains("The most prolific sound is “m”. Hexagonal")
 expect not notes_on("no no").contains("made to serve")
 expect notes_on("mm", "m =").contains("Nothing grew.")
 expect notes_on("hello mmm", "m =").contains("1 breath left no mark")
+
+fn ambiguity_in(sentence: Str) -> Text? { ambiguity(muffle.hear(sentence)) }
+
+test "two words that came out the same are quoted as they were typed" {
+  expect ambiguity_in("Its, it's") is some(note) and note.contains("both “Its” and “it's”.")
+  expect ambiguity_in("'Don't,' 'No!'") is some(note) and note.contains("both “Don't” and “No”.")
+}
+
+expect ambiguity_in("No, no") is none

@@ -44,6 +44,13 @@ test "draw prints a sheet, or saves the same one" with scenarios {
   })
 }
 
+test "callouts quote He'll, and not hell" with scenarios {
+  with_tool(() => {
+    printed = run_command(`draw "He'll be sorry"`).stdout
+    expect printed.contains(">“He&#39;ll”<") and not printed.contains("“hell”")
+  })
+}
+
 test "the frost that's drawn depends only on the sounds, the seed and the rules" with scenarios {
   with_tool(() => {
     write_file("mine", "ih = F F [+90 50% self]")

@@ -16,6 +16,7 @@ test "sounds that need a tongue are lost, so different words muffle alike" {
 
 expect muffled("Yes, aaaaah, I'm going") == "yeh ah im gohwihng"
 expect hear("i SAID, help").meant == ["I", "said", "help"]
+expect hear("I'll ask Zoë").meant == ["I'll", "ask", "Zoë"]
 expect muffled("42") == muffled("four two")
 
 test "whimpers and words with nothing to pronounce still make a sound" {
