@@ -1,6 +1,7 @@
 import ./frost { grow }
 import ./grammar { Grammar }
 import ./muffle
+import ./typing { Apostrophe, Keystroke, TypedWord }
 
 fn notes_on(sentence: Str, rules: Str = "") -> Text {
   remark = muffle.hear(sentence)
@@ -27,3 +28,26 @@ test "two words that came out the same are quoted as they were typed" {
 }
 
 expect ambiguity_in("No, no") is none
+
+fn other_case(keystroke: Keystroke) -> Keystroke {
+  Keystroke { ..keystroke, is_fancy: not keystroke.is_fancy }
+}
+
+test "case, accents and the apostrophe's shape don't make another word" (
+  word: TypedWord,
+  shape: Apostrophe,
+) {
+  retyped = TypedWord {
+    first: other_case(word.first),
+    rest: word.rest.map(((joint, keystroke)) => {
+      (if joint is :apostrophe(_) { :apostrophe(shape) } else { joint }, other_case(keystroke))
+    }),
+  }
+
+  expect ambiguity_in("{word.text()}, '{retyped.text()}'") is none
+}
+
+test "an apostrophe makes another word" (first: Keystroke, shape: Apostrophe) {
+  (one, other) = ("{first.text()}m", "{first.text()}{shape.text}m")
+  expect ambiguity_in("{one} {other}") is some(note) and note.contains("“{one}” and “{other}”")
+}

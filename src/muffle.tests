@@ -1,3 +1,5 @@
+import ./typing { Sentence, typed }
+
 fn muffled(sentence: Str) -> Text { hear(sentence).speech.text() }
 
 expect muffled("I did it for science") == "I ih ih hor hiyeh"
@@ -29,4 +31,8 @@ test "any text can be heard, word for word" (sentence: Text) {
   remark = hear(sentence)
   expect remark.meant.size == remark.speech.words.size
   expect remark.speech.spoken.size > 0
+}
+
+test "the words that were meant are exactly those that were typed" (sentence: Sentence) {
+  expect hear(typed(sentence)).meant == sentence.map(placed => placed.word.text())
 }

@@ -1,0 +1,58 @@
+#!/usr/bin/env python3
+"""Checks that whatever a finished sheet puts in quotation marks was really typed, or really heard."""
+import os
+import random
+import re
+import subprocess
+import xml.etree.ElementTree as xml
+
+SVG = "{http://www.w3.org/2000/svg}"
+
+# What's typed, and how a callout quotes it.
+QUOTED = {word: word for word in [
+    "He'll", "I’ll", "don't", "SHE'D", "you'd've", "We‘re", "o'clock", "It's", "its", "Tim", "i",
+    "Zoë", "Chloe\u0308", "Straße", "Hawaiʻi", "Мороз", "नमस्ते", "No",
+]} | {"7": "seven", "Shouldn't've": "Shouldn't…"}
+AROUND = ["{}", "{},", "'{}'", "‘{}!’", "({})", '"{}?"', "{}…"]
+
+
+def run(*arguments):
+    return subprocess.run([os.environ["PROGRAM"], *arguments], check=True, capture_output=True).stdout
+
+
+def quotes(element):
+    return set(re.findall("“(.*?)”", " ".join(text.text or "" for text in element.iter(SVG + "text"))))
+
+
+def check_sheet(command, *word_lists):
+    sentences = [" ".join(dice.choice(AROUND).format(word) for word in words) for words in word_lists]
+    drawing = xml.fromstring(run(command, *sentences))
+    typed = {word for words in word_lists for word in words}
+    heard = {word: run("say", word).decode().splitlines()[0] for word in typed}
+
+    # A callout has to quote a word that has its sound.
+    sounds = set()
+    for callout in drawing.iterfind(f".//{SVG}g[@class='callout']"):
+        sound = callout.find("*[@class='bold']").text
+        (quote,) = quotes(callout)
+        assert quote in {QUOTED[word] for word in typed if sound in heard[word].lower()}, \
+            f"the callout for {sound} quotes “{quote}”, but the sheet is of {sentences}"
+        sounds.add(sound)
+    assert sounds or command == "rescue"
+
+    as_meant = set(sentences) | typed | {QUOTED[word] for word in typed}
+    as_heard = sounds | {piece for text in heard.values() for piece in text.split()}
+    as_heard |= {" ".join(heard[word] for word in words) for words in word_lists}
+    strays = quotes(drawing) - as_meant - as_heard
+    assert not strays, f"{command} quotes {strays}, but the sheet is of {sentences}"
+
+
+dice = random.Random(1)
+everything = list(QUOTED)
+dice.shuffle(everything)
+for at in range(0, len(everything), 4):
+    some = everything[at:at + 4]
+    check_sheet("draw", some)
+    check_sheet("rescue", some)
+    check_sheet("compare", some[:2], some[2:])
+check_sheet("draw", ["It's", "its"])
