@@ -1,18 +1,21 @@
 # Notes
 
 ## Rules that must always hold
-1. Sentences that muffle alike grow identical frost from the same seed, on every sheet.
+1. Sentences that muffle alike grow identical frost from the same seed, on every sheet, however they were typed.
 2. Branches never cross, whatever rules I write.
 3. Every callout names the sound that really grew the branch it points at.
 4. With the standard rules, whatever I say, even a lone whimper, grows frost on the post, the hinges and the bars.
 5. The legend shows the rules that really grew the frost.
 6. The rescue melts the frost in the water's channel and no other, and the channel reaches the tongue.
+7. Every word that a sheet quotes as meant is one that I typed, as I typed it, apart from digits, words cut short and the whimper of an empty remark.
 
 ## Other rules that a user would notice
 - T, d, n and l are lost. A hiss becomes "h", unless it comes after the word's last vowel, where it's lost. B and p become "m", k becomes "g" and r becomes "w". Two vowels that meet get a "y" or a "w" between them.
 - Pronunciation is guessed from English spelling. Case and accents are ignored, and digits are read one at a time.
 - Punctuation between words doesn't change the muffling or the breaths, so "I did it, for science!" grows the same frost as "i did it for science".
-- A word with no surviving sound, or in another alphabet, is the grunt "uh". A sentence with no words is the whimper "m".
+- A quoted word keeps its capitals, its accents and any apostrophe between its letters, but not the punctuation around it. The apostrophes are ' ’ ‘ ʼ ʻ ′ and ＇. Any other punctuation ends a word, and so does a digit, which is quoted by its name: "well-fed" is “well” and “fed”, and "R2" is “R” and “two”.
+- For the inspector's note on two words that came out the same, words that differ only in case, accents or the shape of the apostrophe are one word. "No, no" gets no note, and "Its, it's" gets one.
+- A word with no surviving sound, or in another alphabet, is the grunt "uh". Vowel signs, as in Hindi or Thai, break it into several grunts, but it's quoted whole. A sentence with no words is the whimper "m".
 - A hyphen in muffled text parts two sounds that would read as one: "a-h" isn't "ah".
 - A breath is as many whole words as fit in four sounds, or one longer word. More breaths cover more of the gate.
 - The gate has only so much room, so in a very long speech some breaths leave no mark, and the inspector says how many. Long text is cut short with an ellipsis, but the frost grows from all of it.

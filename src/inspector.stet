@@ -9,6 +9,7 @@ import ./pen { label }
 import ./plane { distance, spot, spot_of }
 import ./sounds { Family, Sound, spell }
 import ./twigs { Twig }
+import ./wording
 
 table opinion_of(family: Family) -> Str {
   :long_vowel  => "Ferns of this length suggest that the subject expected sympathy."
@@ -49,13 +50,14 @@ pub fn findings(remark: Remark, frost: Frost) -> List<Text> {
 
 // Notes the first two different words that came out the same.
 fn ambiguity(remark: Remark) -> Text? {
-  var first_meanings = Map<Text, Text>()
+  keys = remark.meant.map(typed => wording.key(typed))
+  var first_sources = Map<Text, Size>()
   for index, word in remark.speech.words {
-    meant = remark.meant[index]
-    earlier = first_meanings.get_or_insert(spell(word), meant)
-    if earlier != meant {
-      return "{quoted(spell(word))} is made to serve for both {quoted(earlier)} and "
-        + "{quoted(meant)}. The inspector has given the benefit of the doubt."
+    source = remark.sources[index]
+    earlier = first_sources.get_or_insert(spell(word), source)
+    if keys[earlier] != keys[source] {
+      return "{quoted(spell(word))} is made to serve for both {quoted(remark.meant[earlier])} and "
+        + "{quoted(remark.meant[source])}. The inspector has given the benefit of the doubt."
     }
   }
 

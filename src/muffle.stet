@@ -1,42 +1,36 @@
 // What becomes of a sentence when the tongue is otherwise engaged.
-import text_search
 import unicode
 import ./english { Phone }
 import ./sounds { Sound, Speech, Word }
+import ./wording
 
-// `meant` has the word that was attempted for each word of `speech`.
-pub data Remark { sentence: Text, meant: List<Text>, speech: Speech }
+// `meant` has the words as they were typed. For each word of `speech`, `sources` has the position
+// in `meant` of the word that it came from.
+pub data Remark { sentence: Text, meant: List<Text>, sources: List<Size>, speech: Speech }
 
 pub fn hear(sentence: Str) -> Remark {
   // The speech is made from its muffled words alone.
   claim identical(result.speech, Speech(result.speech.words))
 
-  var meant = words_of(sentence)
-  if meant.is_empty() { meant.push("mm") }  // Someone with nothing to say still whimpers.
-  speech = Speech(meant.map(word => muffle(english.pronounce(word))))
-  for edit word in meant {
-    if word == "i" { word = "I" }
-  }
+  var words = wording.words_of(sentence)
 
-  Remark { sentence: unicode.words(sentence).join(" "), meant, speech }
-}
+  // With nothing to say, one still whimpers.
+  if words.is_empty() { words = wording.words_of("mm") }
 
-const digit_names = ["zero", "one", "two", "three", "four", "five", "six", "seven", "eight", "nine"]
-
-// Returns the words in lower case, without accents or apostrophes. Each digit is a word.
-fn words_of(sentence: Str) -> List<Text> {
-  var spaced = ""
-  for char in text_search.fold(sentence).chars {
-    if char.to_digit(10) is some(digit) {
-      spaced.add(" {digit_names[digit]} ")
-    } else if char is '\'' | '’' | 'ʼ' {
-      continue
-    } else {
-      spaced.push_char(if unicode.is_letter(char) { char } else { ' ' })
+  var muffled = List<Word>(), sources = List<Size>()
+  for source, word in words {
+    for part in word.parts {
+      muffled.push(muffle(english.pronounce(part)))
+      sources.push(source)
     }
   }
 
-  spaced.words().map(word => copy word)
+  Remark {
+    sentence: unicode.words(sentence).join(" "),
+    meant: words.map(word => word.typed),
+    sources,
+    speech: Speech(muffled),
+  }
 }
 
 // A word that loses all its sounds comes out as a grunt.

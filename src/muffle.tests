@@ -17,8 +17,10 @@ test "sounds that need a tongue are lost, so different words muffle alike" {
 }
 
 expect muffled("Yes, aaaaah, I'm going") == "yeh ah im gohwihng"
-expect hear("i SAID, help").meant == ["I", "said", "help"]
+expect hear("i SAID, help").meant == ["i", "SAID", "help"]
 expect hear("I'll ask Zoë").meant == ["I'll", "ask", "Zoë"]
+expect hear("'4th' R2").meant == ["four", "th", "R", "two"]
+expect hear("'…'").meant == ["mm"]
 expect muffled("42") == muffled("four two")
 
 test "whimpers and words with nothing to pronounce still make a sound" {
@@ -29,10 +31,24 @@ test "whimpers and words with nothing to pronounce still make a sound" {
 
 test "any text can be heard, word for word" (sentence: Text) {
   remark = hear(sentence)
-  expect remark.meant.size == remark.speech.words.size
+  expect remark.sources.size == remark.speech.words.size
+  expect remark.sources.is_sorted() and Set.of(remark.sources).size == remark.meant.size
   expect remark.speech.spoken.size > 0
 }
 
 test "the words that were meant are exactly those that were typed" (sentence: Sentence) {
   expect hear(typed(sentence)).meant == sentence.map(placed => placed.word.text())
+}
+
+test "each muffled word is traced to the typed word that makes that sound" (sentence: Sentence) {
+  remark = hear(typed(sentence))
+  for index, word in remark.speech.words {
+    expect hear(remark.meant[remark.sources[index]]).speech.words.has(word)
+  }
+}
+
+test "a word that's heard as several grunts is still meant whole" {
+  remark = hear("नमस्ते Tim")
+  expect remark.speech.text() == "uh uh ihm"
+  expect remark.meant == ["नमस्ते", "Tim"] and remark.sources == [0, 0, 1]
 }
