@@ -11,6 +11,30 @@ test "say prints the muffled sentence and its breaths" with scenarios {
   })
 }
 
+test "say doesn't take a contraction for another word" with scenarios {
+  (sentence, stdout) = each(
+    ("He'll be sorry", "hee mee ho-wee\n  breath 1: hee mee\n  breath 2: ho-wee\n"),
+    ("I'll live, I'm not ill", "I ih im o ih\n  breath 1: I ih im\n  breath 2: o ih\n"),
+    ("Well, we’ll see", "weh wee hee\n  breath 1: weh wee\n  breath 2: hee\n"),
+    ("SHE'D say I'd licked it", "hee hay I ihg ih\n  breath 1: hee hay\n  breath 2: I ihg ih\n"),
+    (
+      "You're late, they're cold, we're stuck",
+      "yor ay hehyuh goh weeyuh huhg\n  breath 1: yor ay\n  breath 2: hehyuh\n  breath 3: goh\n  breath 4: weeyuh\n  breath 5: huhg\n",
+    ),
+    (
+      "'Who's there?' What's that? You'd've gone",
+      "hoo hehyuh wo ha yoo goh\n  breath 1: hoo\n  breath 2: hehyuh\n  breath 3: wo ha\n  breath 4: yoo goh\n",
+    ),
+    (
+      "hell shell were id, don't, can't, o'clock",
+      "heh heh wer ih oh ga ogog\n  breath 1: heh heh\n  breath 2: wer ih oh\n  breath 3: ga\n  breath 4: ogog\n",
+    ),
+  )
+  with_tool(() => {
+    expect run_command("say \"{sentence}\"") == CommandResult { stdout }
+  })
+}
+
 test "a wrong command line exits with 2" with scenarios {
   with_tool(() => {
     expect run_command("say").exit_code == 2
