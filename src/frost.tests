@@ -12,6 +12,10 @@ test "sentences that muffle alike grow identical frost from the same seed" {
   expect frost_of("I did it for science").twigs() == frost_of("Eye lit, in for SCIENCE!").twigs()
 }
 
+test "a contraction grows the frost of the word that it muffles as" {
+  expect frost_of("He’ll say you're Zoë's").twigs() == frost_of("he say your zoe").twigs()
+}
+
 test "another seed or another sound grows other frost" {
   expect frost_of("oh", 1).twigs() != frost_of("oh", 2).twigs()
   expect frost_of("oh").twigs() != frost_of("ow").twigs()

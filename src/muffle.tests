@@ -1,4 +1,5 @@
-import ./typing { Sentence, typed }
+import text_search
+import ./typing { Apostrophe, Ending, Sentence, TypedWord, typed }
 
 fn muffled(sentence: Str) -> Text { hear(sentence).speech.text() }
 
@@ -52,3 +53,33 @@ test "a word that's heard as several grunts is still meant whole" {
   expect remark.speech.text() == "uh uh ihm"
   expect remark.meant == ["नमस्ते", "Tim"] and remark.sources == [0, 0, 1]
 }
+
+fn expect_silent(word: Str, endings: [Ending]) {
+  contraction = word + endings.map(ending => ending.text()).join("")
+  expect hear("Oh, '{contraction}' too").speech == hear("Oh, '{word}' too").speech
+  expect hear(contraction).speech == hear(word).speech
+}
+
+test "any word muffles the same with 'll, 'd, 've or 's" (word: TypedWord, endings: List<Ending>) {
+  expect_silent(word.text(), endings)
+}
+
+test "irregular words and numbers muffle the same with those endings" (endings: List<Ending>) {
+  for word in ["I", "who", "What", "there", "shouldn't", "we're", "80", "MP3"] {
+    expect_silent(word, endings)
+  }
+}
+
+test "you're, they're and we're muffle as your, there and weer" {
+  (pronoun, alike) = each(("you", "your"), ("They", "there"), ("WE", "weer"))
+  expect muffled("'{pronoun}{each(Apostrophe.all).text}{each("re", "RE")}'") == muffled(alike)
+}
+
+test "no other apostrophe makes a difference" (word: TypedWord, shape: Apostrophe) {
+  for ending in ["m", "t", "re", "l", "all", "clock", "st", "dn", "very"] {
+    text = "{word.text()}{shape.text}{ending}"
+    expect muffled(text) == muffled(text_search.fold(text).replace("'", ""))
+  }
+}
+
+expect muffled("'s 'd, 'll-'ve") == muffled("s d ll ve")

@@ -82,3 +82,10 @@ pub fn typed(sentence: Sentence) -> Text {
     })
     .join("")
 }
+
+pub data Ending { shape: Apostrophe, letters: EndingLetters, is_capital: Bool }
+pub type EndingLetters = ll | d | ve | s
+
+pub fn Ending.text(self) -> Text {
+  @shape.text + if @is_capital { @letters.name.upper_ascii() } else { copy @letters.name }
+}
