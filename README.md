@@ -12,6 +12,11 @@ Build it with `stet build -o frost`, and then:
 
 Open the sheets in a browser. Without `-o`, the SVG is printed. The seed is 1 unless you give one, so use the same seed and rules for both sheets. The exit code is 2 for a wrong command line or rules file, and 1 if the drawing can't be saved.
 
+## How words are heard and quoted
+The endings 'll, 'd, 've and 's leave no sound, so "he'll" muffles as "he" and "you'd've" as "you". "You're" muffles as "your", "they're" as "there" and "we're" as "weer". Beyond this, pronunciation is a guess from spelling.
+
+A sheet quotes the words that you meant as you typed them: “He'll”, “don't”, “Zoë”. A digit is quoted by its name, and a long word is cut short.
+
 ## Rewriting the rules
 `./frost rules` prints the standard rules and explains their notation. A file of your own needs only the sounds that you change:
 
@@ -27,7 +32,8 @@ A sheet takes well under a second. A rule with hundreds of side branches can tak
 - The rescue melts exactly the twigs that its test finds to be in the water, and leaves the others. That test's geometry is only tested.
 
 ## What's only tested
-- The phonetics, the reading of rules, and that the legend shows the rules in use.
+- The phonetics, including the contractions, the reading of rules, and that the legend shows the rules in use.
+- Words are quoted as they were typed. test/quotes.py checks everything that finished sheets put in quotation marks.
 - With the standard rules, any lone sound frosts the post, the hinges and the bars, and a sound that's spoken once in a long speech still grows a branch.
 - The channel runs unbroken from the jug to the ground, and under all of the stuck tongue.
 - test/drawings.py reads finished sheets with geometry of its own, and checks the crossings, the callouts, the details and the melt.

@@ -163,6 +163,21 @@ const respellings = Map.of_pairs([
   ("never", "nevver"),
 ])
 
+// A bare apostrophe is here so that it doesn't hide an ending before it.
+const silent_endings = ["'ll", "'d", "'ve", "'s", "'"]
+const sound_alikes = Map.of_pairs([("you're", "your"), ("they're", "there"), ("we're", "weer")])
+
+// Returns the word to pronounce in place of `word`, which is in lower case with straight
+// apostrophes. The result has no apostrophes, and is empty if `word` is nothing but silent endings.
+pub fn uncontracted(word: Str) -> Text {
+  var stem = word
+  while silent_endings.first_where(ending => stem.ends_with(ending)) is some(ending) {
+    stem = stem.trim_suffix(ending)
+  }
+
+  (sound_alikes.get(stem) else stem).replace("'", "")
+}
+
 const readings: List<Reading> = expand_rows()
 
 fn expand_rows() -> List<Reading> {

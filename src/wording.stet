@@ -1,9 +1,10 @@
 // Finds the words in a sentence, as they were typed.
 import text_search
 import unicode
+import ./english
 
-// `typed` is for quoting, and `parts` are for pronouncing. They're in lower case, without accents.
-// A word has several parts only if something in it breaks the voice, as a Hindi vowel sign does.
+// `typed` is for quoting. `parts` are for pronouncing, so they have no capitals, accents or silent
+// endings. There are several only if something breaks the word up, as a Hindi vowel sign does.
 pub data TypedWord { typed: Text, parts: List<Text> }
 
 type Role =
@@ -31,33 +32,38 @@ fn role_of(char: Char) -> Role {
 
 // Leaves off the punctuation around each word. Each digit is a word, and is given by its name.
 pub fn words_of(sentence: Str) -> List<TypedWord> {
-  var words = List<TypedWord>(), start: Size? = none, end = 0
+  var words = List<TypedWord>(), start: Size? = none, end = 0, digit_end: Size? = none
 
   // The added space ends the last word.
   for (at, char) in unicode.char_indices("{sentence} ") {
     role = role_of(char)
+    next = at + char.utf8_size()
     match role {
       :letter => {
         start = start else at
-        end = at + char.utf8_size()
+        end = next
       }
-      :mark => if end == at { end = at + char.utf8_size() }
+      :mark => if end == at { end = next }
       :joiner => {}
-      :digit(_) | :gap => if start.take() is some(first) {
-        typed = sentence[first..end]
-        words.push(TypedWord { typed, parts: parts_of(typed) })
+      :digit(_) | :gap => {
+        if start.take() is some(first) {
+          // An apostrophe after a digit opens no quotation, so in "80's" it begins an ending.
+          parts = parts_of(sentence[(digit_end else first)..end])
+          if not parts.is_empty() { words.push(TypedWord { typed: sentence[first..end], parts }) }
+        }
+
+        digit_end = if role is :digit(_) { next } else { none }
       }
     }
 
     if role is :digit(name) { words.push(TypedWord { typed: name, parts: [name] }) }
   }
 
-  words.retain(word => not word.parts.is_empty())
   words
 }
 
 fn parts_of(typed: Str) -> List<Text> {
-  letters = text_search.fold(typed).replace("'", "")
+  letters = english.uncontracted(text_search.fold(typed))
   unicode
     .split_where(letters, char => not unicode.is_letter(char))
     .filter(part => not part.is_empty())
