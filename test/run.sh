@@ -6,9 +6,11 @@ test "$("$PROGRAM" say 'I did it for science' | head -n 1)" = 'I ih ih hor hiyeh
 
 speech=$(yes 'I did it for science, and I regret nothing.' | head -n 2900 | tr '\n' ' ')
 word=$(yes 'ab' | head -n 64000 | tr -d '\n')
+# One word that's heard as 16,000 grunts, all of which quote it, and then 16,000 silent endings.
+broken=$({ yes 'का' | head -n 16000; yes "'s" | head -n 16000; } | tr -d '\n')
 "$PROGRAM" rules > standard.rules
 
-for sentence in "$speech" "$word"; do
+for sentence in "$speech" "$word" "$broken"; do
   "$PROGRAM" say "$sentence" > said
   grep -q 'breath 1:' said
   "$PROGRAM" draw "$sentence" --rules standard.rules -o draw.svg
