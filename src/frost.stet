@@ -62,8 +62,10 @@ pub fn grow(speech: Speech, grammar: Grammar, seed: u64) -> Frost uses nothing {
 
 // Sentences that muffle to the same words grow identical frost from the same seed and rules.
 pub proof fn alike_sentences_grow_alike(one: Str, other: Str, grammar: Grammar, seed: u64) {
-  claim if hear(one).speech.words == hear(other).speech.words {
-    identical(grow(hear(one).speech, grammar, seed), grow(hear(other).speech, grammar, seed))
+  claim if hear(one) returns first and hear(other) returns second {
+    if first.speech.words == second.speech.words {
+      identical(grow(first.speech, grammar, seed), grow(second.speech, grammar, seed))
+    }
   }
 }
 
