@@ -14,7 +14,7 @@
 
 ## Other rules that a user would notice
 - T, d, n and l are lost. A hiss becomes "h", unless it comes after the word's last vowel, where it's lost. B and p become "m", k becomes "g" and r becomes "w". Two vowels that meet get a "y" or a "w" between them.
-- Case and accents don't change how a word is pronounced, nor does an apostrophe outside the contractions that README.md lists, and digits are read one at a time.
+- Case and accents don't change how a word is pronounced. Nor does an apostrophe, outside the contractions that README.md lists. Digits are read one at a time.
 - Punctuation between words doesn't change the muffling or the breaths, so "I did it, for science!" grows the same frost as "i did it for science".
 - A quoted word keeps its capitals, its accents and any apostrophe between its letters, but not the punctuation around it. The apostrophes are ' ’ ‘ ʼ ʻ ′ and ＇. Any other punctuation ends a word, and so does a digit, which is quoted by its name: "well-fed" is “well” and “fed”, and "R2" is “R” and “two”.
 - For the inspector's note on two words that came out the same, words that differ only in case, accents or the shape of the apostrophe are one word. "No, no" gets no note, and "Its, it's" gets one.
