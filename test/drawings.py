@@ -1,43 +1,11 @@
 #!/usr/bin/env python3
 """Reads the built program's drawings as a stranger would, and checks what's really on the paper."""
 import collections
-import math
-import os
 import re
-import subprocess
-import xml.etree.ElementTree as xml
 
-SVG = "{http://www.w3.org/2000/svg}"
+from paper import distance, groups, sheet, twigs, views
+
 EVERY_SOUND = "See, they buy no new far corner cow; it gets that hot, young ugly mum, wow"
-
-
-def sheet(*arguments):
-    printed = subprocess.run([os.environ["PROGRAM"], *arguments], check=True, capture_output=True)
-    return xml.fromstring(printed.stdout)
-
-
-def groups(parent, name):
-    return [child for child in parent if child.get("class") == name]
-
-
-def views(drawing, name):
-    """The elements that directly hold a group of this name."""
-    return [view for view in drawing.iter(SVG + "g") if groups(view, name)]
-
-
-def twigs(layer):
-    """Each twig in a layer of frost, as (root, tip, sound), in tenths of a millimetre."""
-    found = []
-    for group in layer:
-        sound = group.get("class").removeprefix("sound-")
-        for path in group:
-            for command, x, y in re.findall(r"([Ml])(-?\d+) (-?\d+)", path.get("d")):
-                if command == "M":
-                    at = (int(x), int(y))
-                else:
-                    root, at = at, (at[0] + int(x), at[1] + int(y))
-                    found.append((root, at, sound))
-    return found
 
 
 def turn(a, b, c):
@@ -69,13 +37,6 @@ def check_nothing_crosses(found):
 
     # Two branches could also cross at a joint, but only if both ran into it.
     assert len({tip for _, tip, _ in found}) == len(found), "two branches run into one joint"
-
-
-def distance(point, twig):
-    (x1, y1), (x2, y2), _ = twig
-    dx, dy = x2 - x1, y2 - y1
-    along = min(1, max(0, ((point[0] - x1) * dx + (point[1] - y1) * dy) / (dx * dx + dy * dy)))
-    return math.dist(point, (x1 + along * dx, y1 + along * dy))
 
 
 def check_callout(callout, found, to_gate=lambda x, y: (x, y)):
