@@ -1,9 +1,12 @@
 #!/usr/bin/env python3
 """Reads the built program's drawings as a stranger would, and checks what's really on the paper."""
 import collections
+import functools
+import math
 import re
 
-from paper import distance, groups, sheet, twigs, views
+import cases
+from paper import centre, distance, groups, numbers, sheet, twigs, views
 
 EVERY_SOUND = "See, they buy no new far corner cow; it gets that hot, young ugly mum, wow"
 
@@ -19,12 +22,16 @@ def is_inside(point, a, b):
 def clash(one, other):
     """Whether two twigs have anything in common but an end."""
     a, b, c, d = one[0], one[1], other[0], other[1]
-    if turn(a, b, c) * turn(a, b, d) < 0 and turn(c, d, a) * turn(c, d, b) < 0:
+    sides = turn(a, b, c) * turn(a, b, d)
+    if sides > 0:
+        return False
+    if sides < 0 and turn(c, d, a) * turn(c, d, b) < 0:
         return True
     return ({a, b} == {c, d} or is_inside(a, c, d) or is_inside(b, c, d)
             or is_inside(c, a, b) or is_inside(d, a, b))
 
 
+@functools.lru_cache(2)  # The same frost is often on two sheets.
 def check_nothing_crosses(found):
     squares = collections.defaultdict(list)
     for twig in found:
@@ -41,9 +48,12 @@ def check_nothing_crosses(found):
 
 def check_callout(callout, found, to_gate=lambda x, y: (x, y)):
     """Returns the sound that the callout names, which has to be that of the twig under its dot."""
-    dot = groups(callout, "solid")[0]
-    point = [mm * 10 for mm in to_gate(float(dot.get("cx")), float(dot.get("cy")))]
-    nearest = min(found, key=lambda twig: distance(point, twig))
+    dot, balloon = centre(groups(callout, "solid")[0]), centre(groups(callout, "blank")[1])
+    assert numbers(groups(callout, "medium")[0].get("d")) == [*balloon, *dot], "a leader is astray"
+    point = [mm * 10 for mm in to_gate(*dot)]
+    near = [twig for twig in found if math.dist(point, twig[0]) < 200]
+    assert near, "a callout points at bare iron"
+    nearest = min(near, key=lambda twig: distance(point, twig))
     name = groups(callout, "bold")[0].text
     assert distance(point, nearest) < 1, f"the callout for {name} points at nothing"
     assert nearest[2] == name, f"the callout for {name} points at a branch of {nearest[2]}"
@@ -68,7 +78,7 @@ def check_details(drawing):
     details = [view for view in views(drawing, "callout") if view.find("*[@clip-path]") is not None]
     for view in details:
         scene = views(view, "own")[0]
-        left, top, scale = map(float, re.findall(r"-?[\d.]+", scene.get("transform")))
+        left, top, scale = numbers(scene.get("transform"))
         found = twigs(groups(scene, "own")[0]) + twigs(groups(scene, "dim")[0])
         assert whole.issuperset(found), "a detail shows frost that isn't on the gate"
         check_callout(groups(view, "callout")[0], found,
@@ -77,11 +87,14 @@ def check_details(drawing):
 
 
 def check_rescue(found_sheet, rescue_sheet):
-    """The rescue has the same frost, melted where the water is drawn and nowhere else."""
+    """The rescue has the same frost, melted where the water is drawn and nowhere else.
+
+    Returns how many twigs melted.
+    """
     whole = twigs(groups(views(found_sheet, "frost")[0], "frost")[0])
     view = views(rescue_sheet, "standing")[0]
     standing, melted = twigs(groups(view, "standing")[0]), twigs(groups(view, "melted")[0])
-    assert melted and sorted(standing + melted) == sorted(whole)
+    assert sorted(standing + melted) == sorted(whole)
 
     squares = collections.defaultdict(list)
     for pool in re.findall(r"M([\d.]+) ([\d.]+)m-([\d.]+)", groups(view, "pool")[0].get("d")):
@@ -96,6 +109,7 @@ def check_rescue(found_sheet, rescue_sheet):
 
     assert all(depth(twig) < 1e-9 for twig in standing), "frost is standing in the water"
     assert all(depth(twig) > 0 for twig in melted), "dry frost has melted"
+    return len(melted)
 
 
 assert clash(((0, 0), (9, 9)), ((0, 9), (9, 0))) and not clash(((0, 0), (9, 9)), ((9, 9), (9, 0)))
@@ -103,7 +117,7 @@ assert clash(((0, 0), (9, 9)), ((0, 9), (9, 0))) and not clash(((0, 0), (9, 9)),
 science = sheet("draw", "I did it for science")
 assert check_elevations(science) == [["eh", "h", "i", "ih", "or", "y"]]
 assert check_details(science) == 3
-check_rescue(science, sheet("rescue", "I did it for science"))
+assert check_rescue(science, sheet("rescue", "I did it for science")) > 0
 assert check_elevations(sheet("draw", "\x01 \uffff")) == [["m"]]
 assert len(check_elevations(sheet("draw", EVERY_SOUND, "--seed", "7"))[0]) == 20
 
@@ -115,3 +129,14 @@ assert check_elevations(sheet("draw", "oh ee", "--rules", "hostile.rules")) == [
 compared = sheet("compare", "Ow", "Help me")
 assert check_elevations(compared) == [["ow"], ["ee", "eh", "h", "m"]]
 assert check_details(compared) == 4
+
+for case in cases.drawn(dice_seed=1, rounds=8):
+    as_found = sheet("draw", case.sentence, *case.options)
+    (named,) = check_elevations(as_found)
+    detail_count = check_details(as_found)
+    melted_count = check_rescue(as_found, sheet("rescue", case.sentence, *case.options))
+    assert not case.is_standard or (named and detail_count == 3 and melted_count > 0)
+
+    compared = sheet("compare", case.other, case.sentence, *case.options)
+    assert check_elevations(compared)[1] == named
+    check_details(compared)

@@ -1,4 +1,5 @@
 """Reads a finished sheet. It shares nothing with the program, so a slip there isn't repeated here."""
+import functools
 import math
 import os
 import re
@@ -22,19 +23,26 @@ def views(drawing, name):
     return [view for view in drawing.iter(SVG + "g") if groups(view, name)]
 
 
+def numbers(text):
+    return [float(number) for number in re.findall(r"-?[\d.]+", text)]
+
+
+@functools.lru_cache(8)
 def twigs(layer):
     """Each twig in a layer of frost, as (root, tip, sound), in tenths of a millimetre."""
+    assert layer.get("transform") == "scale(0.1)"
     found = []
     for group in layer:
         sound = group.get("class").removeprefix("sound-")
         for path in group:
+            assert re.fullmatch(r"([Ml]-?\d+ -?\d+)*", path.get("d")), "a twig isn't a straight line"
             for command, x, y in re.findall(r"([Ml])(-?\d+) (-?\d+)", path.get("d")):
                 if command == "M":
                     at = (int(x), int(y))
                 else:
                     root, at = at, (at[0] + int(x), at[1] + int(y))
                     found.append((root, at, sound))
-    return found
+    return tuple(found)
 
 
 def distance(point, twig):
@@ -42,3 +50,7 @@ def distance(point, twig):
     dx, dy = x2 - x1, y2 - y1
     along = min(1, max(0, ((point[0] - x1) * dx + (point[1] - y1) * dy) / (dx * dx + dy * dy)))
     return math.dist(point, (x1 + along * dx, y1 + along * dy))
+
+
+def centre(circle):
+    return float(circle.get("cx")), float(circle.get("cy"))

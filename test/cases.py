@@ -1,0 +1,54 @@
+"""Draws sentences, seeds and rules for the scripts to try.
+
+The gate always tries the same ones. For others, or more, set DICE or ROUNDS, as in
+`DICE=7 ROUNDS=200 PROGRAM=./frost test/drawings.py`.
+"""
+import collections
+import os
+import random
+import string
+
+SOUNDS = "ee ay i oh oo ah or er ow ih eh a o h uh g ng m y w".split()
+WORDS = """See they buy no new far corner cow it gets that hot young ugly mum wow He'll be sorry I did
+    for science shh mmm aaaah ugh Zoë don't 42 Мороз नमस्ते <b> & … 🥶""".split()
+
+# `options` are the command line's, and `is_standard` says that they leave the rules alone.
+Case = collections.namedtuple("Case", "sentence other options is_standard")
+
+
+def sentence(dice):
+    def word():
+        gibberish = "".join(dice.choices(string.ascii_lowercase, k=dice.randint(1, 12)))
+        return dice.choice([gibberish, dice.choice(WORDS)])
+
+    return " ".join(word() for _ in range(dice.choice([1, 2, 3, 5, 8, 30, 400])))
+
+
+def branch(dice, depth=0, has_grown=False):
+    """A valid run of steps, which may well double back, swell, or aim at its own kind."""
+    steps = []
+    for _ in range(dice.randint(2, 6)):
+        angle = dice.choice([0, 1, 12, 60, 90, 180, 360, dice.randint(0, 360)])
+        choices = ["F", "F", f"{dice.choice('+-~')}{angle}", "flip",
+                   f"{dice.choice([1, 40, 70, 100, 400, dice.randint(1, 150)])}%"]
+        choices += ["self", "next"] * has_grown + ["["] * 2 * (depth < 2)
+        step = dice.choice(choices)
+        has_grown |= step == "F"
+        steps.append(f"[+{angle} {branch(dice, depth + 1, has_grown)}]" if step == "[" else step)
+    return " ".join(steps)
+
+
+def drawn(dice_seed, rounds):
+    """Yields cases, every second one with rules of its own. Each is printed, in case it fails."""
+    dice = random.Random(os.environ.get("DICE", dice_seed))
+    for number in range(int(os.environ.get("ROUNDS", rounds))):
+        seed = dice.choice([0, 2**64 - 1, dice.getrandbits(8), dice.getrandbits(64)])
+        options, rules = ["--seed", str(seed)], ""
+        if number % 2:
+            rules = "".join(f"{sound} = {branch(dice)}\n" for sound in SOUNDS if dice.random() < 0.9)
+            with open("drawn.rules", "w") as file:
+                file.write(rules)
+            options += ["--rules", "drawn.rules"]
+        case = Case(sentence(dice), sentence(dice), options, is_standard=not rules)
+        print(f"round {number}: {case.sentence[:60]!r}, {case.other[:60]!r}, {' '.join(options)}")
+        yield case
