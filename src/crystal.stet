@@ -38,17 +38,17 @@ pub fn Grower.new(speech: Speech, grammar: Grammar, take rng: Rng) -> Grower {
 
 pub fn Grower.grow(edit self, seeds: [Bud]) {
   var buds = Heap.of(copy seeds, goes_before)
-  while buds.pop(goes_before) is some(bud) { @follow_rule(bud, edit buds) }
+  while buds.pop(goes_before) is some(bud) { @follow_rule(bud, seeds, edit buds) }
 }
 
 // Runs a bud's rule until it ends, is blocked, or changes its step and has to wait its turn again.
-fn Grower.follow_rule(edit self, start: Bud, edit buds: Heap<Bud>) {
+fn Grower.follow_rule(edit self, start: Bud, seeds: [Bud], edit buds: Heap<Bud>) {
   sound = @speech.spoken[start.spoken].sound
   var bud = start
   while @grammar.rule(sound).steps.get(bud.position) is some(step) {
     bud.position += 1
     match step {
-      :forward => bud.at = @advance(bud, sound) else return
+      :forward => bud.at = @advance(bud, sound, seeds) else return
       :left(degrees) => bud.heading += F64(degrees) * bud.hand
       :right(degrees) => bud.heading -= F64(degrees) * bud.hand
       :wobble(degrees) => bud.heading += F64(degrees) * (2.0 * @rng.float() - 1.0)
@@ -71,7 +71,7 @@ fn Grower.follow_rule(edit self, start: Bud, edit buds: Heap<Bud>) {
 }
 
 // Grows one step, and returns where it ends, or none if it couldn't grow all the way.
-fn Grower.advance(edit self, bud: Bud, sound: Sound) -> Point? {
+fn Grower.advance(edit self, bud: Bud, sound: Sound, seeds: [Bud]) -> Point? {
   if bud.step < shortest_step { return none }
   step = try (bud.step * F64(units_per_mm)).to_int(0, extent)  // Else it's off the sheet.
   pieces = (bud.step / longest_twig).ceil()
@@ -81,12 +81,19 @@ fn Grower.advance(edit self, bud: Bud, sound: Sound) -> Point? {
     end = spot_of(root) + stride
     tip = try point_of(end)
     if not @can_reach(end, sound) { return none }
-    if not @thicket.add(Twig { root, tip, spoken: bud.spoken, step }) { return none }
+    twig = Twig { root, tip, spoken: bud.spoken, step }
+    if runs_over(twig, seeds) or not @thicket.add(twig) { return none }
     root = tip
     done += 1.0
   }
 
   root
+}
+
+// The thicket lets a twig start on older frost, as a fork has to. So if a branch ran over a seed
+// that hadn't grown yet, that seed could sprout on both sides of it, and the two would cross.
+fn runs_over(twig: Twig, seeds: [Bud]) -> Bool {
+  seeds.any(seed => seed.at != twig.root and twig.is_within(1, seed.at))
 }
 
 // Frost hangs a little way off the iron, raggedly, and huffs hang farthest.

@@ -40,3 +40,18 @@ test "a branch that never shrinks stops soon after the iron does" {
   rule = each("oh = F self", "oh = F 400% self", "oh = F {"400% ".repeat(600)} F")
   expect grown(rule).all(twig => twig.tip.y > 100)
 }
+
+// The long step goes first, and would pass over the other seed, at a joint or between two.
+test "a branch stops short of a seed that's still waiting to grow across its path" {
+  speech = muffle.hear("oh ee").speech
+  grammar = Grammar.rewritten("oh = F\nee = [F] +180 F")
+  waiting = Point { x: 3200, y: each(2880, 2910) }
+  var grower = Grower(speech, grammar, random.new(1))
+  grower.grow([
+    Bud { at: Point { x: 3200, y: 3000 }, heading: 90.0, step: 24.0, spoken: 0 },
+    Bud { at: waiting, heading: 0.0, step: 5.0, spoken: 1 },
+  ])
+
+  expect grower.thicket.twigs.map(twig => (twig.tip.x, twig.tip.y)).sorted()
+    == [(3150, waiting.y), (3200, 2940), (3250, waiting.y)]
+}

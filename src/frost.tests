@@ -61,3 +61,11 @@ test "only huffs hang far off the edges" {
   hanging = frost.twigs().filter(twig => not gate.is_near_iron(spot_of(twig.tip), 21.0))
   expect hanging.size > 100 and hanging.all(twig => frost.sound_of(twig) == :h)
 }
+
+// These rules aim one ray of the first breath at the root of the next, which sprouts both ways.
+test "no ray from the tongue runs through another" {
+  rules = Grammar.rewritten("oh = -78 77% F -86 F\nee = [-42 20% F] +138 20% F")
+  frost = grow(muffle.hear("oh ee").speech, rules, 1)
+  at_root = frost.twigs().filter(twig => twig.is_within(1, Point { x: 3198, y: 4286 }))
+  expect at_root.map(twig => frost.sound_of(twig)) == [:ee, :ee]
+}
