@@ -1,7 +1,7 @@
 // Grows one crystal, by following the rules of the sounds that were spoken.
 import random { Rng }
 import ./gate
-import ./grammar { Grammar }
+import ./grammar { Grammar, Step }
 import ./plane { Spot, point_of, spot_of, toward }
 import ./sounds { Sound, Speech }
 import ./thicket { Thicket }
@@ -31,18 +31,56 @@ pub type Grower {
   pub readonly thicket: Thicket,
   rng: Rng,
 }
+  claim every twig in @thicket.twigs { could_grow(@speech, @grammar, twig.spoken) }
+
+// The rule of the sound at `spoken`, which has no steps if nothing was spoken there.
+pub spec fn steps_of(speech: Speech, grammar: Grammar, spoken: Size) -> [Step] {
+  if spoken < speech.spoken.size { grammar.rule(speech.spoken[spoken].sound).steps } else { [] }
+}
+
+// A sound that wasn't spoken, or whose rule has no F, can't have grown anything.
+pub spec fn could_grow(speech: Speech, grammar: Grammar, spoken: Size) -> Bool {
+  steps_of(speech, grammar, spoken).has(:forward)
+}
+
+// `after` has all the twigs of `before`, untouched, and then only twigs that are recorded under
+// `spoken` and run over no seed.
+spec fn only_adds(before: [Twig], after: [Twig], spoken: Size, seeds: [Bud]) -> Bool {
+  after.size >= before.size
+    and after[..before.size] == before
+    and every at in before.size..after.size {
+      after[at].spoken == spoken and not runs_over(after[at], seeds)
+    }
+}
 
 pub fn Grower.new(speech: Speech, grammar: Grammar, take rng: Rng) -> Grower {
   Grower { speech, grammar, thicket: Thicket(), rng }
 }
 
 pub fn Grower.grow(edit self, seeds: [Bud]) {
+  // Nothing that grows from these seeds runs over one of them.
+  claim every at in old @thicket.twigs.size..@thicket.twigs.size {
+    not runs_over(@thicket.twigs[at], seeds)
+  }
+
   var buds = Heap.of(copy seeds, goes_before)
   while buds.pop(goes_before) is some(bud) { @follow_rule(bud, seeds, edit buds) }
 }
 
 // Runs a bud's rule until it ends, is blocked, or changes its step and has to wait its turn again.
 fn Grower.follow_rule(edit self, start: Bud, seeds: [Bud], edit buds: Heap<Bud>) {
+  // What grows here is recorded under the sound whose rule is being run.
+  claim only_adds(old @thicket.twigs, @thicket.twigs, start.spoken, seeds)
+
+  // A bud that's left waiting stays with that sound, unless `next` starts the following one's rule.
+  claim every waiting in buds.items() {
+    waiting.spoken == start.spoken
+      or (waiting.spoken == @speech.after(start.spoken)
+        and waiting.position == 0
+        and steps_of(@speech, @grammar, start.spoken).has(:hand_over))
+      or any earlier in (old buds).items() { identical(earlier, waiting) }
+  }
+
   sound = @speech.spoken[start.spoken].sound
   var bud = start
   while @grammar.rule(sound).steps.get(bud.position) is some(step) {
@@ -72,6 +110,10 @@ fn Grower.follow_rule(edit self, start: Bud, seeds: [Bud], edit buds: Heap<Bud>)
 
 // Grows one step, and returns where it ends, or none if it couldn't grow all the way.
 fn Grower.advance(edit self, bud: Bud, sound: Sound, seeds: [Bud]) -> Point? {
+  // The bud has just read an F in the rule of the very sound that its twigs are recorded under.
+  proved require steps_of(@speech, @grammar, bud.spoken).get(bud.position - 1) == :forward
+  claim only_adds(old @thicket.twigs, @thicket.twigs, bud.spoken, seeds)
+
   if bud.step < shortest_step { return none }
   step = try (bud.step * F64(units_per_mm)).to_int(0, extent)  // Else it's off the sheet.
   pieces = (bud.step / longest_twig).ceil()

@@ -1,7 +1,7 @@
 // Spreads a remark's frost over the gate, by choosing where each crystal starts.
 import fnv
 import random { Rng }
-import ./crystal { Bud, Grower }
+import ./crystal { Bud, Grower, could_grow }
 import ./gate
 import ./grammar { Grammar }
 import ./muffle { hear }
@@ -19,6 +19,8 @@ pub type Frost {
   pub readonly fronts: List<F64>,
   thicket: Thicket,
 }
+  // No twig is put down to a sound that wasn't spoken, or whose rule in the legend can't grow.
+  claim every twig in @thicket.twigs { could_grow(@speech, @grammar, twig.spoken) }
 
 pub fn Frost.twigs(self) -> [Twig] { @thicket.twigs }
 

@@ -114,6 +114,7 @@ pub fn Rule.text(self) -> Text {
 
 // Has a rule for each sound, in the order of `Sound.all`.
 pub type Grammar { rules: List<Rule> }
+  claim @rules.size == Sound.all.size
 
 pub fn Grammar.rule(self, sound: Sound) -> read Rule { @rules[Int(sound)] }
 
