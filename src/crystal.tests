@@ -55,3 +55,9 @@ test "a branch stops short of a seed that's still waiting to grow across its pat
   expect grower.thicket.twigs.map(twig => (twig.tip.x, twig.tip.y)).sorted()
     == [(3150, waiting.y), (3200, 2940), (3250, waiting.y)]
 }
+
+test "~ turns by no more than it says, and to either side" {
+  leans = grown("oh = {"[~30 F] ".repeat(200)}").map(twig => twig.tip.x - 3200)
+  expect leans.all(lean => lean.abs() <= 25)
+  expect leans.any(lean => lean < -15) and leans.any(lean => lean > 15)
+}

@@ -1,0 +1,172 @@
+// Grows crystals from drawn rules, and then retraces them with a plain turtle that reads the rules
+// as the notation in standard.rules describes them.
+import random
+import ./crystal { Bud, Grower }
+import ./gate
+import ./grammar { Degrees, Grammar }
+import ./plane { point_of, spot_of, toward }
+import ./sounds { Sound, Speech, Word }
+import ./twigs { Point, Twig }
+
+// With so few, a sound is often spoken at several places in a speech.
+table Voice | sound: Sound {
+  oh        | :oh
+  ee        | :ee
+  hum       | :m
+}
+
+type Resize = Int where 30 <= it <= 120
+type Moves = List<Move> where it.size <= 5
+
+// A call always shrinks the step first, which keeps a crystal small enough to retrace quickly.
+type Move =
+  | forward
+  | left(Degrees)
+  | right(Degrees)
+  | resize(Resize)
+  | flip
+  | side_branch(Degrees, Moves)
+  | call_self
+  | call_next
+
+fn written(moves: [Move]) -> Text {
+  words: List<Text> = moves.map(move => match move {
+    :forward => "F"
+    :left(degrees) => "+{degrees}"
+    :right(degrees) => "-{degrees}"
+    :resize(percent) => "{percent}%"
+    :flip => "flip"
+    :side_branch(degrees, inner) => "[+{degrees} {written(inner)}]"
+    :call_self => "60% self"
+    :call_next => "60% next"
+  })
+
+  words.join(" ")
+}
+
+data Turtle { at: Point, heading: F64, step: F64, hand: F64, spoken: Size }
+
+// `traced` counts the walks over each twig, and `missed` has those that a rule asked for in vain.
+type Replay {
+  speech: Speech,
+  rules: Map<Sound, List<Move>>,
+  traced: Map<Twig, Int>,
+  missed: List<Twig> = [],
+  started: Set<Text> = Set(),
+}
+
+fn Replay.start_rule(edit self, turtle: Turtle) {
+  // "self self" starts the same walk twice, and doubles that at every joint. Twice shows it.
+  if not @started.add("{turtle}") and not @started.add("{turtle} again") { return }
+  @walk(turtle, @rules[@speech.spoken[turtle.spoken].sound])
+}
+
+fn Replay.walk(edit self, take turtle: Turtle, moves: [Move]) {
+  for move in moves {
+    match move {
+      :forward => turtle.at = @step(turtle) else return
+      :left(degrees) => turtle.heading += F64(degrees) * turtle.hand
+      :right(degrees) => turtle.heading -= F64(degrees) * turtle.hand
+      :resize(percent) => turtle.step = turtle.step * F64(percent) / 100.0
+      :flip => turtle.hand = -turtle.hand
+      :side_branch(degrees, inner) => {
+        @walk(Turtle { ..turtle, heading: turtle.heading + F64(degrees) * turtle.hand }, inner)
+      }
+      :call_self | :call_next => {
+        turtle.step = turtle.step * 60.0 / 100.0
+        spoken = if move is :call_next { @next_in_breath(turtle.spoken) } else { turtle.spoken }
+        @start_rule(Turtle { ..turtle, spoken })
+      }
+    }
+  }
+}
+
+fn Replay.next_in_breath(self, spoken: Size) -> Size {
+  breath = @speech.spoken[spoken].breath
+  if @speech.spoken.get(spoken + 1)?.breath == breath { return spoken + 1 }
+  @speech.spoken.find_where(other => other.breath == breath) else panic("a sound is in its breath")
+}
+
+// A step is drawn in equal twigs of up to 6.3 mm. The turtle stops where one is missing.
+fn Replay.step(edit self, turtle: Turtle) -> Point? {
+  if turtle.step < 0.9 { return none }
+  step = try (turtle.step * 10.0).to_int(0, 16_384)
+  pieces = try (turtle.step / 6.3).ceil().to_int()
+  var root = turtle.at
+  for _ in 0..pieces {
+    tip = try point_of(spot_of(root) + toward(turtle.heading) * (turtle.step / F64(pieces)))
+    twig = Twig { root, tip, spoken: turtle.spoken, step }
+    if not @traced.has(twig) {
+      @missed.push(twig)
+      return none
+    }
+
+    @traced.increment(twig)
+    root = tip
+  }
+
+  root
+}
+
+type Few<T> = List<T> where 1 <= it.size <= 4
+type Slot = Int where 0 <= it <= 5
+
+// Seeds stand on a lattice in the middle of the post, so that their crystals run into each other.
+data Sowing { column: Slot, row: Slot, sixths: Slot, spoken: u8, is_mirrored: Bool }
+
+fn Sowing.bud(self, speech: Speech) -> Bud {
+  Bud {
+    at: Point { x: 2900 + 120 * @column, y: 2400 + 120 * @row },
+    heading: 60.0 * F64(@sixths),
+    step: 6.0 + 6.0 * F64(@row % 3),
+    spoken: Int(@spoken) % speech.spoken.size,
+    hand: if @is_mirrored { -1.0 } else { 1.0 },
+  }
+}
+
+fn expect_retraced(speech: Speech, rules: Map<Sound, List<Move>>, seeds: [Bud]) {
+  grammar =
+    Grammar.rewritten(rules.map((sound, moves) => "{sound.spelling} = {written(moves)}").join("\n"))
+  var grower = Grower(speech, grammar, random.new(1))
+  grower.grow(seeds)
+
+  var replay = Replay { speech, rules, traced: Map.of(grower.thicket.twigs, twig => (twig, 0)) }
+  for Bud { at, heading, step, hand, spoken, .. } in seeds {
+    replay.start_rule(Turtle { at, heading, step, hand, spoken })
+  }
+
+  // Each twig was laid by the rule of the sound that it's recorded under, at that place in the
+  // speech.
+  expect replay.traced.size > 0 and replay.traced.all((_, walks) => walks > 0)
+
+  // Where two walks took one twig, only one of them really went on, and the turtle can't tell
+  // which.
+  if replay.traced.any((_, walks) => walks > 1) { return }
+
+  // A rule is only cut short by something that's in the way.
+  var thicket = copy grower.thicket
+  for twig in replay.missed {
+    tip = spot_of(twig.tip)
+    expect not gate.is_near_iron(tip, 9.9)
+      or gate.is_near_tongue(tip, 1.1)
+      or tip.y > gate.ground - 0.1
+      or seeds.any(seed => seed.at != twig.root and twig.is_within(1, seed.at))
+      or not thicket.add(twig)
+  }
+}
+
+test "each twig was grown by the rule of the sound that it's recorded under" (
+  words: Few<Few<Voice>>,
+  rules: [(Moves, Degrees, Moves); 3],
+  sowings: Few<Sowing>,
+) {
+  speech = Speech(words.map(word => Word(word.map(voice => voice.sound))))
+
+  // Every rule grows and hands over, wherever the drawn moves leave it.
+  whole = Map.of(Voice.all, voice => {
+    (before, degrees, after) = rules[Int(voice)]
+    (voice.sound, [Move.forward] + before + [:side_branch(degrees, [:call_next])] + after)
+  })
+
+  expect_retraced(speech, whole, sowings.map(sowing => sowing.bud(speech)))
+}
