@@ -89,7 +89,7 @@ fn untangle(edit chosen: List<Callout>) {
 // `target` is where the middle of the twig is drawn, which a magnified detail moves.
 pub fn balloon(remark: Remark, twig: Twig, target: Spot, centre: Spot) -> Html {
   spoken = remark.speech.spoken[twig.spoken]
-  word = "“{unicode.truncate(remark.meant[remark.sources[spoken.word]], 10)}”"
+  word = "“{unicode.truncate(remark.word_behind(twig.spoken), 10)}”"
   word_offset = if target.y > centre.y { -balloon_radius - 7.0 } else { balloon_radius + 15.0 }
   leader = Html.join([line(:halo, [centre, target]), line(:medium, [centre, target])])
   marks = [

@@ -1,3 +1,5 @@
+import ./blueprint
+import ./comparison { Exhibit }
 import ./frost { grow }
 import ./gate
 import ./muffle
@@ -32,4 +34,106 @@ test "a callout points at a branch that its sound's rule grew, even after a hand
 test "a sound whose rule grows nothing gets no callout" {
   frost = grow(muffle.hear("oh ee").speech, Grammar.rewritten("oh ="), 1)
   expect arrange(frost).map(callout => frost.sound_of(callout.twig)) == [:ee]
+}
+
+// Most of these share a sound, and some muffle alike or are heard as several words.
+table Saying | typed: Str | quoted: Str {
+  he_will    | "He'll"    | "He&#39;ll"
+  he         | "he,"      | "he"
+  be         | "be"       | "be"
+  sorry      | "(sorry)"  | "sorry"
+  three      | "3's"      | "three"
+  ugh        | "ugh"      | "ugh"
+  hindi      | "नमस्ते"     | "नमस्ते"
+}
+
+type Sayings = List<Saying> where 2 <= it.size <= 8
+
+// These are quick to grow, and let each sound's frost run in among its neighbours'.
+fn sparse_rules() -> Grammar {
+  Grammar.rewritten(Sound.all.map(sound => "{sound.spelling} = F [+60 90% F 30% next]").join("\n"))
+}
+
+fn exhibit_of(sayings: [Saying], rules: Grammar, seed: u64) -> Exhibit {
+  remark = muffle.hear(sayings.map(saying => saying.typed).join(" "))
+  Exhibit { remark, frost: grow(remark.speech, rules, seed) }
+}
+
+// For each sound in turn, the word that makes it. This hears each word alone, to count its sounds.
+fn speakers(sayings: [Saying]) -> List<Saying> {
+  sayings.flat_map(saying => List.filled(muffle.hear(saying.typed).speech.spoken.size, saying))
+}
+
+fn between(svg: Str, opening: Str, closing: Str) -> Str {
+  (svg.cut_text(opening).1 else panic("the sheet lacks {opening}")).cut_text(closing).0
+}
+
+fn number_in(text: Str) -> F64 { text.to_float() else panic("not a number") }
+
+// A callout as a reader finds it. `dot` is a place on the gate.
+data Reading { dot: Spot, sound: Text, word: Text }
+
+fn readings(svg: Str) -> List<Reading> {
+  pieces = svg.split_text("<g class=\"callout\">").list()
+  List.filled_by(pieces.size - 1, at => {
+    marks = pieces[at + 1].cut_text("</g>").0
+    solid = between(marks, "<circle class=\"solid\"", "/>")
+    var dot =
+      spot(number_in(between(solid, "cx=\"", "\"")), number_in(between(solid, "cy=\"", "\"")))
+
+    // A detail's callout follows its lens, and points into the magnified view.
+    if pieces[at].cut_text("url(#lens)").1 is some(view) {
+      (x, y) = between(view, "translate(", ")").cut(' ')
+      dot = (dot - spot(number_in(x), number_in(y else ""))) / 3.0
+    }
+
+    Reading {
+      dot,
+      sound: between(between(marks, "<text class=\"bold\"", "/text>"), ">", "<"),
+      word: between(marks, "“", "”"),
+    }
+  })
+}
+
+fn expect_true_to(found: [Reading], sayings: [Saying], frost: Frost) {
+  said = speakers(sayings)
+  for reading in found {
+    twig = frost.twigs().min_by(twig => distance(middle_of(twig), reading.dot))
+      else panic("there's frost")
+    expect distance(middle_of(twig), reading.dot) < 0.1
+    expect reading.sound == frost.sound_of(twig).spelling
+    expect reading.word == said[twig.spoken].quoted
+  }
+}
+
+fn expect_sheet_true_to(sayings: [Saying], rules: Grammar, seed: u64) {
+  shown = exhibit_of(sayings, rules, seed)
+  found = readings(blueprint.draw(shown.remark, shown.frost))
+  expect found.size == shown.frost.speech.first_uses().size + 3
+  expect_true_to(found, sayings, shown.frost)
+}
+
+test "in He'll be sorry, ee is put down to the one word that grew the branch" {
+  expect_sheet_true_to([:he_will, :be, :sorry], Grammar.standard(), each(1, 2))
+}
+
+test "each callout and detail quotes the word that grew the branch under its dot" (
+  sayings: Sayings,
+  seed: u64,
+) {
+  expect_sheet_true_to(sayings, sparse_rules(), seed)
+}
+
+test "side by side, each callout quotes the word of its own remark that grew the branch" (
+  first: Sayings,
+  second: Sayings,
+  seed: u64,
+) {
+  (left, right) =
+    (exhibit_of(first, sparse_rules(), seed), exhibit_of(second, sparse_rules(), seed))
+  found = readings(comparison.draw(left, right))
+  on_left = left.frost.speech.first_uses().size + 2
+  expect found.size == on_left + right.frost.speech.first_uses().size + 2
+  expect_true_to(found[..on_left], first, left.frost)
+  expect_true_to(found[on_left..], second, right.frost)
 }

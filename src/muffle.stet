@@ -8,15 +8,31 @@ import ./wording
 // in `meant` of the word that it came from.
 pub data Remark { sentence: Text, meant: List<Text>, sources: List<Size>, speech: Speech }
 
+// The typed word that the sound at `position` in the speech came from.
+pub fn Remark.word_behind(self, position: Size) -> Str {
+  @meant[@sources[@speech.spoken[position].word]]
+}
+
+// With nothing to say, one still whimpers.
+fn words_to_say(sentence: Str) -> List<wording.TypedWord> {
+  words = wording.words_of(sentence)
+  if words.is_empty() { wording.words_of("mm") } else { words }
+}
+
 pub fn hear(sentence: Str) -> Remark {
   // The speech is made from its muffled words alone.
   claim identical(result.speech, Speech(result.speech.words))
 
-  var words = wording.words_of(sentence)
+  // Each muffled word is traced to a typed word, which is quoted whole and really muffles to it.
+  claim result.meant == words_to_say(sentence).map(word => word.typed)
+  claim result.sources.size == result.speech.words.size
+  claim every at, source in result.sources {
+    source < result.meant.size and any part in words_to_say(sentence)[source].parts {
+      muffle(english.pronounce(part)) == result.speech.words[at]
+    }
+  }
 
-  // With nothing to say, one still whimpers.
-  if words.is_empty() { words = wording.words_of("mm") }
-
+  words = words_to_say(sentence)
   var muffled = List<Word>(), sources = List<Size>()
   for source, word in words {
     for part in word.parts {

@@ -72,6 +72,18 @@ pub type Speech {
   pub readonly spoken: List<Spoken>,
   pub readonly breaths: List<Breath>,
 }
+  // `spoken` is the words' sounds from first to last, and each names the word that it's part of.
+  claim @spoken.size == sounds_before(@words, @words.size)
+  claim every position, heard in @spoken { is_placed(@words, position, heard) }
+
+pub spec fn sounds_before(words: [Word], word: Size) -> Int {
+  words[..min(word, words.size)].sum(earlier => earlier.size)
+}
+
+pub spec fn is_placed(words: [Word], position: Int, spoken: Spoken) -> Bool {
+  spoken.word < words.size
+    and words[spoken.word].get(position - sounds_before(words, spoken.word)) == spoken.sound
+}
 
 // A breath takes whole words while they fit in this many sounds. A longer word has one to itself.
 const lung_capacity = 4
