@@ -69,3 +69,33 @@ test "no ray from the tongue runs through another" {
   at_root = frost.twigs().filter(twig => twig.is_within(1, Point { x: 3198, y: 4286 }))
   expect at_root.map(twig => frost.sound_of(twig)) == [:ee, :ee]
 }
+
+type Utterance = List<Word> where 1 <= it.size <= 40
+
+fn expect_all_the_iron_frosted(speech: Speech, seed: u64) {
+  frost = grow(speech, Grammar.standard(), seed)
+  expect frost.count_on(:post) > 3000
+  expect frost.count_on(:hinge) > 500 and frost.count_on(:bar) > 2000
+  expect Set.of(frost.twigs().map(twig => frost.sound_of(twig)))
+    == Set.of(speech.spoken.map(spoken => spoken.sound))
+}
+
+test "any speech, from any seed, frosts the post, the hinges and the bars with each of its sounds" (
+  words: Utterance,
+  seed: u64,
+) {
+  expect_all_the_iron_frosted(Speech(words), seed)
+}
+
+test "a lone sound frosts all three from any seed" (sound: Sound, seed: u64) {
+  expect_all_the_iron_frosted(Speech([[sound]]), seed)
+}
+
+// Drawn speeches are short. These have more breaths than the gate has sites, or one endless breath.
+test "the longest of speeches, and the longest of words, frost all three" {
+  runs: [[Sound]] = [[:h], [:o], [:ee, :g, :m, :w, :ih]]
+  sounds = runs[each(0..runs.size)]
+  word: Word = List.filled_by(50_000, at => sounds[at % sounds.size])
+  words = if each(true, false) { [word] } else { word.map(sound => Word([sound])) }
+  expect_all_the_iron_frosted(Speech(words), 2)
+}
