@@ -63,6 +63,16 @@ fn examine(sentence: Str, rules: Grammar, seed: u64) -> Exhibit {
   Exhibit { remark, frost: frost.grow(remark.speech, rules, seed) }
 }
 
+// Sentences that muffle alike give every command the same frost, and get the same rescue.
+pub proof fn alike_sentences_are_drawn_alike(one: Str, other: Str, rules: Grammar, seed: u64) {
+  claim if examine(one, rules, seed) returns first and examine(other, rules, seed) returns second {
+    if first.remark.speech.words == second.remark.speech.words {
+      identical(first.frost, second.frost)
+        and identical(rescue.body(first.frost), rescue.body(second.frost))
+    }
+  }
+}
+
 fn run(command: Command) {
   match command {
     :draw(sentence, options) => {

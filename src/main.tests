@@ -134,3 +134,51 @@ test "every sheet can be drawn when the rules grow nothing" with scenarios {
     expect not result.stdout.contains("NaN") and not result.stdout.contains("\"callout\"")
   })
 }
+
+// The two texts of a row muffle alike.
+table Twins | one: Str | other: Str {
+  lost      | "tin"    | "LID!"
+  hissed    | "for"    | "(saw)"
+  ending    | "He’ll"  | "she"
+  digit     | "2"      | "too,"
+  accented  | "Zoë"    | "zoe"
+  foreign   | "мороз"  | "nnn"
+  parted    | "I-did"  | "eye … it"
+}
+
+type TwinList = List<Twins> where 1 <= it.size <= 6
+
+// Every stroke of a sheet, and where each detail looks, without the lettering.
+fn strokes_in(svg: Str) -> List<Text> {
+  kept = svg.lines().filter(line => ["<path", "<circle", "#lens"].any(mark => line.contains(mark)))
+  kept.map(line => copy line)
+}
+
+fn expect_alike_sheets(twins: [Twins], options: Str) {
+  one = twins.map(pair => pair.one).join(" ")
+  other = twins.map(pair => pair.other).join(" ")
+  for command in ["draw", "compare oh"] {
+    strokes = strokes_in(run_command("{command} '{one}' {options}").stdout)
+    expect strokes.size > 100
+    expect strokes == strokes_in(run_command("{command} '{other}' {options}").stdout)
+  }
+
+  // The rescue sheets differ in nothing but the line that says what was meant.
+  first = run_command("rescue '{one}' {options}").stdout
+  second = run_command("rescue '{other}' {options}").stdout
+  expect first.contains("class=\"standing\"") and first.contains(">“{one}”<")
+  expect first.lines().filter(line => not line.contains(">“{one}”<"))
+    == second.lines().filter(line => not line.contains(">“{other}”<"))
+}
+
+test "sentences that muffle alike are drawn alike on every sheet" with scenarios {
+  with_tool(() => expect_alike_sheets(Twins.all, "--seed 3"))
+}
+
+test "drawn sentences that muffle alike are drawn alike from any seed" (twins: TwinList, seed: u64)
+    with scenarios {
+  with_tool(() => {
+    write_file("quick", "ih = F\nor = F next\nh = F\nee = F\noo = F\noh = F\nuh = F\ni = F ~30 F")
+    expect_alike_sheets(twins, "--seed {seed} --rules quick")
+  })
+}

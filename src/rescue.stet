@@ -14,6 +14,18 @@ import ./twigs { Point, Twig, units_per_mm }
 import ./water { Channel, Thaw }
 
 pub fn draw(remark: Remark, frost: Frost) -> Text {
+  block = TitleBlock {
+    title: "THE RESCUE",
+    subject: remark.speech.text(),
+    number: "2 of 2",
+    seed: frost.seed,
+  }
+
+  sheet.document(block, [sheet.heading(remark, 70.0, 1030.0), body(frost)])
+}
+
+// All the views and notes. They're given nothing of what was typed, so they can't depend on it.
+pub fn body(frost: Frost) -> Html {
   channel = water.run(frost.seed)
   thaw = channel.melt(frost.twigs())
   losses = section.losses(frost, thaw.melted)
@@ -30,15 +42,7 @@ pub fn draw(remark: Remark, frost: Frost) -> Text {
     Html.join(watched.map(((letter, centre)) => lens.ring(letter, spot_of(centre)))),
   ])
   margin = inspector.margin("METHOD OF RESCUE", method(thaw, losses), "RELEASED", 566.0, 440.0)
-  block = TitleBlock {
-    title: "THE RESCUE",
-    subject: remark.speech.text(),
-    number: "2 of 2",
-    seed: frost.seed,
-  }
-
-  sheet.document(block, [
-    sheet.heading(remark, 70.0, 1030.0),
+  Html.join([
     pen.placed(view, spot(50.0, 140.0)),
     pen.caption("ELEVATION, DURING RESCUE", "melted frost is shown faintly", spot(720.0, 1040.0)),
     pen.placed(section.draw(losses, spot(1310.0, 294.0)), spot(40.0, 1080.0)),
