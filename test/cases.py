@@ -11,17 +11,18 @@ import string
 SOUNDS = "ee ay i oh oo ah or er ow ih eh a o h uh g ng m y w".split()
 WORDS = """See they buy no new far corner cow it gets that hot young ugly mum wow He'll be sorry I did
     for science shh mmm aaaah ugh Zoë don't 42 Мороз नमस्ते <b> & … 🥶""".split()
+LENGTHS = [3, 8, 400, 30, 1, 2, 5]  # in words
 
 # `options` are the command line's, and `is_standard` says that they leave the rules alone.
 Case = collections.namedtuple("Case", "sentence other options is_standard")
 
 
-def sentence(dice):
+def sentence(dice, length):
     def word():
         gibberish = "".join(dice.choices(string.ascii_lowercase, k=dice.randint(1, 12)))
         return dice.choice([gibberish, dice.choice(WORDS)])
 
-    return " ".join(word() for _ in range(dice.choice([1, 2, 3, 5, 8, 30, 400])))
+    return " ".join(word() for _ in range(length))
 
 
 def branch(dice, depth=0, has_grown=False):
@@ -49,6 +50,7 @@ def drawn(dice_seed, rounds):
             with open("drawn.rules", "w") as file:
                 file.write(rules)
             options += ["--rules", "drawn.rules"]
-        case = Case(sentence(dice), sentence(dice), options, is_standard=not rules)
+        case = Case(sentence(dice, LENGTHS[number % len(LENGTHS)]), sentence(dice, dice.choice(LENGTHS)),
+                    options, is_standard=not rules)
         print(f"round {number}: {case.sentence[:60]!r}, {case.other[:60]!r}, {' '.join(options)}")
         yield case

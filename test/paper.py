@@ -9,9 +9,12 @@ import xml.etree.ElementTree as xml
 SVG = "{http://www.w3.org/2000/svg}"
 
 
+def run(*arguments):
+    return subprocess.run([os.environ["PROGRAM"], *arguments], check=True, capture_output=True).stdout
+
+
 def sheet(*arguments):
-    printed = subprocess.run([os.environ["PROGRAM"], *arguments], check=True, capture_output=True)
-    return xml.fromstring(printed.stdout)
+    return xml.fromstring(run(*arguments))
 
 
 def groups(parent, name):
@@ -54,3 +57,24 @@ def distance(point, twig):
 
 def centre(circle):
     return float(circle.get("cx")), float(circle.get("cy"))
+
+
+def texts(element):
+    return [text.text or "" for text in element.iter(SVG + "text")]
+
+
+def panel(drawing, title):
+    """The group that has this title or caption."""
+    (found,) = [group for group in drawing.iter(SVG + "g")
+                if any(child.text == title for child in group)]
+    return found
+
+
+def corners(polygon):
+    flat = numbers(polygon.get("d"))
+    return list(zip(flat[::2], flat[1::2]))
+
+
+def elevations(drawing):
+    """Each view of a whole frosted gate, with its twigs."""
+    return [(view, twigs(groups(view, "frost")[0])) for view in views(drawing, "frost")]
