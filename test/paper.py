@@ -78,3 +78,31 @@ def corners(polygon):
 def elevations(drawing):
     """Each view of a whole frosted gate, with its twigs."""
     return [(view, twigs(groups(view, "frost")[0])) for view in views(drawing, "frost")]
+
+
+def traced(path):
+    """Points close together along a path. Its only arcs are half circles."""
+    points = []
+    for command, text in re.findall(r"([A-Za-z])([^A-Za-z]*)", path.get("d")):
+        values, start = numbers(text), points[-1] if points else 0j
+        origin = start if command.islower() else 0j
+        given = [origin + complex(x, y) for x, y in zip(values[::2], values[1::2])]
+        shares = [tick / 100 for tick in range(1, 101)]
+        if command == "M":
+            points += given
+        elif command == "a":
+            half = complex(*values[5:]) / 2
+            assert abs(half) == values[0] == values[1]
+            points += [start + half - half * 1j ** (share * (2 if values[4] else -2)) for share in shares]
+        elif command in "hH":
+            points += [complex(origin.real + values[0], start.imag)]
+        elif command != "Z":
+            assert command in "LQqC", command
+            points += [on_curve([start] + given, share) for share in shares]
+    return [(point.real, point.imag) for point in points]
+
+
+def on_curve(controls, share):
+    while len(controls) > 1:
+        controls = [a + (b - a) * share for a, b in zip(controls, controls[1:])]
+    return controls[0]
