@@ -23,6 +23,7 @@
 - A breath is as many whole words as fit in four sounds, or one longer word. More breaths cover more of the gate.
 - The gate has only so much room, so in a very long speech some breaths leave no mark, and the inspector says how many. Long text is cut short with an ellipsis, but the frost grows from all of it.
 - A branch stops at other frost, a point where other frost is about to start, the tongue, the ground or a little past the iron. It also stops at a step under 0.9 mm, or a fork narrower than about 11 degrees.
+- The rescue's heaviest loss is the one word, at one place in the sentence, that lost the most twigs, even if the section had no room to show it.
 - A rewritten rule may be empty. Its sound then grows nothing and gets no callout.
 - The legend lists only the sounds that were spoken.
 - `--out` may replace any file but the one given to `--rules`.

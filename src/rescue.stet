@@ -125,8 +125,7 @@ fn method(thaw: Thaw, losses: [Loss]) -> List<Text> {
     "The channel melts {metres(thaw.melted)} m of frost, and leaves {metres(thaw.standing)} m "
       + "standing as a warning to others.",
   ]
-  words = losses.filter(loss => loss.text != section.remainder)
-  if words.max_by(loss => loss.melted) is some(worst) and worst.melted > 0 {
+  if section.heaviest(losses) is some(worst) {
     steps.push(
       "The heaviest loss is “{worst.text}”, at {worst.melted.with_commas()} of its "
         + "{worst.grown.with_commas()} twigs. It is not expected to be missed."

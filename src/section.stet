@@ -14,35 +14,56 @@ fn Loss.share(self) -> F64 {
   if @grown == 0 { 0.0 } else { F64(@melted) / F64(@grown) }
 }
 
-// Words that don't fit in this many letters are counted together, under an ellipsis.
-const letters_across = 64
-pub const remainder = "…"
+fn word_of(frost: Frost, twig: Twig) -> Size { frost.speech.spoken[twig.spoken].word }
 
+// Returns the loss of each word of the speech.
 pub fn losses(frost: Frost, melted: [Twig]) -> List<Loss> {
-  var columns = List<Loss>(), letters = 0
-  for word in frost.speech.words {
-    text = unicode.truncate(spell(word), 20)
-    letters += max(text.char_count(), 2) + 1
-    columns.push(Loss { text: if letters > letters_across { remainder } else { text } })
-    if letters > letters_across { break }
+  // Each word is charged with all of its own twigs, and with no other word's.
+  claim result.size == frost.speech.words.size
+  claim every word, loss in result {
+    loss.grown == frost.twigs().count(twig => word_of(frost, twig) == word)
+      and loss.melted == melted.count(twig => word_of(frost, twig) == word)
   }
 
-  last = columns.size - 1
-  for twig in frost.twigs() {
-    columns[min(frost.speech.spoken[twig.spoken].word, last)].grown += 1
+  var found = frost.speech.words.map(word => Loss { text: unicode.truncate(spell(word), 20) })
+  for twig in frost.twigs() { found[word_of(frost, twig)].grown += 1 }
+  for twig in melted { found[word_of(frost, twig)].melted += 1 }
+  found
+}
+
+// The word that lost the most twigs, if any did.
+pub fn heaviest(words: [Loss]) -> Loss? {
+  claim (result is none) == words.all(word => word.melted <= 0)
+  claim if result is some(worst) {
+    words.has(worst) and every word in words { word.melted <= worst.melted }
   }
 
-  for twig in melted {
-    columns[min(frost.speech.spoken[twig.spoken].word, last)].melted += 1
+  worst = try words.max_by(word => word.melted)
+  if worst.melted > 0 { worst } else { none }
+}
+
+const letters_across = 64.0
+
+// Words that don't fit across the section are counted together, under an ellipsis.
+fn columns_of(words: [Loss]) -> List<Loss> {
+  var letters = 0.0
+  for at, word in words {
+    letters += word.letters()
+    if letters > letters_across {
+      rest = words[at..]
+      grown = rest.sum(loss => loss.grown)
+      return words[..at] + [Loss { text: "…", grown, melted: rest.sum(loss => loss.melted) }]
+    }
   }
 
-  columns
+  copy words
 }
 
 fn Loss.letters(self) -> F64 { F64(max(@text.char_count(), 2) + 1) }
 
 // Draws the section in a box of this size, with its top left corner at the origin.
-pub fn draw(columns: [Loss], room: Spot) -> Html {
+pub fn draw(words: [Loss], room: Spot) -> Html {
+  columns = columns_of(words)
   letters = columns.sum(column => column.letters())
   size = min((room.x - 80.0) / letters / pen.letter_width, 150.0)
   pitch = size * pen.letter_width

@@ -5,32 +5,10 @@ import math
 import re
 
 import cases
-from paper import SVG, corners, elevations, groups, numbers, panel, run, sheet, texts
+from paper import (SVG, check_metres, corners, elevations, groups, heard, metres, numbers, panel,
+                   sheet, sounds_in, stated, texts)
 
 TONGUE = (296, 450)  # The middle of its tip, on the gate.
-
-
-def sounds_in(muffled):
-    return re.findall("|".join(sorted(cases.SOUNDS, key=len, reverse=True)), muffled.lower())
-
-
-def heard(sentence):
-    """The muffled text of each breath."""
-    return [line.split(": ")[1] for line in run("say", sentence).decode().splitlines()[1:]]
-
-
-def stated(drawing, title, pattern):
-    """The parts of a sentence in the notes that have this title, or None if it isn't there."""
-    found = re.search(pattern, " ".join(texts(panel(drawing, title))))
-    return found and found.groups()
-
-
-def metres(found):
-    return sum(math.dist(root, tip) for root, tip, _ in found) / 10_000
-
-
-def check_metres(figure, found):
-    assert abs(float(figure) - metres(found)) < 0.0501, f"{figure} m measures {metres(found)} m"
 
 
 def by_sound(found):

@@ -6,6 +6,8 @@ import re
 import subprocess
 import xml.etree.ElementTree as xml
 
+import cases
+
 SVG = "{http://www.w3.org/2000/svg}"
 
 
@@ -106,3 +108,26 @@ def on_curve(controls, share):
     while len(controls) > 1:
         controls = [a + (b - a) * share for a, b in zip(controls, controls[1:])]
     return controls[0]
+
+
+def sounds_in(muffled):
+    return re.findall("|".join(sorted(cases.SOUNDS, key=len, reverse=True)), muffled.lower())
+
+
+def heard(sentence):
+    """The muffled text of each breath."""
+    return [line.split(": ")[1] for line in run("say", sentence).decode().splitlines()[1:]]
+
+
+def stated(drawing, title, pattern):
+    """The parts of a sentence in the notes that have this title, or None if it isn't there."""
+    found = re.search(pattern, " ".join(texts(panel(drawing, title))))
+    return found and found.groups()
+
+
+def metres(found):
+    return sum(math.dist(root, tip) for root, tip, _ in found) / 10_000
+
+
+def check_metres(figure, found):
+    assert abs(float(figure) - metres(found)) < 0.0501, f"{figure} m measures {metres(found)} m"
