@@ -18,7 +18,7 @@
 - Punctuation between words doesn't change the muffling or the breaths, so "I did it, for science!" grows the same frost as "i did it for science".
 - A quoted word keeps its capitals, its accents and any apostrophe between its letters, but not the punctuation around it. The apostrophes are ' ’ ‘ ʼ ʻ ′ and ＇. Any other punctuation ends a word, and so does a digit, which is quoted by its name: "well-fed" is “well” and “fed”, and "R2" is “R” and “two”.
 - For the inspector's note on two words that came out the same, words that differ only in case, accents or the shape of the apostrophe are one word. "No, no" gets no note, and "Its, it's" gets one.
-- A word with no surviving sound, or in another alphabet, is the grunt "uh". Vowel signs, as in Hindi or Thai, break it into several grunts, but it's quoted whole. A sentence with no words is the whimper "m".
+- A word with no surviving sound, or in another alphabet, is the grunt "uh". Vowel signs, as in Hindi or Thai, break it into several grunts, but it's quoted whole, and the inspector counts it as one word. A sentence with no words is the whimper "m".
 - A hyphen in muffled text parts two sounds that would read as one: "a-h" isn't "ah".
 - A breath is as many whole words as fit in four sounds, or one longer word. More breaths cover more of the gate.
 - The gate has only so much room, so in a very long speech some breaths leave no mark, and the inspector says how many. Long text is cut short with an ellipsis, but the frost grows from all of it.

@@ -36,7 +36,7 @@ pub fn metres(some_twigs: [Twig]) -> Text {
 pub fn findings(remark: Remark, frost: Frost) -> List<Text> {
   speech = frost.speech
   var notes: List<Text> = [
-    "The subject attempted {speech.words.size.with_noun("word", "words")} and achieved "
+    "The subject attempted {remark.meant.size.with_noun("word", "words")} and achieved "
       + "{speech.spoken.size.with_noun("sound", "sounds")}, in "
       + "{speech.breaths.size.with_noun("breath", "breaths")}.",
   ]

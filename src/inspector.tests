@@ -1,7 +1,7 @@
 import ./frost { grow }
 import ./grammar { Grammar }
 import ./muffle
-import ./typing { Apostrophe, Keystroke, TypedWord }
+import ./typing { Apostrophe, Keystroke, Sentence, TypedWord, typed }
 
 fn notes_on(sentence: Str, rules: Str = "") -> Text {
   remark = muffle.hear(sentence)
@@ -19,6 +19,13 @@ expect notes_on("mm").contains("The most prolific sound is “m”. Hexagonal")
 expect not notes_on("no no").contains("made to serve")
 expect notes_on("mm", "m =").contains("Nothing grew.")
 expect notes_on("hello mmm", "m =").contains("1 breath left no mark")
+
+expect notes_on("नमस्ते Tim").contains("attempted 2 words and achieved 4 sounds")
+
+test "the words that were attempted are those that were typed" (sentence: Sentence) {
+  barren = Sound.all.map(sound => "{sound.spelling} =").join("\n")
+  expect notes_on(typed(sentence), barren).contains("attempted {sentence.size.with_commas()} word")
+}
 
 fn ambiguity_in(sentence: Str) -> Text? { ambiguity(muffle.hear(sentence)) }
 
