@@ -2,6 +2,7 @@
 
 ## Open questions
 - Can a number have a silent ending? The ticket speaks only of words. Here it can, since a digit is a word, so "80's" muffles as "80". After other punctuation, as in "Jr.'s", the apostrophe is taken for a quotation mark, and the "s" is a word of its own.
+- Is the stream that falls from the jug part of the channel? Here it isn't: the channel starts where the water lands. The stream is drawn in front of any frost that sticks up from the gate there, and doesn't melt it.
 
 ## Rules that must always hold
 1. Sentences that muffle alike grow identical frost from the same seed, on every sheet, however they were typed.

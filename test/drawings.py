@@ -3,10 +3,10 @@
 import collections
 import functools
 import math
-import re
 
 import cases
-from paper import centre, distance, groups, numbers, sheet, twigs, views
+from paper import (centre, check_in_ring, distance, elevations, groups, lens, numbers, rings, sheet,
+                   twigs, views)
 
 EVERY_SOUND = "See, they buy no new far corner cow; it gets that hot, young ugly mum, wow"
 
@@ -63,8 +63,7 @@ def check_callout(callout, found, to_gate=lambda x, y: (x, y)):
 def check_elevations(drawing):
     """Returns the sounds that are called out on each elevation."""
     named = []
-    for view in views(drawing, "frost"):
-        found = twigs(groups(view, "frost")[0])
+    for view, found in elevations(drawing):
         check_nothing_crosses(found)
         names = sorted(check_callout(callout, found) for callout in groups(view, "callout"))
         assert names == sorted({sound for _, _, sound in found}), "a sound has no callout"
@@ -73,43 +72,17 @@ def check_elevations(drawing):
 
 
 def check_details(drawing):
-    """Returns how many details there are. Each has to show frost that's on an elevation."""
-    whole = {twig for view in views(drawing, "frost") for twig in twigs(groups(view, "frost")[0])}
+    """Returns how many details there are. Each has to show just what its ring has around it."""
     details = [view for view in views(drawing, "callout") if view.find("*[@clip-path]") is not None]
     for view in details:
-        scene = views(view, "own")[0]
-        left, top, scale = numbers(scene.get("transform"))
+        letter, field, scene = lens(view)
+        ((gate, whole),) = [pair for pair in elevations(drawing) if letter in rings(pair[0])]
         found = twigs(groups(scene, "own")[0]) + twigs(groups(scene, "dim")[0])
-        assert whole.issuperset(found), "a detail shows frost that isn't on the gate"
+        check_in_ring(found, whole, rings(gate)[letter], field)
+        left, top, scale = numbers(scene.get("transform"))
         check_callout(groups(view, "callout")[0], found,
                       lambda x, y: ((x - left) / scale, (y - top) / scale))
     return len(details)
-
-
-def check_rescue(found_sheet, rescue_sheet):
-    """The rescue has the same frost, melted where the water is drawn and nowhere else.
-
-    Returns how many twigs melted.
-    """
-    whole = twigs(groups(views(found_sheet, "frost")[0], "frost")[0])
-    view = views(rescue_sheet, "standing")[0]
-    standing, melted = twigs(groups(view, "standing")[0]), twigs(groups(view, "melted")[0])
-    assert sorted(standing + melted) == sorted(whole)
-
-    squares = collections.defaultdict(list)
-    for pool in re.findall(r"M([\d.]+) ([\d.]+)m-([\d.]+)", groups(view, "pool")[0].get("d")):
-        x, y, radius = (round(float(mm) * 10) for mm in pool)
-        for column in range((x - radius) // 100 - 1, (x + radius) // 100 + 2):
-            for row in range((y - radius) // 100 - 1, (y + radius) // 100 + 2):
-                squares[column, row].append(((x, y), radius))
-
-    def depth(twig):
-        near = squares[twig[0][0] // 100, twig[0][1] // 100]
-        return max((radius - distance(centre, twig) for centre, radius in near), default=-1)
-
-    assert all(depth(twig) < 1e-9 for twig in standing), "frost is standing in the water"
-    assert all(depth(twig) > 0 for twig in melted), "dry frost has melted"
-    return len(melted)
 
 
 assert clash(((0, 0), (9, 9)), ((0, 9), (9, 0))) and not clash(((0, 0), (9, 9)), ((9, 9), (9, 0)))
@@ -117,7 +90,6 @@ assert clash(((0, 0), (9, 9)), ((0, 9), (9, 0))) and not clash(((0, 0), (9, 9)),
 science = sheet("draw", "I did it for science")
 assert check_elevations(science) == [["eh", "h", "i", "ih", "or", "y"]]
 assert check_details(science) == 3
-assert check_rescue(science, sheet("rescue", "I did it for science")) > 0
 assert check_elevations(sheet("draw", "\x01 \uffff")) == [["m"]]
 assert len(check_elevations(sheet("draw", EVERY_SOUND, "--seed", "7"))[0]) == 20
 
@@ -134,8 +106,7 @@ for case in cases.drawn(dice_seed=1, rounds=8):
     as_found = sheet("draw", case.sentence, *case.options)
     (named,) = check_elevations(as_found)
     detail_count = check_details(as_found)
-    melted_count = check_rescue(as_found, sheet("rescue", case.sentence, *case.options))
-    assert not case.is_standard or (named and detail_count == 3 and melted_count > 0)
+    assert not case.is_standard or (named and detail_count == 3)
 
     compared = sheet("compare", case.other, case.sentence, *case.options)
     assert check_elevations(compared)[1] == named

@@ -84,7 +84,7 @@ def elevations(drawing):
 
 def traced(path):
     """Points close together along a path. Its only arcs are half circles."""
-    points = []
+    points, controls = [], []
     for command, text in re.findall(r"([A-Za-z])([^A-Za-z]*)", path.get("d")):
         values, start = numbers(text), points[-1] if points else 0j
         origin = start if command.islower() else 0j
@@ -99,8 +99,9 @@ def traced(path):
         elif command in "hH":
             points += [complex(origin.real + values[0], start.imag)]
         elif command != "Z":
-            assert command in "LQqC", command
-            points += [on_curve([start] + given, share) for share in shares]
+            assert command in "LQqCt", command
+            controls = [start] + ([2 * start - controls[-2]] if command == "t" else []) + given
+            points += [on_curve(controls, share) for share in shares]
     return [(point.real, point.imag) for point in points]
 
 
@@ -131,3 +132,29 @@ def metres(found):
 
 def check_metres(figure, found):
     assert abs(float(figure) - metres(found)) < 0.0501, f"{figure} m measures {metres(found)} m"
+
+
+def rings(view):
+    """The rings on an elevation, by their letters, each as (x, y, radius)."""
+    marks = list(view)
+    return {marks[at + 3].text: (*centre(mark), float(mark.get("r")))
+            for at, mark in enumerate(marks) if mark.get("class") == "halo"}
+
+
+def lens(view):
+    """A detail's letter, the circle of the gate that it shows, and its scene."""
+    scene = view.find("*[@clip-path]")[0]
+    left, top, scale = numbers(scene.get("transform"))
+    assert groups(view, "quiet")[0].text.endswith(f"×{scale:g}")
+    radius = float(groups(view, "heavy")[0].get("r"))
+    return groups(view, "bold")[0].text[-1], (-left / scale, -top / scale, radius / scale), scene
+
+
+def check_in_ring(shown, whole, ring, field):
+    """A detail shows all of `whole` that's in its ring, and nothing that isn't in `whole`."""
+    assert math.dist(ring, field) < 0.1, f"the ring is at {ring}, but its detail shows {field}"
+    assert set(whole).issuperset(shown), "a detail shows frost that isn't on the gate"
+    middle, radius = (ring[0] * 10, ring[1] * 10), ring[2] * 10
+    near = (twig for twig in whole if math.dist(middle, twig[0]) < 2 * radius)
+    assert set(shown).issuperset(twig for twig in near if distance(middle, twig) < radius), \
+        "a detail leaves out frost that's in its ring"
