@@ -5,7 +5,7 @@ import ./grammar { Grammar, Step }
 import ./plane { Spot, point_of, spot_of, toward }
 import ./sounds { Sound, Speech }
 import ./thicket { Thicket }
-import ./twigs { Point, Twig, extent, max_span, units_per_mm }
+import ./twigs { Point, Twig, comes_within, extent, max_span, units_per_mm }
 
 // A growing tip, which has got to `position` in the rule of the sound at `spoken` in the speech.
 // `step` is in millimetres, and `hand` is -1 while left and right are swapped.
@@ -135,6 +135,8 @@ fn Grower.advance(edit self, bud: Bud, sound: Sound, seeds: [Bud]) -> Point? {
 // The thicket lets a twig start on older frost, as a fork has to. So if a branch ran over a seed
 // that hadn't grown yet, that seed could sprout on both sides of it, and the two would cross.
 fn runs_over(twig: Twig, seeds: [Bud]) -> Bool {
+  claim result == any seed in seeds { seed.at != twig.root and comes_within(twig, 1, seed.at) }
+
   seeds.any(seed => seed.at != twig.root and twig.is_within(1, seed.at))
 }
 

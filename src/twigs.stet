@@ -1,5 +1,6 @@
 // The straight pieces that frost is made of. Their ends are whole numbers, which go into the SVG as
 // they are, so no rounding can make two of them cross after they've been checked.
+part proofs/twigs
 
 pub const units_per_mm = 10
 pub const extent = 16_384
@@ -128,8 +129,22 @@ pub fn Twig.avoids(self, older: Twig) -> Bool {
     or is_beyond(self, older, -older_y, older_x)
 }
 
-// Whether some point of the twig is nearer to `point` than `distance`.
+// The point `s / d` of the way along `twig` is nearer to `point` than `distance`.
+pub spec fn is_near_at(twig: Twig, distance: Int, point: Point, s: Int, d: Int) -> Bool {
+  x = (d - s) * twig.root.x + s * twig.tip.x - d * point.x
+  y = (d - s) * twig.root.y + s * twig.tip.y - d * point.y
+  0 <= s <= d and x * x + y * y < d * d * distance * distance
+}
+
+// Some point of the twig is nearer to `point` than `distance`.
+pub spec fn comes_within(twig: Twig, distance: Int, point: Point) -> Bool {
+  any s: Int, d: Int { is_near_at(twig, distance, point, s, d) }
+}
+
 pub fn Twig.is_within(self, distance: Coordinate, point: Point) -> Bool {
+  claim result == comes_within(self, distance, point)
+
+  proof nearest_point_decides(self, distance, point)
   x = @tip.x - @root.x
   y = @tip.y - @root.y
   along = x * (point.x - @root.x) + y * (point.y - @root.y)

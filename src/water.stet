@@ -2,7 +2,7 @@
 import random
 import ./gate { contact }
 import ./plane { Spot, distance, point_of, spot }
-import ./twigs { Coordinate, Point, Twig, units_per_mm }
+import ./twigs { Coordinate, Point, Twig, comes_within, units_per_mm }
 
 // The channel is a chain of overlapping pools. A radius is in a twig's units.
 pub data Pool { centre: Point, radius: Coordinate }
@@ -92,6 +92,9 @@ fn evenly_spaced(line: [Spot]) -> List<Spot> {
 }
 
 pub fn Channel.wets(self, twig: Twig) -> Bool {
+  // A twig is wet if any point of it is inside a pool, and dry otherwise.
+  claim result == any pool in @pools { comes_within(twig, pool.radius, pool.centre) }
+
   @pools.any(pool => twig.is_within(pool.radius, pool.centre))
 }
 
