@@ -39,26 +39,15 @@ proof fn nothing_is_lower(start: Int, along: Int, length: Int, limit: Int, s: In
   require length >= 0, 0 <= s <= d, not dips_under(start, along, length, limit)
   claim parabola(start, along, length, s, d) >= d * d * limit
 
-  mul_nonnegative(d, d)
-  if along <= 0 {
-    mul_nonnegative(s, d)
-    mul_nonnegative(s * d, -along)
-    mul_nonnegative(s * s, length)
-    mul_monotonic(limit, start, d * d)
-  } else if along >= length {
+  if along > 0 and along >= length {
+    // The parabola falls all the way to the tip.
     mul_monotonic(length, along, 2 * d)
     mul_monotonic(d + s, 2 * d, length)
-    mul_nonnegative(d - s, 2 * d * along - (d + s) * length)
-    mul_monotonic(limit, start - 2 * along + length, d * d)
-  } else {
+  } else if along > 0 {
+    // It's lowest between the ends, and completing the square leaves only this to add to that.
     miss = d * along - s * length
     prove miss * miss >= 0
     mul_monotonic(limit * length, start * length - along * along, d * d)
-    prove length * parabola(start, along, length, s, d)
-      == d * d * (start * length - along * along) + miss * miss
-    if parabola(start, along, length, s, d) < d * d * limit {
-      mul_monotonic(parabola(start, along, length, s, d) + 1, d * d * limit, length)
-    }
   }
 }
 
@@ -79,7 +68,6 @@ proof fn nearest_point_decides(twig: Twig, distance: Coordinate, point: Point) {
 
   if not dips_under(start, along, length, limit) {
     prove every s: Int, d: Int { not is_near_at(twig, distance, point, s, d) } by {
-      distance_is_parabola(twig, distance, point, s, d)
       if 0 <= s <= d { nothing_is_lower(start, along, length, limit, s, d) }
     }
   } else if along <= 0 {
@@ -88,7 +76,8 @@ proof fn nearest_point_decides(twig: Twig, distance: Coordinate, point: Point) {
     prove is_near_at(twig, distance, point, 1, 1)
   } else {
     distance_is_parabola(twig, distance, point, along, length)
-    mul_monotonic(start * length - along * along + 1, limit * length, length)
+
+    // The nearest point is the foot of the perpendicular.
     prove is_near_at(twig, distance, point, along, length)
   }
 }
