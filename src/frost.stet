@@ -9,7 +9,7 @@ import ./plane { heading_of, point_of, spot_of, toward }
 import ./sites { Site, share_start }
 import ./sounds { Breath, Sound, Speech }
 import ./thicket { Thicket }
-import ./twigs { Coordinate, Point, Twig }
+import ./twigs { Coordinate, Point, Twig, stays_off }
 
 // `fronts` has how far from the tongue each breath got, in millimetres.
 pub type Frost {
@@ -22,7 +22,14 @@ pub type Frost {
   // No twig is put down to a sound that wasn't spoken, or whose rule in the legend can't grow.
   claim every twig in @thicket.twigs { could_grow(@speech, @grammar, twig.spoken) }
 
-pub fn Frost.twigs(self) -> [Twig] { @thicket.twigs }
+pub fn Frost.twigs(self) -> [Twig] {
+  // The twigs that every sheet is given never cross.
+  claim every later in 0..result.size {
+    every earlier in 0..later { stays_off(result[later], result[earlier]) }
+  }
+
+  @thicket.twigs
+}
 
 pub fn Frost.sound_of(self, twig: Twig) -> Sound { @speech.spoken[twig.spoken].sound }
 

@@ -99,3 +99,13 @@ test "the longest of speeches, and the longest of words, frost all three" {
   words = if each(true, false) { [word] } else { word.map(sound => Word([sound])) }
   expect_all_the_iron_frosted(Speech(words), 2)
 }
+
+// A twig may start on older frost, so a crystal that was sown on some could grow across it.
+test "a twig starts at a joint, or else on bare iron" {
+  var older = Thicket(), joints = Set<Point>()
+  for twig in frost_of("He huffed at the gate", each(1, 2)).twigs() {
+    expect joints.has(twig.root) or older.is_bare(twig.root, 10)
+    expect older.add(twig)
+    joints.extend([twig.root, twig.tip])
+  }
+}
