@@ -7,11 +7,12 @@
 ## Rules that must always hold
 1. Sentences that muffle alike grow identical frost from the same seed, on every sheet, however they were typed.
 2. Branches never cross, whatever rules I write.
-3. Every callout names the sound that really grew the branch it points at.
+3. Every callout names the sound that really grew the branch it points at, and quotes the word that made that sound.
 4. With the standard rules, whatever I say, even a lone whimper, grows frost on the post, the hinges and the bars.
 5. The legend shows the rules that really grew the frost.
 6. The rescue melts the frost in the water's channel and no other, and the channel reaches the tongue.
 7. Every word that a sheet quotes as meant is one that I typed, as I typed it, apart from digits, words cut short and the whimper of an empty remark.
+8. Every count, length, percentage and dimension on a sheet is true of what's drawn there.
 
 ## Other rules that a user would notice
 - T, d, n and l are lost. A hiss becomes "h", unless it comes after the word's last vowel, where it's lost. B and p become "m", k becomes "g" and r becomes "w". Two vowels that meet get a "y" or a "w" between them.

@@ -26,16 +26,34 @@ A sheet quotes the words that you meant as you typed them: “He'll”, “don't
 A sheet takes well under a second. A rule with hundreds of side branches can take a minute.
 
 ## What's proved
-- **Sentences that muffle to the same sounds, word for word, grow identical frost** from the same seed and rules. That words which are printed alike have the same sounds is only tested.
-- **Branches never cross,** whatever the rules: a twig touches older frost at its own root or not at all. Writing those twigs into the SVG is only tested.
-- The twigs that a sound's callout is chosen from are real ones that are recorded as that sound's, and there are some if the sound grew anything. That the record is right, and that the callout's dot and name match it, is only tested.
-- The rescue melts exactly the twigs that its test finds to be in the water, and leaves the others. That test's geometry is only tested.
+The proofs are about the frost as it's held in memory. Writing it into the SVG, and all lettering, is only tested.
+
+- **Sentences that muffle to the same sounds, word for word, grow identical frost** from the same seed and rules, and get identical views and notes on the rescue sheet. That words which are printed alike have the same sounds is only tested.
+- **Branches never cross,** whatever the rules: a twig touches older frost at its own root or not at all, and never runs over the starting point of a branch that was sown along with it. That later crystals are sown on bare iron is only tested.
+- **A twig is recorded under the sound whose rule grew it.** It's laid by an F in that sound's rule, and a branch only passes to another sound by starting that sound's rule, from a rule that has `next`. Which sound comes next, and what each turn and resizing does, is only tested.
+- The twigs that a sound's callout is chosen from are real ones of that sound's, and there are some if the sound grew anything. That the callout's dot and name match the chosen twig is only tested.
+- Each sound is recorded under the muffled word that it's part of, and each muffled word under a typed word that muffles to it. That it's the right one of two that muffle alike, and that the callout quotes it, is only tested.
+- **The rescue melts exactly the twigs that have any point inside one of the channel's pools,** and leaves the others. Where the pools lie is only tested.
+- Each word is charged with just its own twigs, grown and melted, and the heaviest loss is a word that no other outdid. The percentages are only tested.
 
 ## What's only tested
-- The phonetics, including the contractions, the reading of rules, and that the legend shows the rules in use.
-- Words are quoted as they were typed. test/quotes.py checks everything that finished sheets put in quotation marks.
-- With the standard rules, any lone sound frosts the post, the hinges and the bars, and a sound that's spoken once in a long speech still grows a branch.
-- The channel runs unbroken from the jug to the ground, and under all of the stuck tongue.
-- test/drawings.py reads finished sheets with geometry of its own, and checks the crossings, the callouts, the details and the melt.
+- The phonetics, including the contractions, and the reading of rules.
+- Growth follows the rules. src/replay.tests retraces crystals of generated rules with a plain turtle, and accounts for every twig. It leaves out `~`, which has examples only.
+- With the standard rules, generated speeches and seeds, every lone sound and the longest speeches all frost the post, the hinges and the bars, and each sound that's spoken grows a branch.
+- Each callout and detail quotes the very word that grew the branch under its dot.
+- Sentences that muffle alike have the same strokes on all three sheets.
+
+The scripts in test/ read finished sheets with geometry of their own:
+
+| Script | What it checks |
+|-|-|
+| drawings.py | No twigs cross, each callout's dot is on a twig of its sound, and each detail shows all that's in its ring. |
+| melt.py | The rescue has sheet 1's frost, melted just where the channel is drawn. The channel runs unbroken from the jug's stream to the ground, and under the stuck tongue. |
+| figures.py | The metres, the twig counts, the breaths' radii, the annex's findings and the tally's bars. The legend's rules, copied off the sheet, grow the same frost. |
+| losses.py | The rescue's metres, its percentages and its heaviest loss. |
+| tongue.py | Each dimension of the tongue, against its outline. |
+| quotes.py | Everything in quotation marks was really typed or really heard. |
+
+The first four try random sentences, seeds and rules, which are the same on every run. test/cases.py says how to try others. Nothing checks the shape of the legend's specimens, or that lettering doesn't overlap.
 
 Indexes and number ranges that aren't proved are checked at run time.
