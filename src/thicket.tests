@@ -41,3 +41,12 @@ test "a spot is bare until a twig comes within its radius" (x: u8, y: u8, radius
   expect thicket.is_bare(Point { x, y }, radius)
     == (off_x * off_x + off_y * off_y >= Int(radius) * radius)
 }
+
+// "I did it for science" once grew these from seed 35. The stem's round end is 1.3 mm wide.
+test "a sprig can't pass through the ink at the root of a stem" {
+  stem = Twig { ..twig(5472, 7153, 5518, 7165), step: 95 }
+  sprig = Twig { ..twig(5459, 7164, 5485, 7141), step: 35 }
+  (first, second) = each((stem, sprig), (sprig, stem))
+  var thicket = Thicket()
+  expect thicket.add(first) and not thicket.add(second)
+}
