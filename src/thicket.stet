@@ -1,6 +1,7 @@
 // All the frost that has grown so far. It only takes a twig that crosses nothing.
 import ./twigs {
-  Coordinate, Point, Twig, Weight, distant_twigs_stay_off, extent, max_span, stays_off,
+  Coordinate, Point, Twig, Weight, distant_twigs_stay_off, extent, is_inked_apart, max_span,
+  stays_off,
 }
 
 const cell_size = 64
@@ -15,6 +16,10 @@ pub type Thicket { pub readonly twigs: List<Twig>, cells: List<List<Twig>> }
   // Branches never cross: a twig touches older frost at its own root, or not at all.
   claim every later in 0..@twigs.size {
     every earlier in 0..later { stays_off(@twigs[later], @twigs[earlier]) }
+  }
+  // Nor do they seem to, when they're drawn with their widths.
+  claim every later in 0..@twigs.size {
+    every earlier in 0..later { is_inked_apart(@twigs[later], @twigs[earlier]) }
   }
   claim @cells.size == cells_across * cells_across
   claim every twig in @twigs { @cells[cell_of(twig.root)].has(twig) }
@@ -77,7 +82,7 @@ fn Thicket.has_room_for(self, twig: Twig) -> Bool {
 
 // Twigs that share a joint have to be close, so they're held apart by their angle instead.
 fn may_adjoin(twig: Twig, older: Twig) -> Bool {
-  claim if result { stays_off(twig, older) }
+  claim if result { stays_off(twig, older) and is_inked_apart(twig, older) }
 
   if not twig.avoids(older) { return false }
   if twig.root == older.root { return not is_narrow_fork(twig.root, twig.tip, older.tip) }

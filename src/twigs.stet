@@ -141,6 +141,19 @@ pub spec fn comes_within(twig: Twig, distance: Int, point: Point) -> Bool {
   any s: Int, d: Int { is_near_at(twig, distance, point, s, d) }
 }
 
+// Unless `twig` grows from one of `older`'s ends, each end of either is at least half their two
+// widths from the other. Lines that don't cross are nearest at an end, so their ink doesn't
+// overlap.
+pub spec fn is_inked_apart(twig: Twig, older: Twig) -> Bool {
+  reach = (twig.weight().width + older.weight().width + 1) / 2
+  twig.root == older.root
+    or twig.root == older.tip
+    or not (comes_within(twig, reach, older.root)
+      or comes_within(twig, reach, older.tip)
+      or comes_within(older, reach, twig.root)
+      or comes_within(older, reach, twig.tip))
+}
+
 pub fn Twig.is_within(self, distance: Coordinate, point: Point) -> Bool {
   claim result == comes_within(self, distance, point)
 

@@ -6,7 +6,7 @@ import math
 
 import cases
 from paper import (centre, check_in_ring, distance, elevations, groups, lens, numbers, rings, sheet,
-                   twigs, views)
+                   strokes, twigs, views)
 
 EVERY_SOUND = "See, they buy no new far corner cow; it gets that hot, young ugly mum, wow"
 
@@ -31,19 +31,33 @@ def clash(one, other):
             or is_inside(c, a, b) or is_inside(d, a, b))
 
 
+def smudge(one, other, reach):
+    """Whether the ink of two twigs overlaps, though they have no joint in common."""
+    return set(one[:2]).isdisjoint(other[:2]) and any(
+        distance(end, twig) < reach - 1e-9
+        for ends, twig in [(one[:2], other), (other[:2], one)] for end in ends)
+
+
 @functools.lru_cache(2)  # The same frost is often on two sheets.
-def check_nothing_crosses(found):
+def check_nothing_crosses(drawn):
     squares = collections.defaultdict(list)
-    for twig in found:
+    for twig, width in drawn:
         (x1, y1), (x2, y2), _ = twig
-        for column in range(min(x1, x2) // 30, max(x1, x2) // 30 + 1):
-            for row in range(min(y1, y2) // 30, max(y1, y2) // 30 + 1):
-                for other in squares[column, row]:
-                    assert not clash(twig, other), f"{twig} crosses {other}"
-                squares[column, row].append(twig)
+        edge = math.ceil(width / 2)
+        left, top, right, bottom = box = (min(x1, x2) - edge, min(y1, y2) - edge,
+                                          max(x1, x2) + edge, max(y1, y2) + edge)
+        near = set()
+        for column in range(left // 30, right // 30 + 1):
+            for row in range(top // 30, bottom // 30 + 1):
+                near.update(squares[column, row])
+                squares[column, row].append((twig, width, box))
+        for other, other_width, (west, north, east, south) in near:
+            if left <= east and west <= right and top <= south and north <= bottom:
+                assert not clash(twig, other), f"{twig} crosses {other}"
+                assert not smudge(twig, other, (width + other_width) / 2), f"{twig} runs into {other}"
 
     # Two branches could also cross at a joint, but only if both ran into it.
-    assert len({tip for _, tip, _ in found}) == len(found), "two branches run into one joint"
+    assert len({twig[1] for twig, _ in drawn}) == len(drawn), "two branches run into one joint"
 
 
 def check_callout(callout, found, to_gate=lambda x, y: (x, y)):
@@ -64,7 +78,7 @@ def check_elevations(drawing):
     """Returns the sounds that are called out on each elevation."""
     named = []
     for view, found in elevations(drawing):
-        check_nothing_crosses(found)
+        check_nothing_crosses(strokes(groups(view, "frost")[0]))
         names = sorted(check_callout(callout, found) for callout in groups(view, "callout"))
         assert names == sorted({sound for _, _, sound in found}), "a sound has no callout"
         named.append(names)

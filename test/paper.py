@@ -35,6 +35,12 @@ def numbers(text):
 @functools.lru_cache(8)
 def twigs(layer):
     """Each twig in a layer of frost, as (root, tip, sound), in tenths of a millimetre."""
+    return tuple(twig for twig, _ in strokes(layer))
+
+
+@functools.lru_cache(8)
+def strokes(layer):
+    """Each twig, with the width that it's drawn."""
     assert layer.get("transform") == "scale(0.1)"
     found = []
     for group in layer:
@@ -46,7 +52,7 @@ def twigs(layer):
                     at = (int(x), int(y))
                 else:
                     root, at = at, (at[0] + int(x), at[1] + int(y))
-                    found.append((root, at, sound))
+                    found.append(((root, at, sound), float(path.get("stroke-width"))))
     return tuple(found)
 
 
