@@ -1,7 +1,7 @@
 // All the frost that has grown so far. It only takes a twig that crosses nothing.
 import ./twigs {
-  Coordinate, Point, Twig, Weight, distant_twigs_stay_off, extent, is_inked_apart, max_span,
-  stays_off,
+  Coordinate, Point, Twig, Weight, distant_twigs_are_inked_apart, distant_twigs_stay_off,
+  nearer_is_within, extent, is_inked_apart, max_span, stays_off,
 }
 
 const cell_size = 64
@@ -47,9 +47,13 @@ pub fn Thicket.add(edit self, twig: Twig) -> Bool {
   true
 }
 
+spec fn is_clear_of(twig: Twig, older: Twig) -> Bool {
+  stays_off(twig, older) and is_inked_apart(twig, older)
+}
+
 fn Thicket.has_room_for(self, twig: Twig) -> Bool {
   claim if result {
-    every older in @twigs { stays_off(twig, older) }
+    every older in @twigs { is_clear_of(twig, older) }
   }
 
   (first_row, end_row) = cells_near(twig.root.y, twig.tip.y, max_clearance)
@@ -58,14 +62,14 @@ fn Thicket.has_room_for(self, twig: Twig) -> Bool {
     invariant every older in @twigs {
       if first_row <= older.root.y / cell_size < row
           and first_column <= older.root.x / cell_size < end_column {
-        stays_off(twig, older)
+        is_clear_of(twig, older)
       }
     }
 
     for column in first_column..end_column {
       invariant every older in @twigs {
         if older.root.y / cell_size == row and first_column <= older.root.x / cell_size < column {
-          stays_off(twig, older)
+          is_clear_of(twig, older)
         }
       }
 
@@ -76,18 +80,28 @@ fn Thicket.has_room_for(self, twig: Twig) -> Bool {
   }
 
   // A twig that's filed in any other cell is too far away to be touched.
-  prove every older in @twigs { stays_off(twig, older) } by { distant_twigs_stay_off(twig, older) }
+  prove every older in @twigs { is_clear_of(twig, older) } by {
+    distant_twigs_stay_off(twig, older)
+    distant_twigs_are_inked_apart(twig, older)
+  }
+
   true
 }
 
 // Twigs that share a joint have to be close, so they're held apart by their angle instead.
 fn may_adjoin(twig: Twig, older: Twig) -> Bool {
-  claim if result { stays_off(twig, older) and is_inked_apart(twig, older) }
+  claim if result { is_clear_of(twig, older) }
 
   if not twig.avoids(older) { return false }
   if twig.root == older.root { return not is_narrow_fork(twig.root, twig.tip, older.tip) }
   if twig.root == older.tip { return not is_narrow_fork(twig.root, twig.tip, older.root) }
-  clearance = (twig.weight().width + older.weight().width) / 2 + gap
+
+  // A root gets no gap, since the first joint past a fork is always close to the fork's other arm.
+  widths = twig.weight().width + older.weight().width
+  (touching, clearance) = ((widths + 1) / 2, widths / 2 + gap)
+  if older.is_within(touching, twig.root) or twig.is_within(touching, older.root) { return false }
+  proof nearer_is_within(older, touching, clearance, twig.tip)
+  proof nearer_is_within(twig, touching, clearance, older.tip)
   not older.is_within(clearance, twig.tip) and not twig.is_within(clearance, older.tip)
 }
 

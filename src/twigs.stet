@@ -96,9 +96,9 @@ proof fn heights_differ(
 
 // Twigs whose bounding boxes are apart have no point in common.
 pub proof fn distant_twigs_stay_off(twig: Twig, older: Twig) {
-  claim if boxes_are_apart(twig, older) { stays_off(twig, older) }
+  claim if boxes_are_apart(twig, older, 0) { stays_off(twig, older) }
 
-  prove if boxes_are_apart(twig, older) {
+  prove if boxes_are_apart(twig, older, 0) {
     is_beyond(twig, older, 1, 0)
       or is_beyond(twig, older, -1, 0)
       or is_beyond(twig, older, 0, 1)
@@ -106,11 +106,11 @@ pub proof fn distant_twigs_stay_off(twig: Twig, older: Twig) {
   }
 }
 
-pub spec fn boxes_are_apart(a: Twig, b: Twig) -> Bool {
-  max(a.root.x, a.tip.x) < min(b.root.x, b.tip.x)
-    or max(b.root.x, b.tip.x) < min(a.root.x, a.tip.x)
-    or max(a.root.y, a.tip.y) < min(b.root.y, b.tip.y)
-    or max(b.root.y, b.tip.y) < min(a.root.y, a.tip.y)
+pub spec fn boxes_are_apart(a: Twig, b: Twig, margin: Int) -> Bool {
+  max(a.root.x, a.tip.x) + margin < min(b.root.x, b.tip.x)
+    or max(b.root.x, b.tip.x) + margin < min(a.root.x, a.tip.x)
+    or max(a.root.y, a.tip.y) + margin < min(b.root.y, b.tip.y)
+    or max(b.root.y, b.tip.y) + margin < min(a.root.y, a.tip.y)
 }
 
 // If anything separates two twigs, a line along or across one of them does.

@@ -33,9 +33,10 @@ def clash(one, other):
 
 def smudge(one, other, reach):
     """Whether the ink of two twigs overlaps, though they have no joint in common."""
-    return set(one[:2]).isdisjoint(other[:2]) and any(
-        distance(end, twig) < reach - 1e-9
-        for ends, twig in [(one[:2], other), (other[:2], one)] for end in ends)
+    (a, b, _), (c, d, _) = one, other
+    if a == c or a == d or b == c:
+        return False
+    return min(distance(a, other), distance(b, other), distance(c, one), distance(d, one)) < reach - 1e-9
 
 
 @functools.lru_cache(2)  # The same frost is often on two sheets.
@@ -46,15 +47,17 @@ def check_nothing_crosses(drawn):
         edge = math.ceil(width / 2)
         left, top, right, bottom = box = (min(x1, x2) - edge, min(y1, y2) - edge,
                                           max(x1, x2) + edge, max(y1, y2) + edge)
-        near = set()
-        for column in range(left // 30, right // 30 + 1):
-            for row in range(top // 30, bottom // 30 + 1):
-                near.update(squares[column, row])
-                squares[column, row].append((twig, width, box))
-        for other, other_width, (west, north, east, south) in near:
-            if left <= east and west <= right and top <= south and north <= bottom:
-                assert not clash(twig, other), f"{twig} crosses {other}"
-                assert not smudge(twig, other, (width + other_width) / 2), f"{twig} runs into {other}"
+        near = {}
+        for column in range(left // 40, right // 40 + 1):
+            for row in range(top // 40, bottom // 40 + 1):
+                square = squares[column, row]
+                for (west, north, east, south), other, other_width in square:
+                    if left <= east and west <= right and top <= south and north <= bottom:
+                        near[other] = other_width
+                square.append((box, twig, width))
+        for other, other_width in near.items():
+            assert not clash(twig, other), f"{twig} crosses {other}"
+            assert not smudge(twig, other, (width + other_width) / 2), f"{twig} runs into {other}"
 
     # Two branches could also cross at a joint, but only if both ran into it.
     assert len({twig[1] for twig, _ in drawn}) == len(drawn), "two branches run into one joint"

@@ -1,4 +1,5 @@
-// Why `Twig.is_within` only has to try the point of a twig that's nearest.
+// Why `Twig.is_within` only has to try the point of a twig that's nearest, and why the thicket only
+// has to try the twigs that are near.
 part of twigs
 
 spec fn squared_length(twig: Twig) -> Int {
@@ -80,4 +81,80 @@ proof fn nearest_point_decides(twig: Twig, distance: Coordinate, point: Point) {
     // The nearest point is the foot of the perpendicular.
     prove is_near_at(twig, distance, point, along, length)
   }
+}
+
+pub proof fn nearer_is_within(twig: Twig, near: Coordinate, far: Coordinate, point: Point) {
+  require near <= far
+  claim if comes_within(twig, near, point) { comes_within(twig, far, point) }
+
+  prove every s: Int, d: Int {
+    if is_near_at(twig, near, point, s, d) { is_near_at(twig, far, point, s, d) }
+  } by {
+    mul_monotonic(near * near, far * far, d * d)
+  }
+}
+
+// `at` is at least `distance` past both `a` and `b`, on the same side.
+spec fn is_past(a: Int, b: Int, distance: Int, at: Int) -> Bool {
+  at >= max(a, b) + distance or at <= min(a, b) - distance
+}
+
+// How far the point `s / d` of the way from `a` to `b` is from `at`, times `d`.
+spec fn offset(a: Int, b: Int, at: Int, s: Int, d: Int) -> Int { (d - s) * a + s * b - d * at }
+
+proof fn blend_stays_away(a: Int, b: Int, distance: Int, at: Int, s: Int, d: Int) {
+  claim if 0 <= s <= d and is_past(a, b, distance, at) {
+    offset(a, b, at, s, d).abs() >= d * distance
+  }
+
+  if 0 <= s <= d and at >= max(a, b) + distance {
+    mul_monotonic(distance, at - a, d - s)
+    mul_monotonic(distance, at - b, s)
+  } else if 0 <= s <= d and at <= min(a, b) - distance {
+    mul_monotonic(distance, a - at, d - s)
+    mul_monotonic(distance, b - at, s)
+  }
+}
+
+proof fn one_axis_is_enough(x: Int, y: Int, d: Int, distance: Int) {
+  claim if d >= 0 and distance >= 0 and max(x.abs(), y.abs()) >= d * distance {
+    x * x + y * y >= d * d * distance * distance
+  }
+
+  spec far = max(x.abs(), y.abs())
+  if d >= 0 and distance >= 0 and far >= d * distance {
+    mul_monotonic(d * distance, far, far)
+    mul_monotonic(d * distance, far, d * distance)
+    prove x * x + y * y >= far * far
+  }
+}
+
+proof fn past_the_box_is_not_within(twig: Twig, distance: Coordinate, point: Point) {
+  spec is_outside = is_past(twig.root.x, twig.tip.x, distance, point.x)
+    or is_past(twig.root.y, twig.tip.y, distance, point.y)
+  claim if is_outside { not comes_within(twig, distance, point) }
+
+  if is_outside {
+    prove every s: Int, d: Int { not is_near_at(twig, distance, point, s, d) } by {
+      blend_stays_away(twig.root.x, twig.tip.x, distance, point.x, s, d)
+      blend_stays_away(twig.root.y, twig.tip.y, distance, point.y, s, d)
+      one_axis_is_enough(
+        offset(twig.root.x, twig.tip.x, point.x, s, d),
+        offset(twig.root.y, twig.tip.y, point.y, s, d),
+        d,
+        distance,
+      )
+    }
+  }
+}
+
+// Twigs whose bounding boxes are a stem's width apart can't smudge each other.
+pub proof fn distant_twigs_are_inked_apart(twig: Twig, older: Twig) {
+  claim if boxes_are_apart(twig, older, Weight.stem.width) { is_inked_apart(twig, older) }
+
+  spec reach = (twig.weight().width + older.weight().width + 1) / 2
+  past_the_box_is_not_within(twig, reach, older.root)
+  past_the_box_is_not_within(twig, reach, older.tip)
+  past_the_box_is_not_within(older, reach, twig.root)
+  past_the_box_is_not_within(older, reach, twig.tip)
 }
