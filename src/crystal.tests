@@ -41,6 +41,10 @@ test "a branch that never shrinks stops soon after the iron does" {
   expect grown(rule).all(twig => twig.tip.y > 100)
 }
 
+test "a step that's longer than the gate grows as far as the top of the post" {
+  expect grown("oh = 400% 400% 400% 400% 400% F").any(twig => twig.tip.y < 360)
+}
+
 // The long step goes first, and would pass over the other seed, at a joint or between two.
 test "a branch stops short of a seed that's still waiting to grow across its path" {
   speech = muffle.hear("oh ee").speech
