@@ -1,4 +1,5 @@
 import random
+import ./grammar { Percent }
 import ./muffle
 
 // Grows the first sound of "oh ee" upward from the middle of the post, in steps of 5 mm.
@@ -43,6 +44,17 @@ test "a branch that never shrinks stops soon after the iron does" {
 
 test "a step that's longer than the gate grows as far as the top of the post" {
   expect grown("oh = 400% 400% 400% 400% 400% F").any(twig => twig.tip.y < 360)
+}
+
+// The post has 26 cm of bare iron above the seed, and the step starts at 5 mm.
+test "a step of any length grows to its end or past the iron, unless it's under 0.9 mm" (
+  percents: List<Percent>,
+) {
+  var length = 5.0
+  for percent in percents { length = length * F64(percent) / 100.0 }
+  twigs = grown("oh = {percents.map(percent => "{percent}%").join(" ")} F")
+  reached = F64(3000 - (twigs.last()?.tip.y else 3000)) / 10.0
+  if length < 0.9 { expect twigs.is_empty() } else { expect reached >= 0.94 * min(length, 264.0) }
 }
 
 // The long step goes first, and would pass over the other seed, at a joint or between two.
