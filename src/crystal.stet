@@ -20,6 +20,9 @@ pub data Bud {
 
 // A step that's any shorter ends its branch.
 const shortest_step = 0.9
+
+// This is farther than any two places on the gate, so a longer step would get no farther.
+const longest_step = 1638.0
 const longest_twig = F64(max_span - 1) / F64(units_per_mm)
 
 // The longest steps go first, so that stems claim their room before side branches do.
@@ -115,9 +118,10 @@ fn Grower.advance(edit self, bud: Bud, sound: Sound, seeds: [Bud]) -> Point? {
   claim only_adds(old @thicket.twigs, @thicket.twigs, bud.spoken, seeds)
 
   if bud.step < shortest_step { return none }
-  step = try (bud.step * F64(units_per_mm)).to_int(0, extent)  // Else it's off the sheet.
-  pieces = (bud.step / longest_twig).ceil()
-  stride = toward(bud.heading) * (bud.step / pieces)
+  length = min(bud.step, longest_step)
+  step = (length * F64(units_per_mm)).to_int(0, extent) else panic("a step fits on the sheet")
+  pieces = (length / longest_twig).ceil()
+  stride = toward(bud.heading) * (length / pieces)
   var root = bud.at, done = 0.0
   while done < pieces {
     end = spot_of(root) + stride

@@ -90,11 +90,12 @@ fn Replay.next_in_breath(self, spoken: Size) -> Size {
 // A step is drawn in equal twigs of up to 6.3 mm. The turtle stops where one is missing.
 fn Replay.step(edit self, turtle: Turtle) -> Point? {
   if turtle.step < 0.9 { return none }
-  step = try (turtle.step * 10.0).to_int(0, 16_384)
-  pieces = try (turtle.step / 6.3).ceil().to_int()
+  length = min(turtle.step, 1638.0)
+  step = try (length * 10.0).to_int()
+  pieces = try (length / 6.3).ceil().to_int()
   var root = turtle.at
   for _ in 0..pieces {
-    tip = try point_of(spot_of(root) + toward(turtle.heading) * (turtle.step / F64(pieces)))
+    tip = try point_of(spot_of(root) + toward(turtle.heading) * (length / F64(pieces)))
     twig = Twig { root, tip, spoken: turtle.spoken, step }
     if not @traced.has(twig) {
       @missed.push(twig)
