@@ -100,6 +100,10 @@ test "the longest of speeches, and the longest of words, frost all three" {
   expect_all_the_iron_frosted(Speech(words), 2)
 }
 
+test "the last sounds of a long word still grow when the first have taken the room" {
+  expect_all_the_iron_frosted(Speech([Word(List.filled(3000, Sound.ee) + Sound.all.reversed())]), 1)
+}
+
 // A twig may start on older frost, so a crystal that was sown on some could grow across it.
 test "a twig starts at a joint, or else on bare iron" {
   var older = Thicket(), joints = Set<Point>()
