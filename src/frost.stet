@@ -57,7 +57,9 @@ pub fn grow(speech: Speech, grammar: Grammar, seed: u64) -> Frost uses nothing {
   }
 
   sower.ring_the_tongue()
-  sower.introduce_each_sound()
+
+  // Each different sound gets a crystal while there's still room, however long the speech is.
+  for position in speech.first_uses() { sower.introduce(position) }
 
   // Large crystals go first, so that small ones fill the gaps between them.
   for breath in speech.breaths { sower.sow_faces(breath, large) }
@@ -116,17 +118,19 @@ fn Sower.ring_the_tongue(edit self) {
   @grower.grow(seeds)
 }
 
-// Gives each different sound a large crystal while there's still room, however long the speech is.
-fn Sower.introduce_each_sound(edit self) {
-  for position in @speech.first_uses() {
-    middle = (@share_start(position) + @share_start(position + 1)) / 2
-    nearest_first =
-      List.filled_by(@sites.size, index => index).sorted_by(index => (index - middle).abs())
+// Gives the sound at `position` a crystal as near to its share of the sites as there's room, and
+// as large. One that's blocked at its first step, as by the ground, doesn't count.
+fn Sower.introduce(edit self, position: Size) {
+  middle = (@share_start(position) + @share_start(position + 1)) / 2
+  nearest_first =
+    List.filled_by(@sites.size, index => index).sorted_by(index => (index - middle).abs())
+  twigs_before = @grower.thicket.twigs.size
+  for tier in [large, medium, small] {
     for index in nearest_first {
       site = @sites[index]
-      if site.footing is :face(grain) and @has_room(site, large) {
-        @plant(site, grain, position, large)
-        break
+      if site.footing is :face(grain) and @has_room(site, tier) {
+        @plant(site, grain, position, tier)
+        if @grower.thicket.twigs.size > twigs_before { return }
       }
     }
   }

@@ -104,18 +104,26 @@ test "the last sounds of a long word still grow when the first have taken the ro
   expect_all_the_iron_frosted(Speech([Word(List.filled(3000, Sound.ee) + Sound.all.reversed())]), 1)
 }
 
-// Each sound is spoken once, in a drawn order, somewhere in a long drone.
+// Each sound is spoken once, in an order that the seed decides, somewhere in a long drone.
+fn expect_heard_over(drone: Sound, before: u8, is_one_word: Bool, seed: u64) {
+  var once = copy Sound.all, rng = random.new(seed)
+  rng.shuffle(edit once)
+  word: Word = List.filled(10 * Int(before), drone) + once + List.filled(1000, drone)
+  words = if is_one_word { [word] } else { word.map(sound => Word([sound])) }
+  expect_all_the_iron_frosted(Speech(words), seed)
+}
+
+test "a fern that's blocked at its first step is sown again" {
+  expect_heard_over(:o, 170, false, 2000)
+}
+
 test "a sound grows a branch, however small a share of the speech it has" (
   drone: Sound,
   before: u8,
   is_one_word: Bool,
   seed: u64,
 ) {
-  var once = copy Sound.all, rng = random.new(seed)
-  rng.shuffle(edit once)
-  word: Word = List.filled(10 * Int(before), drone) + once + List.filled(1000, drone)
-  words = if is_one_word { [word] } else { word.map(sound => Word([sound])) }
-  expect_all_the_iron_frosted(Speech(words), seed)
+  expect_heard_over(drone, before, is_one_word, seed)
 }
 
 // A twig may start on older frost, so a crystal that was sown on some could grow across it.
