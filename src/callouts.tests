@@ -18,6 +18,16 @@ test "every sound gets one callout, with a balloon to itself in the open air" {
   }
 }
 
+test "the leader of one sound doesn't run through the balloon of another" {
+  speech = muffle.hear("Help, my tongue is stuck to the gatepost").speech
+  chosen = arrange(grow(speech, Grammar.standard(), each(161, 190)))
+  for callout in chosen {
+    leader =
+      List.filled_by(101, at => callout.balloon.mix(middle_of(callout.twig), F64(at) / 100.0))
+    expect chosen.count(other => leader.any(at => distance(at, other.balloon) < 17.0)) == 1
+  }
+}
+
 // Each rule has a step of its own length, so a twig's length tells which rule really grew it.
 test "a callout points at a branch that its sound's rule grew, even after a hand-over" {
   rules = "oh = 10% F [+60 400% 250% next]\nee = 25% F [-60 400% next]"
