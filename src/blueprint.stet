@@ -47,6 +47,6 @@ pub fn annotated_elevation(remark: Remark, frost: Frost, magnified: [Detail]) ->
     tongue.outline(),
     tongue.owner(),
     Html.join(magnified.map(detail => detail.ring())),
-    callouts.draw(remark, frost),
+    callouts.draw(remark, frost, magnified.map(detail => detail.tag())),
   ])
 }

@@ -2,9 +2,10 @@
 import markup
 import unicode
 import ./frost { Frost }
+import ./gate
 import ./muffle { Remark }
 import ./pen { circle, label, line }
-import ./plane { Spot, distance, spot, spot_of }
+import ./plane { Patch, Spot, disc, distance, spot, spot_of }
 import ./sounds { Sound }
 import ./twigs { Twig }
 
@@ -12,6 +13,9 @@ import ./twigs { Twig }
 pub data Callout { twig: Twig, balloon: Spot }
 
 const balloon_radius = 17.0
+const dot_radius = 4.5
+const word_size = 12.0
+const word_letters = 10
 
 // Places in the open air around the gate. There are at least as many as there are sounds.
 const balloon_spots: List<Spot> = [
@@ -38,6 +42,14 @@ const balloon_spots: List<Spot> = [
   (1020, 808),
 ].map(((x, y)) => spot(F64(x), F64(y)))
 
+// Where a balloon may move to if it's in the way: anywhere in the open air, but for the owner's
+// head.
+const spare_spots: List<Spot> = List
+  .filled_by(55 * 38, at => { spot(F64(90 + 20 * (at % 55)), F64(68 + 20 * (at / 55))) })
+  .filter(
+    at => not gate.is_near_iron(at, 50.0) and not (at.x < gate.post_left and 170.0 < at.y < 640.0)
+  )
+
 // The sound's heavier twigs, which a reader can pick out from the frost around them.
 pub fn prominent_twigs(frost: Frost, sound: Sound) -> List<Twig> {
   claim every twig in result { frost.twigs().has(twig) and frost.sound_of(twig) == sound }
@@ -52,19 +64,69 @@ pub fn middle_of(twig: Twig) -> Spot { spot_of(twig.root).mix(spot_of(twig.tip),
 
 fn Callout.length(self) -> F64 { distance(@balloon, middle_of(@twig)) }
 
-// Returns a callout for each different sound that grew anything.
-pub fn arrange(frost: Frost) -> List<Callout> {
+// A short leader to a heavy twig is the easiest to follow.
+fn Callout.cost(self) -> F64 { @length() - F64(@twig.step) }
+
+fn Callout.leader(self) -> Patch { Patch { from: @balloon, to: middle_of(@twig), radius: 2.5 } }
+
+// The dot, the balloon and the word. There's room for any word, so what was typed can't move them.
+fn Callout.marks(self) -> [Patch; 3] {
+  target = middle_of(@twig)
+  word = word_spot(target, @balloon) - spot(0.0, 0.35 * word_size)
+  half = spot(F64(word_letters + 1) * word_size * pen.letter_width / 2.0, 0.0)
+  [
+    disc(target, dot_radius),
+    disc(@balloon, balloon_radius),
+    Patch { from: word - half, to: word + half, radius: 0.55 * word_size },
+  ]
+}
+
+fn Callout.covers(self, patch: Patch) -> Bool {
+  @leader().overlaps(patch) or @marks().any(mark => mark.overlaps(patch))
+}
+
+// Only leaders may touch each other.
+fn Callout.is_clear_of(self, others: [Callout], reserved: [Patch]) -> Bool {
+  not reserved.any(patch => @covers(patch)) and not others.any(other => {
+    other.marks().any(mark => @covers(mark)) or @marks().any(mark => other.covers(mark))
+  })
+}
+
+fn options(targets: [Twig], balloons: [Spot]) -> List<Callout> {
+  targets.flat_map(twig => balloons.map(balloon => Callout { twig, balloon }))
+}
+
+// Returns a callout for each different sound that grew anything. They keep off `reserved`.
+pub fn arrange(frost: Frost, reserved: [Patch] = []) -> List<Callout> {
   var free = copy balloon_spots, chosen = List<Callout>()
   for position in frost.speech.first_uses() {
-    options = prominent_twigs(frost, frost.speech.spoken[position].sound)
-      .flat_map(twig => free.map(balloon => Callout { twig, balloon }))
-    best = options.min_by(option => option.length() - F64(option.twig.step)) else continue
+    targets = prominent_twigs(frost, frost.speech.spoken[position].sound)
+    best = options(targets, free).min_by(option => option.cost()) else continue
     free.retain(balloon => balloon != best.balloon)
     chosen.push(best)
   }
 
   untangle(edit chosen)
+  for at in 0..chosen.size {
+    others = chosen[..at] + chosen[at + 1..]
+    if chosen[at].is_clear_of(others, reserved) { continue }
+    chosen[at] =
+      clear_callout(frost, frost.sound_of(chosen[at].twig), others, reserved) else continue
+  }
+
   chosen
+}
+
+// Its leader only crosses another if it's hemmed in. There may be no clear place at all, as when
+// rewritten rules leave two sounds nothing but twigs that are side by side.
+fn clear_callout(frost: Frost, sound: Sound, others: [Callout], reserved: [Patch]) -> Callout? {
+  targets = prominent_twigs(frost, sound)
+  sample = targets.chunks(targets.size / 100 + 1).map(chunk => chunk[0])
+  options(sample, spare_spots)
+    .sorted_by(
+      option => (others.any(other => other.leader().overlaps(option.leader())), option.cost())
+    )
+    .first_where(option => option.is_clear_of(others, reserved))
 }
 
 // Two leaders that cross get shorter if they trade balloons, so this trades until none would.
@@ -86,25 +148,30 @@ fn untangle(edit chosen: List<Callout>) {
   }
 }
 
+// The middle of a quoted word's baseline, on the side of the balloon that's away from its leader.
+fn word_spot(target: Spot, centre: Spot) -> Spot {
+  centre
+    + spot(0.0, if target.y > centre.y { -balloon_radius - 7.0 } else { balloon_radius + 15.0 })
+}
+
 // `target` is where the middle of the twig is drawn, which a magnified detail moves.
 pub fn balloon(remark: Remark, twig: Twig, target: Spot, centre: Spot) -> Html {
   spoken = remark.speech.spoken[twig.spoken]
-  word = "“{unicode.truncate(remark.word_behind(twig.spoken), 10)}”"
-  word_offset = if target.y > centre.y { -balloon_radius - 7.0 } else { balloon_radius + 15.0 }
+  word = "“{unicode.truncate(remark.word_behind(twig.spoken), word_letters)}”"
   leader = Html.join([line(:halo, [centre, target]), line(:medium, [centre, target])])
   marks = [
     leader,
-    circle(:blank, target, 4.5),
+    circle(:blank, target, dot_radius),
     circle(:solid, target, 2.4),
     circle(:blank, centre, balloon_radius),
     label(spoken.sound.spelling, centre + spot(0.0, 5.5), 17.0, :bold, :middle),
-    label(word, centre + spot(0.0, word_offset), 12.0, :quiet, :middle),
+    label(word, word_spot(target, centre), word_size, :quiet, :middle),
   ]
   "<g class=\"callout\">\n{Html.join(marks)}</g>\n"
 }
 
-pub fn draw(remark: Remark, frost: Frost) -> Html {
-  Html.join(arrange(frost).map(callout => {
+pub fn draw(remark: Remark, frost: Frost, reserved: [Patch]) -> Html {
+  Html.join(arrange(frost, reserved).map(callout => {
     balloon(remark, callout.twig, middle_of(callout.twig), callout.balloon)
   }))
 }

@@ -5,7 +5,7 @@ import ./elevation
 import ./frost { Frost }
 import ./lens
 import ./muffle { Remark }
-import ./plane { distance, spot, toward }
+import ./plane { Patch, distance, spot, toward }
 import ./sounds { Sound }
 import ./tongue
 import ./twigs { Twig }
@@ -48,6 +48,8 @@ fn best_view(frost: Frost, sound: Sound, taken: [Detail]) -> Twig? {
 }
 
 pub fn Detail.ring(self) -> Html { lens.ring(@letter, middle_of(@twig)) }
+
+pub fn Detail.tag(self) -> Patch { lens.tag_of(middle_of(@twig)) }
 
 // Draws the detail around the origin. The frost of other sounds is dimmed.
 pub fn Detail.view(self, remark: Remark, frost: Frost) -> Html {

@@ -1,7 +1,7 @@
 // A magnifying glass: a ring on the elevation, and a round view of what's inside it.
 import markup
 import ./pen { circle, label }
-import ./plane { Spot, spot, toward }
+import ./plane { Patch, Spot, disc, spot, toward }
 import ./twigs { Point, Twig, units_per_mm }
 
 pub const magnification = 3
@@ -18,8 +18,13 @@ pub fn in_field(all: [Twig], centre: Point) -> List<Twig> {
   all.filter(twig => twig.is_within((field_radius + 5) * units_per_mm, centre))
 }
 
+// Where the ring around `centre` has its letter.
+pub fn tag_of(centre: Spot) -> Patch {
+  disc(centre + toward(45.0) * (F64(field_radius) + 9.0), 14.2)
+}
+
 pub fn ring(letter: Str, centre: Spot) -> Html {
-  tag = centre + toward(45.0) * (F64(field_radius) + 9.0)
+  tag = tag_of(centre).from
   Html.join([
     circle(:halo, centre, F64(field_radius)),
     circle(:medium, centre, F64(field_radius)),
