@@ -1,10 +1,11 @@
 #!/usr/bin/env python3
 """Checks that what's lettered on a finished sheet can be read, and that no callout covers another."""
+import itertools
 import math
 import unicodedata
 
 import cases
-from paper import centre, distance, groups, sheet, views
+from paper import SVG, centre, distance, groups, numbers, sheet, views
 
 EVERY_SOUND = "See, they buy no new far corner cow; it gets that hot, young ugly mum, wow"
 
@@ -16,6 +17,25 @@ def box_of(text):
                                for char in text.text if unicodedata.category(char) not in ["Mn", "Cf"])
     left = x - width * {"start": 0, "middle": 0.5, "end": 1}[text.get("text-anchor")]
     return left, y - 0.76 * size, left + width, y
+
+
+def lettered(element, x=0, y=0, scale=1):
+    """Each line of text, with its box on the sheet. The stamp's slight tilt is left out."""
+    if element.get("transform", "").startswith("translate"):
+        right, down, factor = numbers(element.get("transform"))
+        x, y, scale = x + scale * right, y + scale * down, scale * factor
+    if element.tag == SVG + "text" and element.text:
+        yield element.text, [origin + scale * edge for origin, edge in zip([x, y] * 2, box_of(element))]
+    for child in element:
+        yield from lettered(child, x, y, scale)
+
+
+def check_lettering(drawing):
+    lines = list(lettered(drawing))
+    for text, (left, top, right, bottom) in lines:
+        assert 18 < left and right < 1982 and 18 < top and bottom < 1396, f"{text} is off the sheet"
+    for (one, a), (other, b) in itertools.combinations(lines, 2):
+        assert a[2] < b[0] or b[2] < a[0] or a[3] < b[1] or b[3] < a[1], f"{one} runs into {other}"
 
 
 def strikes(leader, box):
@@ -41,10 +61,23 @@ def check_callouts(drawing):
                 assert not strikes(leader, box_of(text)), f"the leader of {name} strikes out {text.text}"
 
 
+def check(*arguments):
+    drawing = sheet(*arguments)
+    check_lettering(drawing)
+    check_callouts(drawing)
+
+
 for seed in range(1, 21):
     print(f"every sound, seed {seed}")
-    check_callouts(sheet("draw", EVERY_SOUND, "--seed", str(seed)))
+    check("draw", EVERY_SOUND, "--seed", str(seed))
+
+# These have the most twigs, the most breaths, the longest word and the widest letters.
+longest = ["ee " * 30, "mum oh " * 18_000, "wow" * 9_000, "凍った舌 " * 99]
+for sentence in longest:
+    print(sentence[:20])
+    for command in [["draw"], ["rescue"], ["compare", sentence]]:
+        check(*command, sentence, "--seed", str(2**64 - 1))
 
 for case in cases.drawn(dice_seed=4, rounds=28):
-    check_callouts(sheet("draw", case.sentence, *case.options))
-    check_callouts(sheet("compare", case.sentence, case.other, *case.options))
+    for command in [["draw"], ["rescue"], ["compare", case.other]]:
+        check(*command, case.sentence, *case.options)
