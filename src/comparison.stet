@@ -103,8 +103,9 @@ fn tally(left: Exhibit, right: Exhibit) -> Html {
 fn bar(ink: Ink, foot: Spot, count: Int, tallest: Int) -> Html {
   if count == 0 { return "" }
   height = 82.0 * F64(count) / F64(tallest)
+  size = min(9.5, 29.0 / pen.width_of("{count}", 1.0))  // The next bar's figure is 31 away.
   Html.join([
     pen.box(ink, foot - spot(11.0, height), spot(22.0, height)),
-    label("{count}", foot - spot(0.0, height + 5.0), 9.5, :quiet, :middle),
+    label("{count}", foot - spot(0.0, height + 5.0), size, :quiet, :middle),
   ])
 }

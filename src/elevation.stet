@@ -65,7 +65,8 @@ pub fn fronts(frost: Frost) -> Html {
   level = gate.ground + 42.0
   var marks = List<Html>(), last_marked = 0.0
   for index, range in frost.fronts {
-    if range - last_marked < 76.0 { continue }
+    name = "BREATH {index + 1}"
+    if range - last_marked < max(76.0, pen.width_of(name, 11.0) + 8.0) { continue }
     arc = List.filled_by(161, degrees => gate.contact + toward(F64(degrees - 80)) * range)
     marks.push(line(:dashed, arc.filter(at => 90.0 < at.y < gate.ground)))
 
@@ -73,7 +74,7 @@ pub fn fronts(frost: Frost) -> Html {
     to = spot(gate.contact.x + range, level)
     marks.push(line(:faint, [spot(to.x, gate.contact.y), to + spot(0.0, 6.0)]))
     marks.push(pen.arrow(from, to))
-    marks.push(label("BREATH {index + 1}", to - spot(4.0, 7.0), 11.0, :plain, :end))
+    marks.push(label(name, to - spot(4.0, 7.0), 11.0, :plain, :end))
     marks.push(label("R{range.to_fixed(0)}", to + spot(-4.0, 15.0), 11.0, :quiet, :end))
     last_marked = range
   }

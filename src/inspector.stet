@@ -90,7 +90,7 @@ fn growth_notes(frost: Frost) -> List<Text> {
 // Letters numbered notes down a column from the origin, with a rubber stamp at the top right.
 pub fn margin(title: Str, notes: [Text], stamp: Str, width: F64, height: F64) -> Html {
   numbered = List.filled_by(notes.size, at => "{at + 1}. {notes[at]}")
-  stamp_width = F64(stamp.char_count()) * 17.0 * pen.letter_width + 26.0
+  stamp_width = pen.width_of(stamp, 17.0) + 26.0
   impression = Html.join([
     pen.box(:heavy, spot(-stamp_width, -18.0), spot(stamp_width, 36.0)),
     pen.box(:thin, spot(4.0 - stamp_width, -14.0), spot(stamp_width - 8.0, 28.0)),

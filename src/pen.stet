@@ -51,6 +51,10 @@ pub fn label(text: Str, at: Spot, size: F64, face: Face = :plain, anchor: Anchor
   "<text class=\"{face.name}\" x=\"{number(at.x)}\" y=\"{number(at.y)}\" font-size=\"{number(size)}\" text-anchor=\"{anchor.name}\">{text}</text>\n"
 }
 
+pub fn width_of(text: Str, size: F64) -> F64 {
+  F64(unicode.display_width(text)) * size * letter_width
+}
+
 // Cuts `text` short, with an ellipsis, if it's wider than `width` at this size.
 pub fn shortened(text: Str, size: F64, width: F64) -> Text {
   unicode.truncate(text, (width / size / letter_width).to_int_clamped(1, 1000))
@@ -112,7 +116,7 @@ pub fn dimension(a: Spot, b: Spot, offset: F64, note: Str = "") -> Html {
 }
 
 pub fn caption(title: Str, note: Str, at: Spot) -> Html {
-  half = spot(F64(title.char_count()) * 15.0 * letter_width / 2.0, 0.0)
+  half = spot(width_of(title, 15.0) / 2.0, 0.0)
   Html.join([
     label(title, at, 15.0, :bold, :middle),
     line(:thin, [at - half + spot(0.0, 5.0), at + half + spot(0.0, 5.0)]),
