@@ -36,3 +36,14 @@ test "a twig melts if any part of it is in a pool" {
 
   expect channel.melt(across) == Thaw { melted: [across[0], across[1]], standing: [across[2]] }
 }
+
+test "the stream from the jug melts a feather that stands in its way" {
+  feather = Twig {
+    root: Point { x: 11_940, y: 1120 },
+    tip: Point { x: 11_960, y: 1080 },
+    spoken: 0,
+    step: 45,
+  }
+
+  expect run(1).wets(feather)
+}
