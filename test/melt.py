@@ -38,6 +38,17 @@ def check_melt(view):
     assert all(depth(twig) > 0 for twig in layer(view, "melted")), "dry frost has melted"
 
 
+def check_no_other_water(view):
+    """Whatever else is drawn as water has no standing frost under it."""
+    for outline in (traced(path) for path in groups(view, "water")):
+        edges = list(zip(outline, outline[1:] + outline[:1]))
+        top, bottom = min(y for _, y in outline), max(y for _, y in outline)
+        for x, y in ((x / 10, y / 10) for _, (x, y), _ in layer(view, "standing")):
+            assert not (top < y < bottom and sum(
+                (ay > y) != (by > y) and x < ax + (y - ay) * (bx - ax) / (by - ay)
+                for (ax, ay), (bx, by) in edges) % 2), f"frost is standing under water at {x}, {y}"
+
+
 def check_channel(view):
     """One body of water runs from the jug's stream to the puddle, and under the stuck tongue."""
     def is_wet(pools, x, y):
@@ -83,6 +94,7 @@ def check_rescue(*arguments):
     view = views(drawing, "standing")[0]
     assert sorted(layer(view, "standing") + layer(view, "melted")) == sorted(whole)
     check_melt(view)
+    check_no_other_water(view)
     check_channel(view)
     check_details(drawing, view)
     return len(layer(view, "melted"))
