@@ -2,7 +2,6 @@
 
 ## Open questions
 - Can a number have a silent ending? The ticket speaks only of words. Here it can, since a digit is a word, so "80's" muffles as "80". After other punctuation, as in "Jr.'s", the apostrophe is taken for a quotation mark, and the "s" is a word of its own.
-- Is the stream that falls from the jug part of the channel? Here it isn't: the channel starts where the water lands. The stream is drawn in front of any frost that sticks up from the gate there, and doesn't melt it.
 
 ## Rules that must always hold
 1. Sentences that muffle alike grow identical frost from the same seed, on every sheet, however they were typed.
@@ -25,6 +24,7 @@
 - A breath is as many whole words as fit in four sounds, or one longer word. More breaths cover more of the gate.
 - The gate has only so much room, so in a very long speech some breaths leave no mark, and the inspector says how many. Long text is cut short with an ellipsis, but the frost grows from all of it.
 - A branch stops at other frost, a point where other frost is about to start, the tongue, the ground or a little past the iron. It also stops at a step under 0.9 mm, or a fork narrower than about 11 degrees.
+- The channel starts at the jug's lip, so the falling water melts any frost that sticks up into it.
 - The rescue's heaviest loss is the one word, at one place in the sentence, that lost the most twigs, even if the section had no room to show it.
 - A rewritten rule may be empty. Its sound then grows nothing and gets no callout.
 - The legend lists only the sounds that were spoken.

@@ -48,7 +48,7 @@ The scripts in test/ read finished sheets with geometry of their own:
 | Script | What it checks |
 |-|-|
 | drawings.py | No twigs cross, each callout's dot is on a twig of its sound, and each detail shows all that's in its ring. |
-| melt.py | The rescue has sheet 1's frost, melted just where the channel is drawn. The channel runs unbroken from the jug's stream to the ground, and under the stuck tongue. |
+| melt.py | The rescue has sheet 1's frost, melted just where the channel is drawn. The channel runs unbroken from the jug's lip to the ground, and under the stuck tongue. |
 | figures.py | The metres, the twig counts, the breaths' radii, the annex's findings and the tally's bars. The legend's rules, copied off the sheet, grow the same frost. |
 | losses.py | The rescue's metres, its percentages and its heaviest loss. |
 | tongue.py | Each dimension of the tongue, against its outline. |

@@ -108,9 +108,8 @@ fn jug() -> Html {
     path(:thin, "M-62 48h22M-62 62h12M-62 76h22M-62 90h12"),
   ])
   tipped: Html = "<g transform=\"rotate(68)\">{upright}</g>"
-  lip = water.pour - spot(22.0, 62.0)
+  lip = water.jug_lip
   Html.join([
-    path(:water, "M{pen.pair(lip)}q16 14 17 56h11q-2 -50 -28 -62Z"),
     pen.placed(tipped, lip),
     label("WATER, LUKEWARM", lip - spot(135.0, 6.0), 13.0, :bold, :end),
     label("37 °C, tested on an elbow", lip + spot(-135.0, 12.0), 12.0, :quiet, :end),

@@ -7,11 +7,12 @@ import ./twigs { Coordinate, Point, Twig, comes_within, units_per_mm }
 // The channel is a chain of overlapping pools. A radius is in a twig's units.
 pub data Pool { centre: Point, radius: Coordinate }
 
-// `course` is the middle of the stream, from the jug to the ground.
+// `course` is the middle of the stream, from where it lands on the gate to the ground.
 pub data Channel { course: List<Spot>, pools: List<Pool> }
 
 // It's poured at the far end of the top bar, so that it meets the last breath first.
-pub const pour = spot(1196.0, 128.0)
+const pour = spot(1196.0, 128.0)
+pub const jug_lip = spot(1174.0, 66.0)
 
 // The bends between there and the ground, and how far each may wander.
 const bends: List<(Spot, F64)> = [
@@ -48,6 +49,13 @@ pub fn run(seed: u64) -> Channel {
     swell = 2.5 * (F64(at) / 6.0 + phase).sin()
     pool(course[at], 12.0 + 12.0 * F64(at) / F64(course.size) + swell)
   })
+
+  // It falls from the jug in an arc.
+  for at in 0..=48 {
+    share = F64(at) / 48.0
+    fallen = (pour - jug_lip).times(spot(share * (2.0 - share), share * (0.4 + 0.6 * share)))
+    pools.push(pool(jug_lip + fallen, 3.0 + 3.0 * share))
+  }
 
   // It backs up behind the tongue, all along the part that's stuck.
   for at in 0..=24 {

@@ -5,8 +5,8 @@ import math
 import re
 
 import cases
-from paper import (check_in_ring, corners, distance, elevations, groups, lens, rings, sheet, traced,
-                   twigs, views)
+from paper import (check_in_ring, corners, distance, elevations, groups, lens, numbers, rings, sheet,
+                   traced, twigs, views)
 
 
 def layer(view, name):
@@ -50,14 +50,15 @@ def check_no_other_water(view):
 
 
 def check_channel(view):
-    """One body of water runs from the jug's stream to the puddle, and under the stuck tongue."""
+    """One body of water runs from the jug's lip to the puddle, and under the stuck tongue."""
     def is_wet(pools, x, y):
         return any(math.dist(centre, (x * 10, y * 10)) <= radius for centre, radius in pools)
 
-    puddle, stream = (traced(path) for path in groups(view, "water"))
-    landing = max(stream, key=lambda point: point[1])
+    (puddle,) = (traced(path) for path in groups(view, "water"))
+    (jug,) = [group for group in view if group.find("*[@transform='rotate(68)']") is not None]
+    lip = numbers(jug.get("transform"))[:2]
     dry = pools_in(view)
-    reached = [pool for pool in dry if is_wet([pool], *landing)]
+    reached = [pool for pool in dry if is_wet([pool], *lip)]
     for centre, radius in reached:
         joined = [pool for pool in dry if math.dist(centre, pool[0]) < radius + pool[1]]
         dry = [pool for pool in dry if pool not in joined]
