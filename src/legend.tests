@@ -21,3 +21,8 @@ test "a long rule is lettered in full" {
 }
 
 expect wording("oh", "oh =").contains("nil oh long vowel, 0 twigs")
+
+test "a sound that only grows from a large crystal's step still has a specimen" {
+  words = wording("oh", "oh = 8% F")
+  expect not words.contains(" 0 twigs") and not words.contains("nil")
+}
