@@ -1,5 +1,5 @@
 import ./frost { grow }
-import ./grammar { Grammar }
+import ./grammar { Grammar, Percent }
 import ./muffle
 
 // All the words of the legend, in order, without the markup between them.
@@ -25,4 +25,16 @@ expect wording("oh", "oh =").contains("nil oh long vowel, 0 twigs")
 test "a sound that only grows from a large crystal's step still has a specimen" {
   words = wording("oh", "oh = 8% F")
   expect not words.contains(" 0 twigs") and not words.contains("nil")
+}
+
+// "ee" shrinks its step before it grows, and "oh" may hand it a step that makes up for that.
+test "a sound that grew has a specimen, which has its rule's shape" (swellings: [Percent; 2]) {
+  rules = "oh = F {swellings[0]}% {swellings[1]}% next\nee = {each(1..=10)}% F +90 F"
+  frost = grow(muffle.hear("oh ee").speech, Grammar.rewritten(rules), 1)
+  if frost.twig_count(:ee) == 0 { return }
+
+  // It goes up, and then as far to the left.
+  [up, left] = frost.specimen(1).twigs() else panic("the specimen isn't two twigs")
+  expect up.tip.x == up.root.x and up.tip.y < up.root.y and left.root == up.tip
+  expect left.tip.y == left.root.y and left.root.x - left.tip.x == up.root.y - up.tip.y
 }

@@ -6,7 +6,7 @@ import re
 
 import cases
 from paper import (SVG, check_metres, corners, elevations, groups, heard, metres, numbers, panel,
-                   sheet, sounds_in, stated, texts)
+                   sheet, sounds_in, stated, texts, twigs)
 
 TONGUE = (296, 450)  # The middle of its tip, on the gate.
 
@@ -61,6 +61,21 @@ def check_fronts(drawing):
         assert all(abs(radius - int(figure.text[1:])) < 0.6 for radius in measured), figure.text
 
 
+def check_specimen(entry, sound, count):
+    """A sound that grew has a specimen of its own twigs, which lies between its cell and its name."""
+    cell, middle, name = entry[:3]
+    if texts(middle) == ["nil"]:
+        assert count == 0, f"{sound} has {count} twigs, but no specimen"
+        return
+    (view,) = middle
+    own, handed_over = twigs(groups(view, "own")[0]), twigs(groups(view, "dim")[0])
+    assert {twig[2] for twig in own} == {sound} and all(twig[2] != sound for twig in handed_over)
+    (x, y, _), (left, top, scale) = numbers(middle.get("transform")), numbers(view.get("transform"))
+    for across, down in (end for twig in own + handed_over for end in twig[:2]):
+        assert 0 < x + left + across * scale / 10 < float(name.get("x"))
+        assert 0 < y + top + down * scale / 10 < numbers(cell.get("d"))[3]
+
+
 def check_legend(drawing, sentence, seed, breaths):
     """It counts each spoken sound's twigs, and its rules, copied off the sheet, grow this frost."""
     ((_, found),) = elevations(drawing)
@@ -68,6 +83,7 @@ def check_legend(drawing, sentence, seed, breaths):
     for entry in panel(drawing, "LEGEND: THE GRAMMAR").findall(SVG + "g"):
         sound, count = (text.text for text in entry.findall(SVG + "text"))
         assert re.search(r", (\S+) twigs?$", count)[1] == f"{counts[sound]:,}", f"{sound}: {count}"
+        check_specimen(entry, sound, counts[sound])
         rule = " ".join(texts(entry[-1]))
         assert rule.startswith(f"{sound} =")
         listed.append(sound)
