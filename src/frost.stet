@@ -82,8 +82,17 @@ pub proof fn alike_sentences_grow_alike(one: Str, other: Str, grammar: Grammar, 
 
 // A single branch of the sound at `position`, grown on a bare post.
 pub fn Frost.specimen(self, position: Size) -> Frost {
-  var grower = Grower(@speech, @grammar, random.new(@seed))
-  grower.grow([Bud { at: Point { x: 3200, y: 3400 }, heading: 90.0, step: 11.0, spoken: position }])
+  var grower = Grower(@speech, @grammar, random.new(@seed)), step = 11.0
+  loop {
+    grower.grow([Bud { at: Point { x: 3200, y: 3400 }, heading: 90.0, step, spoken: position }])
+    if not grower.thicket.twigs.is_empty() or @twig_count(@speech.spoken[position].sound) == 0 {
+      break
+    }
+
+    // The rule shrinks this step to nothing, so its twigs on the gate came from a longer one.
+    step *= 2.0
+  }
+
   Frost { speech: @speech, grammar: @grammar, seed: @seed, fronts: [], thicket: grower.thicket }
 }
 
