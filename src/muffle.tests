@@ -84,3 +84,7 @@ test "no other apostrophe makes a difference" (word: TypedWord, shape: Apostroph
 
 expect muffled("'s 'd, 'll-'ve") == muffled("s d ll ve")
 expect muffled("i'd\u{200c}l'm") == muffled("id lm")  // This 'd isn't at the end of its word.
+
+test "a digit of any script is read by its name" {
+  expect hear(each("੩", "௩", "៣", "𝟑")).meant == ["three"]
+}
