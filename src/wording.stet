@@ -18,9 +18,10 @@ const digit_names = ["zero", "one", "two", "three", "four", "five", "six", "seve
 const zero_width_space = '\u{200b}'
 
 fn role_of(char: Char) -> Role {
-  // Folding gives every shape of apostrophe, and the digits of most scripts, their ASCII form.
+  if unicode.digit_value(char) is some(digit) { return :digit(digit_names[digit]) }
+
+  // Folding gives every shape of apostrophe its ASCII form.
   plain = text_search.fold("{char}").chars.first() else char
-  if plain.to_digit(10) is some(digit) { return :digit(digit_names[digit]) }
   if plain == '\'' { return :joiner }
   if unicode.is_letter(plain) { return :letter }
   match unicode.category(plain) {
