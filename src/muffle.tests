@@ -88,3 +88,8 @@ expect muffled("i'd\u{200c}l'm") == muffled("id lm")  // This 'd isn't at the en
 test "a digit of any script is read by its name" {
   expect hear(each("੩", "௩", "៣", "𝟑")).meant == ["three"]
 }
+
+test "a letter muffles the same whether or not its accent is a character of its own" {
+  (composed, apart) = each(("がんばれ", "か\u{3099}んは\u{3099}れ"), ("\u{95b}रा", "ज\u{93c}रा"))
+  expect muffled(composed) == muffled(apart)
+}
