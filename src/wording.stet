@@ -64,7 +64,7 @@ pub fn words_of(sentence: Str) -> List<TypedWord> {
 }
 
 fn parts_of(typed: Str) -> List<Text> {
-  letters = english.uncontracted(text_search.fold(typed))
+  letters = english.uncontracted(text_search.fold(unicode.nfc(typed)))
   unicode
     .split_where(letters, char => not unicode.is_letter(char))
     .filter(part => not part.is_empty())
