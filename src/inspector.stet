@@ -72,8 +72,8 @@ fn growth_notes(frost: Frost) -> List<Text> {
   chief = Sound.all.max_by(sound => frost.twig_count(sound)) else panic("there are sounds")
   on_hinges = all.filter(twig => gate.part_at(spot_of(twig.tip))?.kind == :hinge)
   var notes: List<Text> = [
-    "The frost runs to {metres(all)} m, in {all.size.with_commas()} twigs. None crosses another, "
-      + "which is more than can be said for the subject's eyes.",
+    "The frost runs to {metres(all)} m, in {all.size.with_noun("twig", "twigs")}. "
+      + "None crosses another, which is more than can be said for the subject's eyes.",
     "The most prolific sound is {quoted(chief.spelling)}. {opinion_of(chief.family)}",
     "The hinges carry {metres(on_hinges)} m of the remark, for which they are not rated.",
   ]

@@ -127,7 +127,7 @@ fn method(thaw: Thaw, losses: [Loss]) -> List<Text> {
   if section.heaviest(losses) is some(worst) {
     steps.push(
       "The heaviest loss is “{worst.text}”, at {worst.melted.with_commas()} of its "
-        + "{worst.grown.with_commas()} twigs. It is not expected to be missed."
+        + "{worst.grown.with_noun("twig", "twigs")}. It is not expected to be missed."
     )
   }
 
