@@ -9,7 +9,7 @@ import ./plane { heading_of, point_of, spot_of, toward }
 import ./sites { Site, share_start }
 import ./sounds { Breath, Sound, Speech }
 import ./thicket { Thicket }
-import ./twigs { Coordinate, Point, Twig, stays_off }
+import ./twigs { Coordinate, Point, Twig, is_inked_apart, stays_off }
 
 // `fronts` has how far from the tongue each breath got, in millimetres.
 pub type Frost {
@@ -23,9 +23,11 @@ pub type Frost {
   claim every twig in @thicket.twigs { could_grow(@speech, @grammar, twig.spoken) }
 
 pub fn Frost.twigs(self) -> [Twig] {
-  // The twigs that every sheet is given never cross.
+  // The twigs that every sheet is given never cross, or run into each other's ink.
   claim every later in 0..result.size {
-    every earlier in 0..later { stays_off(result[later], result[earlier]) }
+    every earlier in 0..later {
+      stays_off(result[later], result[earlier]) and is_inked_apart(result[later], result[earlier])
+    }
   }
 
   @thicket.twigs

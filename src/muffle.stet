@@ -32,6 +32,10 @@ pub fn hear(sentence: Str) -> Remark {
     }
   }
 
+  // No word is left out, and none changes places.
+  claim result.sources.size == words_to_say(sentence).sum(word => word.parts.size)
+  claim result.sources.is_sorted()
+
   words = words_to_say(sentence)
   var muffled = List<Word>(), sources = List<Size>()
   for source, word in words {

@@ -21,7 +21,8 @@ pub fn losses(frost: Frost, melted: [Twig]) -> List<Loss> {
   // Each word is charged with all of its own twigs, and with no other word's.
   claim result.size == frost.speech.words.size
   claim every word, loss in result {
-    loss.grown == frost.twigs().count(twig => word_of(frost, twig) == word)
+    loss.text == unicode.truncate(spell(frost.speech.words[word]), 20)
+      and loss.grown == frost.twigs().count(twig => word_of(frost, twig) == word)
       and loss.melted == melted.count(twig => word_of(frost, twig) == word)
   }
 

@@ -115,6 +115,10 @@ pub fn Channel.melt(self, frost: [Twig]) -> Thaw {
     result.standing.has(twig) == (frost.has(twig) and not @wets(twig))
   }
 
+  // None is listed twice, which would add to the metres and the losses.
+  claim result.melted.size == frost.count(twig => @wets(twig))
+  claim result.standing.size == frost.count(twig => not @wets(twig))
+
   Thaw {
     standing: frost.filter(twig => not @wets(twig)),
     melted: frost.filter(twig => @wets(twig)),
