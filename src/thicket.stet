@@ -100,6 +100,8 @@ fn may_adjoin(twig: Twig, older: Twig) -> Bool {
   widths = twig.weight().width + older.weight().width
   (touching, clearance) = ((widths + 1) / 2, widths / 2 + gap)
   if older.is_within(touching, twig.root) or twig.is_within(touching, older.root) { return false }
+
+  // A tip that keeps its clearance is outside the ink too.
   proof nearer_is_within(older, touching, clearance, twig.tip)
   proof nearer_is_within(twig, touching, clearance, older.tip)
   not older.is_within(clearance, twig.tip) and not twig.is_within(clearance, older.tip)

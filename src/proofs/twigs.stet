@@ -106,14 +106,6 @@ proof fn blend_stays_away(a: Int, b: Int, distance: Int, at: Int, s: Int, d: Int
   claim if 0 <= s <= d and is_past(a, b, distance, at) {
     offset(a, b, at, s, d).abs() >= d * distance
   }
-
-  if 0 <= s <= d and at >= max(a, b) + distance {
-    mul_monotonic(distance, at - a, d - s)
-    mul_monotonic(distance, at - b, s)
-  } else if 0 <= s <= d and at <= min(a, b) - distance {
-    mul_monotonic(distance, a - at, d - s)
-    mul_monotonic(distance, b - at, s)
-  }
 }
 
 proof fn one_axis_is_enough(x: Int, y: Int, d: Int, distance: Int) {
@@ -121,12 +113,9 @@ proof fn one_axis_is_enough(x: Int, y: Int, d: Int, distance: Int) {
     x * x + y * y >= d * d * distance * distance
   }
 
+  // The larger square is enough by itself.
   spec far = max(x.abs(), y.abs())
-  if d >= 0 and distance >= 0 and far >= d * distance {
-    mul_monotonic(d * distance, far, far)
-    mul_monotonic(d * distance, far, d * distance)
-    prove x * x + y * y >= far * far
-  }
+  if d >= 0 and distance >= 0 and far >= d * distance { mul_monotonic(d * distance, far, far) }
 }
 
 proof fn past_the_box_is_not_within(twig: Twig, distance: Coordinate, point: Point) {
