@@ -28,6 +28,13 @@ test "the leader of one sound doesn't run through the balloon of another" {
   }
 }
 
+test "a callout points at a lighter twig if all the heavy ones are covered" {
+  frost = grow(muffle.hear("oh").speech, Grammar.rewritten("oh = F 30% F F F F F F"), 1)
+  covered = prominent_twigs(frost, :oh).map(twig => disc(middle_of(twig), 1.0))
+  [callout] = arrange(frost, covered) else panic("one sound has one callout")
+  expect covered.all(patch => distance(patch.from, middle_of(callout.twig)) > 5.0)
+}
+
 // Each rule has a step of its own length, so a twig's length tells which rule really grew it.
 test "a callout points at a branch that its sound's rule grew, even after a hand-over" {
   rules = "oh = 10% F [+60 400% 250% next]\nee = 25% F [-60 400% next]"

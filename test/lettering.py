@@ -78,6 +78,10 @@ for sentence in longest:
     for command in [["draw"], ["rescue"], ["compare", sentence]]:
         check(*command, sentence, "--seed", str(2**64 - 1))
 
+# All the heavy twigs of this speech's "ah" are beside the letter of a detail.
+*_, hemmed_in = cases.drawn(dice_seed=77, rounds=45)
+check("draw", hemmed_in.sentence, *hemmed_in.options)
+
 for case in cases.drawn(dice_seed=4, rounds=28):
     for command in [["draw"], ["rescue"], ["compare", case.other]]:
         check(*command, case.sentence, *case.options)
