@@ -50,12 +50,20 @@ const spare_spots: List<Spot> = List
     at => not gate.is_near_iron(at, 50.0) and not (at.x < gate.post_left and 170.0 < at.y < 640.0)
   )
 
+pub fn own_twigs(frost: Frost, sound: Sound) -> List<Twig> {
+  claim every twig: Twig {
+    result.has(twig) == (frost.twigs().has(twig) and frost.sound_of(twig) == sound)
+  }
+
+  frost.twigs().filter(twig => frost.sound_of(twig) == sound)
+}
+
 // The sound's heavier twigs, which a reader can pick out from the frost around them.
 pub fn prominent_twigs(frost: Frost, sound: Sound) -> List<Twig> {
   claim every twig in result { frost.twigs().has(twig) and frost.sound_of(twig) == sound }
   claim result.is_empty() == not frost.twigs().any(twig => frost.sound_of(twig) == sound)
 
-  own = frost.twigs().filter(twig => frost.sound_of(twig) == sound)
+  own = own_twigs(frost, sound)
   heaviest = own.max_by(twig => twig.step) else return []
   own.filter(twig => twig.step >= heaviest.step / 2)
 }
@@ -110,8 +118,10 @@ pub fn arrange(frost: Frost, reserved: [Patch] = []) -> List<Callout> {
   for at in 0..chosen.size {
     others = chosen[..at] + chosen[at + 1..]
     if chosen[at].is_clear_of(others, reserved) { continue }
-    chosen[at] =
-      clear_callout(frost, frost.sound_of(chosen[at].twig), others, reserved) else continue
+    sound = frost.sound_of(chosen[at].twig)
+    chosen[at] = clear_callout(prominent_twigs(frost, sound), others, reserved)
+      else clear_callout(own_twigs(frost, sound), others, reserved)
+      else continue
   }
 
   chosen
@@ -119,8 +129,7 @@ pub fn arrange(frost: Frost, reserved: [Patch] = []) -> List<Callout> {
 
 // Its leader only crosses another if it's hemmed in. There may be no clear place at all, as when
 // rewritten rules leave two sounds nothing but twigs that are side by side.
-fn clear_callout(frost: Frost, sound: Sound, others: [Callout], reserved: [Patch]) -> Callout? {
-  targets = prominent_twigs(frost, sound)
+fn clear_callout(targets: [Twig], others: [Callout], reserved: [Patch]) -> Callout? {
   sample = targets.chunks(targets.size / 100 + 1).map(chunk => chunk[0])
   options(sample, spare_spots)
     .sorted_by(

@@ -1,6 +1,6 @@
 // Magnified views of the frost, each of which shows off one sound.
 import markup
-import ./callouts { middle_of, prominent_twigs }
+import ./callouts { middle_of, own_twigs, prominent_twigs }
 import ./elevation
 import ./frost { Frost }
 import ./lens
@@ -36,7 +36,7 @@ fn by_variety(frost: Frost) -> List<Sound> {
 
 // Tries a sample of the sound's twigs, for the one with most of that sound's frost around it.
 fn best_view(frost: Frost, sound: Sound, taken: [Detail]) -> Twig? {
-  own = frost.twigs().filter(twig => frost.sound_of(twig) == sound)
+  own = own_twigs(frost, sound)
   free = prominent_twigs(frost, sound).filter(twig => {
     taken.all(
       detail => distance(middle_of(twig), middle_of(detail.twig)) > 2.5 * F64(lens.field_radius)
