@@ -32,8 +32,11 @@ pub fn hear(sentence: Str) -> Remark {
     }
   }
 
-  // No word is left out, and none changes places.
-  claim result.sources.size == words_to_say(sentence).sum(word => word.parts.size)
+  // No word is left out or repeated, and none changes places.
+  claim every source, word in words_to_say(sentence) {
+    result.sources.count(other => other == source) == word.parts.size
+  }
+
   claim result.sources.is_sorted()
 
   words = words_to_say(sentence)
