@@ -42,13 +42,21 @@ const balloon_spots: List<Spot> = [
   (1020, 808),
 ].map(((x, y)) => spot(F64(x), F64(y)))
 
-// Where a balloon may move to if it's in the way: anywhere in the open air, but for the owner's
-// head.
-const spare_spots: List<Spot> = List
-  .filled_by(55 * 38, at => { spot(F64(90 + 20 * (at % 55)), F64(68 + 20 * (at / 55))) })
-  .filter(
-    at => not gate.is_near_iron(at, 50.0) and not (at.x < gate.post_left and 170.0 < at.y < 640.0)
-  )
+// Where a balloon may move to if it's in the way.
+const spare_spots: List<Spot> = open_air()
+
+fn open_air() -> List<Spot> {
+  var spots = List<Spot>()
+  for y in 68..=808 by 20 {
+    for x in 90..=1170 by 20 {
+      at = spot(F64(x), F64(y))
+      is_by_owner = at.x < gate.post_left and 170.0 < at.y < 640.0
+      if not is_by_owner and not gate.is_near_iron(at, 50.0) { spots.push(at) }
+    }
+  }
+
+  spots
+}
 
 pub fn own_twigs(frost: Frost, sound: Sound) -> List<Twig> {
   claim every twig: Twig {
