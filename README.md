@@ -23,17 +23,17 @@ A sheet quotes the words that you meant as you typed them: “He'll”, “don't
     echo 'ih = F F [+90 50% self] [-90 50% next] 70% self' > square.rules
     ./frost draw "I did it for science" --rules square.rules -o square.svg
 
-A sheet takes well under a second. A rule with hundreds of side branches can take a minute.
+A sheet takes well under a second. Rewritten rules can cost far more, since each side branch is tried at every joint. One that fills the gate can take 20 seconds and 500 MB with 20 side branches, and minutes and over 6 GB with 200.
 
 ## What's proved
 The proofs are about the frost as it's held in memory. Writing it into the SVG, and all lettering, is only tested.
 
 - **Sentences that muffle to the same sounds, word for word, grow identical frost** from the same seed and rules, and get identical views and notes on the rescue sheet. That words which are printed alike have the same sounds is only tested.
-- **Branches never cross,** whatever the rules: a twig touches older frost at its own root or not at all, and never runs over the starting point of a branch that was sown along with it. That later crystals are sown on bare iron is only tested.
+- **Branches never cross,** whatever the rules: a twig touches older frost at its own root or not at all, and never runs over the starting point of a branch that was sown along with it. Unless one of two twigs grows from an end of the other, neither has an end within the other's ink. That later crystals are sown on bare iron, and that twigs are drawn no wider than the proof takes them to be, is only tested.
 - **A twig is recorded under the sound whose rule grew it.** It's laid by an F in that sound's rule, and a branch only passes to another sound by starting that sound's rule, from a rule that has `next`. Which sound comes next, and what each turn and resizing does, is only tested.
 - The twigs that a sound's callout is chosen from are real ones of that sound's, and there are some if the sound grew anything. That the callout's dot and name match the chosen twig is only tested.
-- Each sound is recorded under the muffled word that it's part of, and each muffled word under a typed word that muffles to it. That it's the right one of two that muffle alike, and that the callout quotes it, is only tested.
-- **The rescue melts exactly the twigs that have any point inside one of the channel's pools,** and leaves the others. Where the pools lie is only tested.
+- Each sound is recorded under the muffled word that it's part of, and each muffled word under a typed word that muffles to it. No typed word is dropped, repeated or moved. Finding the words in the sentence, and that a callout quotes the right one, is only tested.
+- **The rescue melts exactly the twigs that have any point inside one of the channel's pools,** and leaves the others, with none counted twice. Where the pools lie is only tested.
 - Each word is charged with just its own twigs, grown and melted, and the heaviest loss is a word that no other outdid. The percentages are only tested.
 
 ## What's only tested
@@ -47,13 +47,14 @@ The scripts in test/ read finished sheets with geometry of their own:
 
 | Script | What it checks |
 |-|-|
-| drawings.py | No twigs cross, each callout's dot is on a twig of its sound, and each detail shows all that's in its ring. |
+| drawings.py | No twigs cross or run into each other's ink, each callout's dot is on a twig of its sound, and each detail shows all that's in its ring. |
 | melt.py | The rescue has sheet 1's frost, melted just where the channel is drawn. The channel runs unbroken from the jug's lip to the ground, and under the stuck tongue. |
-| figures.py | The metres, the twig counts, the breaths' radii, the annex's findings and the tally's bars. The legend's rules, copied off the sheet, grow the same frost. |
+| figures.py | The metres, the twig counts, the breaths' radii, the annex's findings and the tally's bars. The legend's rules, copied off the sheet, grow the same frost, and each sound that grew has a specimen that fits its cell. |
 | losses.py | The rescue's metres, its percentages and its heaviest loss. |
+| lettering.py | No two lines of lettering overlap. No leader runs through another callout, a quoted word or a detail's letter. |
 | tongue.py | Each dimension of the tongue, against its outline. |
 | quotes.py | Everything in quotation marks was really typed or really heard. |
 
-The first four try random sentences, seeds and rules, which are the same on every run. test/cases.py says how to try others. Nothing checks the shape of the legend's specimens, or that lettering doesn't overlap.
+The first five try random sentences, seeds and rules, which are the same on every run. test/cases.py says how to try others. Lettering is measured as DejaVu Sans Mono, so a letter that the browser takes from another font may be wider. The shape of a specimen is only tested for one simple rule.
 
 Indexes and number ranges that aren't proved are checked at run time.
