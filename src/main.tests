@@ -102,6 +102,26 @@ test "bad rules are reported, and nothing is saved or overwritten" with scenario
   })
 }
 
+test "rules after a comment are used, though the lines end in a bare CR" with scenarios {
+  with_tool(() => {
+    write_file("mine", "# mine\roh = F\r")
+    expect run_command("draw oh --rules mine").stdout.contains(">oh = F<")
+  })
+}
+
+test "LF, CR LF and a bare CR each count as one line end in a message" with scenarios {
+  (command, rules, line) = each(
+    ("draw", "# mine\roh = F\rzz = F\r", 3),
+    ("rescue", "# mine\r\n\roh = F # a stick\ree = F\n\rzz = F", 6),
+  )
+  with_tool(() => {
+    write_file("mine", rules)
+    result = run_command("{command} oh --rules mine")
+    expect result.exit_code == 2 and result.stdout == ""
+    expect result.stderr.starts_with("frost: mine, line {line}: 'zz' isn't one of")
+  })
+}
+
 test "a drawing that can't be saved exits with 1" with scenarios {
   with_tool(() => {
     expect run_command("draw ee -o no/such/folder.svg").exit_code == 1
