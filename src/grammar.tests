@@ -45,3 +45,59 @@ test "a rule that would call itself without growing is refused" {
 }
 
 test "no text makes the parser panic" (text: Text) { _ = problem_in("h = {text}") }
+
+table LineEnd | text: Str {
+  lf          | "\n"
+  cr_lf       | "\r\n"
+  cr          | "\r"
+}
+
+// A rule turns by its line's number, which shows where it came from.
+type Content = blank | rule(Sound) | mistake
+data Line { content: Content, has_comment: Bool, end: LineEnd }
+
+fn file_of(lines: [Line], has_last_end: Bool) -> Text {
+  var file = ""
+  for index, line in lines {
+    text = match line.content {
+      :blank => ""
+      :rule(sound) => "{sound.spelling} = F +{(index + 1) % 360}"
+      :mistake => "zz = F"
+    }
+
+    file.add(text + if line.has_comment { "# h = F" } else { "" })
+
+    // With nothing between them, one line's CR and the next one's LF would be a single end.
+    if file.ends_with("\r") and line.end is :lf { file.add(" ") }
+    if has_last_end or index + 1 < lines.size { file.add(line.end.text) }
+  }
+
+  file
+}
+
+test "every rule in a file is used, or its first wrong line is named" (
+  lines: List<Line>,
+  has_last_end: Bool,
+) {
+  file = file_of(lines, has_last_end)
+  var turns = Map<Sound, Degrees>()
+  for index, line in lines {
+    match line.content {
+      :blank => {}
+      :rule(sound) if not turns.has(sound) => turns[sound] = (index + 1) % 360
+      :rule(_) | :mistake => {
+        expect problem_in(file)?.number == index + 1
+        return
+      }
+    }
+  }
+
+  (grammar, standard) = (Grammar.rewritten(file), Grammar.standard())
+  for sound in Sound.all {
+    if turns.get(sound) is some(degrees) {
+      expect grammar.rule(sound).steps == [:forward, :left(degrees)]
+    } else {
+      expect grammar.rule(sound) == standard.rule(sound)
+    }
+  }
+}
