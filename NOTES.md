@@ -16,6 +16,7 @@
 6. The rescue melts the frost in the water's channel and no other, and the channel reaches the tongue.
 7. Every word that a sheet quotes as meant is one that I typed, as I typed it, apart from digits, words cut short and the whimper of an empty remark.
 8. Every count, length, percentage and dimension on a sheet is true of what's drawn there.
+9. Every rule in my file is used, or the file is refused and I'm told which line is wrong.
 
 ## Other rules that a user would notice
 - T, d, n and l are lost. A hiss becomes "h", unless it comes after the word's last vowel, where it's lost. B and p become "m", k becomes "g" and r becomes "w". Two vowels that meet get a "y" or a "w" between them.

@@ -136,7 +136,10 @@ pub fn Grammar.rewritten(text: Str) -> Grammar {
 
 fn parse_lines(text: Str) -> Map<Sound, Rule> {
   var rules = Map<Sound, Rule>()
-  for index, line in text.trim_prefix("\u{feff}").lines() {
+
+  // `lines` doesn't take a bare CR for a line end.
+  unified = text.replace("\r\n", "\n").replace("\r", "\n")
+  for index, line in unified.trim_prefix("\u{feff}").lines() {
     (content, _) = line.cut('#')
     if content.is_blank() { continue }
     add_line(edit rules, content) catch problem { fail BadLine { number: index + 1, problem } }
