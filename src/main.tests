@@ -122,6 +122,19 @@ test "LF, CR LF and a bare CR each count as one line end in a message" with scen
   })
 }
 
+test "a rules file that isn't UTF-8 is refused with the line that's wrong" with scenarios {
+  before = each(0..3)
+  end = each("\n", "\r\n", "\r")
+  with_tool(() => {
+    latin_e: [u8] = [0xe9]
+    write_file("mine", concat(["# é{end}".repeat(before), "oh = F # caf", latin_e, end, latin_e]))
+    expect run_command("draw oh --rules mine") == CommandResult {
+      exit_code: 2,
+      stderr: "frost: mine, line {before + 1}: it isn't UTF-8 text\n",
+    }
+  })
+}
+
 test "a drawing that can't be saved exits with 1" with scenarios {
   with_tool(() => {
     expect run_command("draw ee -o no/such/folder.svg").exit_code == 1
