@@ -23,7 +23,7 @@ A sheet quotes the words that you meant as you typed them: “He'll”, “don't
     echo 'ih = F F [+90 50% self] [-90 50% next] 70% self' > square.rules
     ./frost draw "I did it for science" --rules square.rules -o square.svg
 
-A line ends at LF, CR LF or a bare CR, in any mixture, and `#` starts a comment that runs to its end.
+The file is UTF-8 text. A line ends at LF, CR LF or a bare CR, in any mixture, and `#` starts a comment that runs to its end.
 
 A sheet takes well under a second. Rewritten rules can cost far more, since each side branch is tried at every joint. One that fills the gate can take 20 seconds and 500 MB with 20 side branches, and minutes and over 6 GB with 200.
 

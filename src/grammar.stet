@@ -21,6 +21,7 @@ pub type Step =
 pub type Rule { pub readonly steps: List<Step> }
 
 pub type Problem =
+  | not_utf8
   | no_equals_sign
   | unknown_sound(Text)
   | second_rule(Sound)
@@ -33,6 +34,7 @@ pub data BadLine { number: Int, problem: Problem }
 
 pub fn Problem.message(self) -> Text {
   match self {
+    :not_utf8 => "it isn't UTF-8 text"
     :no_equals_sign => "expected a sound, = and its steps"
     :unknown_sound(name) => "'{name}' isn't one of {Sound.all.map(s => s.spelling).join(" ")}"
     :second_rule(sound) => "'{sound.spelling}' already has a rule"
@@ -127,19 +129,24 @@ pub fn Grammar.standard() -> Grammar {
   Grammar { rules: Sound.all.map(sound => rules.get(sound) else panic("each sound has a rule")) }
 }
 
-// Returns the standard grammar, with the rules in `text` in place of its own.
-pub fn Grammar.rewritten(text: Str) -> Grammar {
+// Returns the standard grammar, with the rules in `file` in place of its own.
+pub fn Grammar.rewritten(file: [u8]) -> Grammar {
   var grammar = Grammar.standard()
-  for sound, rule in parse_lines(text) { grammar.rules[Int(sound)] = rule }
+  for sound, rule in parse_lines(file) { grammar.rules[Int(sound)] = rule }
   grammar
 }
 
-fn parse_lines(text: Str) -> Map<Sound, Rule> {
-  var rules = Map<Sound, Rule>()
-
+fn parse_lines(file: [u8]) -> Map<Sound, Rule> {
   // `lines` doesn't take a bare CR for a line end.
-  unified = text.replace("\r\n", "\n").replace("\r", "\n")
-  for index, line in unified.trim_prefix("\u{feff}").lines() {
+  unified = file.replace("\r\n", "\n").replace("\r", "\n")
+  text = unified.utf8() else {
+    index = unified.split('\n').list().find_where(line => line.utf8() is none)
+      else panic("lines of UTF-8 join into UTF-8")
+    fail BadLine { number: index + 1, problem: :not_utf8 }
+  }
+
+  var rules = Map<Sound, Rule>()
+  for index, line in text.trim_prefix("\u{feff}").lines() {
     (content, _) = line.cut('#')
     if content.is_blank() { continue }
     add_line(edit rules, content) catch problem { fail BadLine { number: index + 1, problem } }

@@ -20,8 +20,8 @@ test "each standard rule's text is as it's written in the file" {
     .contains("\n{sound.spelling.pad_end(2)} = {Grammar.standard().rule(sound).text()}\n")
 }
 
-fn problem_in(text: Str) -> BadLine? {
-  _ = Grammar.rewritten(text) catch bad { return bad }
+fn problem_in(file: [u8]) -> BadLine? {
+  _ = Grammar.rewritten(file) catch bad { return bad }
   none
 }
 
@@ -45,6 +45,12 @@ test "a rule that would call itself without growing is refused" {
 }
 
 test "no text makes the parser panic" (text: Text) { _ = problem_in("h = {text}") }
+
+test "a comment may hold any UTF-8, and is refused for anything else" (comment: List<u8>) {
+  file = concat(["oh = F\r# ", comment.filter(byte => byte is not ('\r' | '\n')), "\nee = F"])
+  expect problem_in(file)
+    == if file.utf8() is none { BadLine { number: 2, problem: :not_utf8 } } else { none }
+}
 
 table LineEnd | text: Str {
   lf          | "\n"

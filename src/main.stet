@@ -43,13 +43,13 @@ fn transcript(sentence: Str) -> Text {
 
 fn load_grammar(options: Options) -> Grammar {
   file = options.rules else return Grammar.standard()
-  text = io.read_text(file.path()) catch e { fail Failure.bad_input("{e}") }
+  contents = io.read(file.path()) catch e { fail Failure.bad_input("{e}") }
   if options.out is some(out) {
     is_same = io.is_same_file(out.path(), file.path()) catch e { fail Failure.not_saved("{e}") }
     if is_same { fail Failure.bad_input("--out would overwrite the rules") }
   }
 
-  Grammar.rewritten(text) catch BadLine(bad) {
+  Grammar.rewritten(contents) catch BadLine(bad) {
     fail Failure.bad_input("{file.text()}, line {bad.number}: {bad.problem.message()}")
   }
 }
