@@ -135,6 +135,33 @@ test "a rules file that isn't UTF-8 is refused with the line that's wrong" with 
   })
 }
 
+const nineteen_branches = "[+50 30% F]".repeat(19)
+
+test "a rule of 100 steps is drawn" with scenarios {
+  with_tool(() => {
+    write_file("mine", "oh = F {nineteen_branches} flip +3 90% self # F F F\n")
+    expect run_command("draw oh --rules mine -o a.svg") == CommandResult {}
+    expect read_file("a.svg") is some(svg) and svg.ends_with("</svg>\n")
+  })
+}
+
+test "a longer rule is refused, even if it's cheap or its sound isn't spoken" with scenarios {
+  (command, rules, line) = each(
+    ("compare oh mm", "oh = F\nee = F {nineteen_branches} flip +3 ~2 90% self\n", 2),
+    ("rescue oh", "oh = {"F ".repeat(101)}", 1),
+    ("draw oh", "oh = F {"[~360 20% self] ".repeat(200)}[+60 self] [-60 self]\n", 1),
+  )
+  with_tool(() => {
+    write_file("mine", rules)
+    expect run_command("{command} --rules mine -o a.svg") == CommandResult {
+      exit_code: 2,
+      stderr: "frost: mine, line {line}: a rule may have 100 steps at most, counting each [ and ]\n",
+    }
+
+    expect read_file("a.svg") is none
+  })
+}
+
 test "a drawing that can't be saved exits with 1" with scenarios {
   with_tool(() => {
     expect run_command("draw ee -o no/such/folder.svg").exit_code == 1
