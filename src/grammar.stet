@@ -19,6 +19,7 @@ pub type Step =
 // Only `Rule.parse` makes one. So its brackets match, and it can't call a rule without growing
 // first, which is why growth always ends.
 pub type Rule { pub readonly steps: List<Step> }
+  claim @steps.size <= 100
 
 pub type Problem =
   | not_utf8

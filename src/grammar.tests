@@ -107,3 +107,41 @@ test "every rule in a file is used, or its first wrong line is named" (
     }
   }
 }
+
+// A run of the notation, and the steps that it counts for.
+table Phrase | text: Str     | steps: Int {
+  forward    | "F"           | 1
+  left       | "+60"         | 1
+  right      | "-5"          | 1
+  wobble     | "~360"        | 1
+  resize     | "20%"         | 1
+  flip       | "flip"        | 1
+  call_self  | "self"        | 1
+  call_next  | "next"        | 1
+  bare       | "[]"          | 2
+  nested     | "[F[ F ]][F]" | 9
+}
+
+type Length = Int where 90 <= it <= 110
+
+test "a rule is refused just if it has over 100 steps, of whatever kinds" (
+  phrases: List<Phrase>,
+  filler: Phrase,
+  length: Length,
+) {
+  var text = "F", steps = 1
+  for phrase in phrases + List.filled(length, filler) + List.filled(length, Phrase.forward) {
+    if steps + phrase.steps > length { continue }
+    text.add(" {phrase.text}")
+    steps += phrase.steps
+  }
+
+  file = "h = F\nee = {text} # F F"
+  if steps <= 100 {
+    expect Grammar.rewritten(file).rule(:ee).steps.size == steps
+  } else {
+    expect problem_in(file) is some(bad)
+      and bad.number == 2
+      and bad.problem.message().contains("100 steps")
+  }
+}
