@@ -1,7 +1,6 @@
 # Notes
 
 ## Open questions
-- Should very branchy rules be refused? Here any rule is grown, whatever it costs. `oh = F`, then `[~360 20% self]` 200 times, then `[+60 self] [-60 self]` had taken 6 GB when it was stopped after 100 seconds. A limit on a rule's steps would prevent that, and would refuse some long rules that are cheap.
 - Should a breath's arc enclose all of its frost? Here it marks how far the breath sowed crystals, and they grow on past it. In "I did it for science", breath 1 is marked R290 and has frost out to 411 mm. A sound that finds no room within its breath's arc is sown beyond it. Arcs around the farthest twigs wouldn't always be in the breaths' order.
 - Should the annex state the scale of its gates? They're drawn at 0.73, unlabelled, and a detail's "×3" is of full size, as on sheet 1. So there it's about 4.1 times its ring.
 - Are ` and ´ apostrophes? Here they aren't, so "he´ll" is the two words “he” and “ll”.

@@ -25,7 +25,9 @@ A sheet quotes the words that you meant as you typed them: “He'll”, “don't
 
 The file is UTF-8 text. A line ends at LF, CR LF or a bare CR, in any mixture, and `#` starts a comment that runs to its end.
 
-A sheet takes well under a second. Rewritten rules can cost far more, since each side branch is tried at every joint. One that fills the gate can take 20 seconds and 500 MB with 20 side branches, and minutes and over 6 GB with 200.
+A rule may have 100 steps at most. Every F, turn, resizing, flip, self and next is one step, and so is each `[` and each `]`. A file with a longer rule is refused, even if that sound isn't spoken.
+
+A sheet takes well under a second. Rewritten rules can cost far more, since each side branch is tried at every joint. One that fills the gate can take 20 seconds and 500 MB with 20 side branches.
 
 ## What's proved
 The proofs are about the frost as it's held in memory. Writing it into the SVG, and all lettering, is only tested.
@@ -33,6 +35,7 @@ The proofs are about the frost as it's held in memory. Writing it into the SVG, 
 - **Sentences that muffle to the same sounds, word for word, grow identical frost** from the same seed and rules, and get identical views and notes on the rescue sheet. That words which are printed alike have the same sounds is only tested.
 - **Branches never cross,** whatever the rules: a twig touches older frost at its own root or not at all, and never runs over the starting point of a branch that was sown along with it. Unless one of two twigs grows from an end of the other, neither has an end within the other's ink. That later crystals are sown on bare iron, and that twigs are drawn no wider than the proof takes them to be, is only tested.
 - **A twig is recorded under the sound whose rule grew it.** It's laid by an F in that sound's rule, and a branch only passes to another sound by starting that sound's rule, from a rule that has `next`. Which sound comes next, and what each turn and resizing does, is only tested.
+- No rule of over 100 steps is ever grown. That steps are counted as above, and that shorter rules are accepted, is only tested.
 - The twigs that a sound's callout is chosen from are real ones of that sound's, and there are some if the sound grew anything. That the callout's dot and name match the chosen twig is only tested.
 - Each sound is recorded under the muffled word that it's part of, and each muffled word under a typed word that muffles to it. No typed word is dropped, repeated or moved. Finding the words in the sentence, and that a callout quotes the right one, is only tested.
 - **The rescue melts exactly the twigs that have any point inside one of the channel's pools,** and leaves the others, with none counted twice. Where the pools lie is only tested.

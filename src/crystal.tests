@@ -2,12 +2,12 @@ import random
 import ./grammar { Percent }
 import ./muffle
 
-// Grows the first sound of "oh ee" upward from the middle of the post, in steps of 5 mm.
-fn grown(rules: Str) -> List<Twig> {
+// Grows the first sound of "oh ee" upward from the middle of the post, in steps of `step` mm.
+fn grown(rules: Str, step: F64 = 5.0) -> List<Twig> {
   speech = muffle.hear("oh ee").speech
   grammar = Grammar.rewritten(rules)
   var grower = Grower(speech, grammar, random.new(1))
-  grower.grow([Bud { at: Point { x: 3200, y: 3000 }, heading: 90.0, step: 5.0, spoken: 0 }])
+  grower.grow([Bud { at: Point { x: 3200, y: 3000 }, heading: 90.0, step, spoken: 0 }])
   grower.thicket.twigs
 }
 
@@ -32,23 +32,25 @@ test "next hands over to the following sound, and comes round to the first again
 }
 
 test "hundreds of side branches from one joint make a fan and not a blot" {
-  expect 12 < grown("oh = {"[~360 F]".repeat(500)}").size <= 32
+  expect 12 < grown("oh = F {"next ".repeat(20)}\nee = {"[~360 F]".repeat(25)}").size <= 32
 }
 
 test "a branch that meets itself stops" { expect grown("oh = F +90 self").size == 3 }
 
 test "a branch that never shrinks stops soon after the iron does" {
-  rule = each("oh = F self", "oh = F 400% self", "oh = F {"400% ".repeat(600)} F")
-  expect grown(rule).all(twig => twig.tip.y > 100)
+  rule = each("oh = F self", "oh = F 400% self", "oh = F {"400% ".repeat(98)} F")
+  expect grown(rule, each(5.0, F64.infinity())).all(twig => twig.tip.y > 100)
 }
 
 test "a step that's longer than the gate grows as far as the top of the post" {
   expect grown("oh = 400% 400% 400% 400% 400% F").any(twig => twig.tip.y < 360)
 }
 
+type Resizings = List<Percent> where it.size <= 99
+
 // The post has 26 cm of bare iron above the seed, and the step starts at 5 mm.
 test "a step of any length grows to its end or past the iron, unless it's under 0.9 mm" (
-  percents: List<Percent>,
+  percents: Resizings,
 ) {
   var length = 5.0
   for percent in percents { length = length * F64(percent) / 100.0 }
@@ -73,7 +75,8 @@ test "a branch stops short of a seed that's still waiting to grow across its pat
 }
 
 test "~ turns by no more than it says, and to either side" {
-  leans = grown("oh = {"[~30 F] ".repeat(200)}").map(twig => twig.tip.x - 3200)
+  leans =
+    grown("oh = F {"next ".repeat(8)}\nee = {"[~30 F] ".repeat(25)}").map(twig => twig.tip.x - 3200)
   expect leans.all(lean => lean.abs() <= 25)
   expect leans.any(lean => lean < -15) and leans.any(lean => lean > 15)
 }

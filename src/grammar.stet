@@ -1,6 +1,8 @@
 // The branching rules: one for each sound. standard.rules explains the notation.
 import ./sounds { Sound }
 
+const max_steps = 100
+
 pub type Degrees = Int where 0 <= it <= 360
 pub type Percent = Int where 1 <= it <= 400
 
@@ -30,6 +32,7 @@ pub type Problem =
   | out_of_range(Text)
   | unmatched_bracket
   | call_before_growth
+  | too_many_steps
 
 pub data BadLine { number: Int, problem: Problem }
 
@@ -43,6 +46,7 @@ pub fn Problem.message(self) -> Text {
     :out_of_range(word) => "'{word}' needs a whole number: 0 to 360 degrees, or 1% to 400%"
     :unmatched_bracket => "the brackets don't match"
     :call_before_growth => "a branch needs an F before self or next, or it would never finish"
+    :too_many_steps => "a rule may have {max_steps} steps at most, counting each [ and ]"
   }
 }
 
@@ -51,6 +55,7 @@ pub fn Rule.parse(text: Str) -> Rule {
   var brackets = List<(Size, Bool)>(), steps = List<Step>(), has_grown = false
   for word in text.replace("[", " [ ").replace("]", " ] ").words() {
     step = parse_step(word)
+    if steps.size >= max_steps { fail Problem.too_many_steps }
     match step {
       :forward => has_grown = true
       :open(_) => brackets.push((steps.size, has_grown))

@@ -7,7 +7,10 @@ test "a rewritten rule replaces that sound's and no other" {
   }
 }
 
-test "a rule's text reads back as the same rule" (steps: List<Step>) {
+// The test's rule has four steps for each of these, and three more.
+type FewSteps = List<Step> where it.size <= 24
+
+test "a rule's text reads back as the same rule" (steps: FewSteps) {
   // Each step gets a bracket of its own, after an F, so that any list makes a valid rule.
   inner = steps.filter(step => step is not (:open(_) | :close)).map(step => step.text())
   rule = Rule.parse("F {inner.join(" ")} [{inner.map(text => "[{text}]").join("")}]")

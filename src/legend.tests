@@ -16,7 +16,7 @@ test "the legend has the rule of each sound that was spoken, and no other" {
 }
 
 test "a long rule is lettered in full" {
-  rule = "F {"[+50 30% F] ".repeat(200)}90% self"
+  rule = each("F {"[+50 30% F] ".repeat(19)}flip +3 90% self", "F{" ~360".repeat(99)}")
   expect wording("oh", "oh = {rule}").contains("oh = {rule}")
 }
 

@@ -46,7 +46,7 @@ test "a wrong command line exits with 2" with scenarios {
 test "rules prints a file that reads back as the standard grammar" with scenarios {
   with_tool(() => {
     printed = run_command("rules").stdout
-    expect printed.contains("\nee = F")
+    expect printed.contains("\nee = F") and printed.contains("100 steps at most")
     expect grammar.Grammar.rewritten(printed) == grammar.Grammar.standard()
   })
 }

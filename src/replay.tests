@@ -156,18 +156,30 @@ fn expect_retraced(speech: Speech, rules: Map<Sound, List<Move>>, seeds: [Bud]) 
   }
 }
 
+// Every rule grows and hands over, wherever the drawn moves leave it.
+fn whole_rule(before: [Move], degrees: Degrees, after: [Move]) -> List<Move> {
+  [Move.forward] + before + [:side_branch(degrees, [:call_next])] + after
+}
+
+fn step_count(moves: [Move]) -> Int {
+  written(moves).replace("[", "[ ").replace("]", " ]").words().count()
+}
+
+data DrawnRule { before: Moves, degrees: Degrees, after: Moves }
+  where step_count(whole_rule(before, degrees, after)) <= 100
+
+fn by_sound(rules: [DrawnRule; 3]) -> Map<Sound, List<Move>> {
+  Map.of(Voice.all, voice => {
+    rule = rules[Int(voice)]
+    (voice.sound, whole_rule(rule.before, rule.degrees, rule.after))
+  })
+}
+
 test "each twig was grown by the rule of the sound that it's recorded under" (
   words: Few<Few<Voice>>,
-  rules: [(Moves, Degrees, Moves); 3],
+  rules: [DrawnRule; 3],
   sowings: Few<Sowing>,
 ) {
   speech = Speech(words.map(word => Word(word.map(voice => voice.sound))))
-
-  // Every rule grows and hands over, wherever the drawn moves leave it.
-  whole = Map.of(Voice.all, voice => {
-    (before, degrees, after) = rules[Int(voice)]
-    (voice.sound, [Move.forward] + before + [:side_branch(degrees, [:call_next])] + after)
-  })
-
-  expect_retraced(speech, whole, sowings.map(sowing => sowing.bud(speech)))
+  expect_retraced(speech, by_sound(rules), sowings.map(sowing => sowing.bud(speech)))
 }

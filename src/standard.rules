@@ -9,6 +9,7 @@
 #   self     grow this sound's rule again from here
 #   next     grow the rule of the next sound in the breath
 #
+# A rule may have 100 steps at most. Each of the above is one step, and so is each [ and each ].
 # A branch needs an F before self or next. A sound that you leave out keeps its standard rule.
 
 # Long vowels stretch into ferns.

@@ -39,6 +39,14 @@ def branch(dice, depth=0, has_grown=False):
     return " ".join(steps)
 
 
+def rule(dice):
+    """A branch that's within the limit of 100 steps."""
+    while True:
+        steps = branch(dice)
+        if len(steps.split()) + steps.count("[") + steps.count("]") <= 100:
+            return steps
+
+
 def drawn(dice_seed, rounds):
     """Yields cases, every second one with rules of its own. Each is printed, in case it fails."""
     dice = random.Random(os.environ.get("DICE", dice_seed))
@@ -46,7 +54,7 @@ def drawn(dice_seed, rounds):
         seed = dice.choice([0, 2**64 - 1, dice.getrandbits(8), dice.getrandbits(64)])
         options, rules = ["--seed", str(seed)], ""
         if number % 2:
-            rules = "".join(f"{sound} = {branch(dice)}\n" for sound in SOUNDS if dice.random() < 0.9)
+            rules = "".join(f"{sound} = {rule(dice)}\n" for sound in SOUNDS if dice.random() < 0.9)
             with open("drawn.rules", "w") as file:
                 file.write(rules)
             options += ["--rules", "drawn.rules"]
