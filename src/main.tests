@@ -35,6 +35,20 @@ test "say doesn't take a contraction for another word" with scenarios {
   })
 }
 
+test "say takes an acute accent or a backtick for an apostrophe" with scenarios {
+  (sentence, stdout) = each(
+    ("He´ll say I don´t", "hee hay I oh\n  breath 1: hee hay\n  breath 2: I oh\n"),
+    ("He´ll say I don`t", "hee hay I oh\n  breath 1: hee hay\n  breath 2: I oh\n"),
+    (
+      "`Who´s there?´ We`re stuck",
+      "hoo hehyuh weeyuh huhg\n  breath 1: hoo\n  breath 2: hehyuh\n  breath 3: weeyuh\n  breath 4: huhg\n",
+    ),
+  )
+  with_tool(() => {
+    expect run_command("say '{sentence}'") == CommandResult { stdout }
+  })
+}
+
 test "a wrong command line exits with 2" with scenarios {
   with_tool(() => {
     expect run_command("say").exit_code == 2
