@@ -214,6 +214,8 @@ table Twins | one: Str | other: Str {
   lost      | "tin"    | "LID!"
   hissed    | "for"    | "(saw)"
   ending    | "He’ll"  | "she"
+  acute     | "don´t"  | "don`t"
+  backtick  | "We`re"  | "´weer´"
   digit     | "2"      | "too,"
   accented  | "Zoë"    | "zoe"
   foreign   | "мороз"  | "nnn"

@@ -1,5 +1,5 @@
 import text_search
-import ./typing { Apostrophe, Ending, Sentence, TypedWord, typed }
+import ./typing { Apostrophe, Ending, EndingLetters, Gap, Keystroke, Sentence, TypedWord, typed }
 
 fn muffled(sentence: Str) -> Text { hear(sentence).speech.text() }
 
@@ -75,12 +75,50 @@ test "you're, they're and we're muffle as your, there and weer" {
   expect muffled("'{pronoun}{each(Apostrophe.all).text}{each("re", "RE")}'") == muffled(alike)
 }
 
+fn straightened(text: Str) -> Text {
+  var straight = copy text
+  for shape in Apostrophe.all { straight = straight.replace(shape.text, "'") }
+  straight
+}
+
 test "no other apostrophe makes a difference" (word: TypedWord, shape: Apostrophe) {
   for ending in ["m", "t", "re", "l", "all", "clock", "st", "dn", "very"] {
     text = "{word.text()}{shape.text}{ending}"
-    expect muffled(text) == muffled(text_search.fold(text).replace("'", ""))
+    expect muffled(text) == muffled(text_search.fold(straightened(text)).replace("'", ""))
   }
 }
+
+type Piece = apostrophe | letter(Keystroke) | ending(EndingLetters) | digit | accent | gap(Gap)
+
+test "an apostrophe's shape makes no difference, wherever it stands" (
+  pieces: List<Piece>,
+  shapes: [Apostrophe; 3],
+) {
+  var sentence = ""
+  for at, piece in pieces {
+    sentence.add(match piece {
+      :apostrophe => shapes[at % 3].text
+      :letter(keystroke) => keystroke.text()
+      :ending(letters) => letters.name
+      :digit => "8"
+      :accent => "\u{301}"
+      :gap(gap) => gap.text
+    })
+  }
+
+  (remark, straight) = (hear(sentence), hear(straightened(sentence)))
+  expect remark.speech == straight.speech and remark.sources == straight.sources
+  expect remark.meant.map(word => straightened(word)) == straight.meant
+}
+
+test "a number has silent endings, but an abbreviation's full stop ends its word" {
+  mark = each(Apostrophe.all).text
+  expect muffled("80{mark}s") == muffled("80")
+  expect hear("Jr.{mark}s").meant == ["Jr", "s"]
+}
+
+// The first two are ´ and ` in Unicode's normal forms, and the third is a wide `.
+expect hear("don{each("\u{1ffd}", "\u{1fef}", "\u{ff40}")}t").meant == ["don", "t"]
 
 expect muffled("'s 'd, 'll-'ve") == muffled("s d ll ve")
 expect muffled("i'd\u{200c}l'm") == muffled("id lm")  // This 'd isn't at the end of its word.

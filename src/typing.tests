@@ -10,6 +10,8 @@ pub table Apostrophe | text: Str {
   turned             | "ʻ"
   prime              | "′"
   full_width         | "＇"
+  acute              | "´"
+  backtick           | "`"
 }
 
 // The two texts of a row differ only in case or accents.

@@ -11,9 +11,9 @@ SVG = "{http://www.w3.org/2000/svg}"
 # What's typed, and how a callout quotes it.
 QUOTED = {word: word for word in [
     "He'll", "I’ll", "don't", "SHE'D", "you'd've", "We‘re", "o'clock", "It's", "its", "Tim", "i",
-    "Zoë", "Chloe\u0308", "Straße", "Hawaiʻi", "Мороз", "नमस्ते", "No",
+    "Zoë", "Chloe\u0308", "Straße", "Hawaiʻi", "Мороз", "नमस्ते", "No", "won´t", "Who`s",
 ]} | {"7": "seven", "Shouldn't've": "Shouldn't…"}
-AROUND = ["{}", "{},", "'{}'", "‘{}!’", "({})", '"{}?"', "{}…"]
+AROUND = ["{}", "{},", "'{}'", "‘{}!’", "({})", '"{}?"', "{}…", "`{}´"]
 
 
 def run(*arguments):
