@@ -3,11 +3,9 @@
 ## Open questions
 - Should a breath's arc enclose all of its frost? Here it marks how far the breath sowed crystals, and they grow on past it. In "I did it for science", breath 1 is marked R290 and has frost out to 411 mm. A sound that finds no room within its breath's arc is sown beyond it. Arcs around the farthest twigs wouldn't always be in the breaths' order.
 - Should the annex state the scale of its gates? They're drawn at 0.73, unlabelled, and a detail's "×3" is of full size, as on sheet 1. So there it's about 4.1 times its ring.
-- Are ` and ´ apostrophes? Here they aren't, so "he´ll" is the two words “he” and “ll”.
-- Can a number have a silent ending? The ticket speaks only of words. Here it can, since a digit is a word, so "80's" muffles as "80". After other punctuation, as in "Jr.'s", the apostrophe is taken for a quotation mark, and the "s" is a word of its own.
 
 ## Rules that must always hold
-1. Sentences that muffle alike grow identical frost from the same seed, on every sheet, however they were typed.
+1. Sentences that muffle alike grow identical frost from the same seed, on every sheet, however they were typed, and with whichever apostrophe.
 2. Branches never cross, whatever rules I write.
 3. Every callout names the sound that really grew the branch it points at, and quotes the word that made that sound.
 4. With the standard rules, whatever I say, even a lone whimper, grows frost on the post, the hinges and the bars.
@@ -20,8 +18,9 @@
 ## Other rules that a user would notice
 - T, d, n and l are lost. A hiss becomes "h", unless it comes after the word's last vowel, where it's lost. B and p become "m", k becomes "g" and r becomes "w". Two vowels that meet get a "y" or a "w" between them.
 - Case and accents don't change how a word is pronounced. Nor does an apostrophe, outside the contractions that README.md lists. Digits of any script are read one at a time.
+- A number can have a silent ending, so "80's" muffles as "80". After other punctuation, as in "Jr.'s", the apostrophe is taken for a quotation mark, and the "s" is a word of its own.
 - Punctuation between words doesn't change the muffling or the breaths, so "I did it, for science!" grows the same frost as "i did it for science".
-- A quoted word keeps its capitals, its accents and any apostrophe between its letters, but not the punctuation around it. The apostrophes are ' ’ ‘ ʼ ʻ ′ and ＇. Any other punctuation ends a word, and so does a digit, which is quoted by its name: "well-fed" is “well” and “fed”, and "R2" is “R” and “two”.
+- A quoted word keeps its capitals, its accents and any apostrophe between its letters, but not the punctuation around it. The apostrophes are ' ’ ‘ ʼ ʻ ′ ＇ ´ and \`. Any other punctuation ends a word, and so does a digit, which is quoted by its name: "well-fed" is “well” and “fed”, and "R2" is “R” and “two”.
 - For the inspector's note on two words that came out the same, words that differ only in case, accents or the shape of the apostrophe are one word. "No, no" gets no note, and "Its, it's" gets one.
 - A word with no surviving sound, or in another alphabet, is the grunt "uh". Vowel signs, as in Hindi or Thai, break it into several grunts, but it's quoted whole, and the inspector counts it as one word. A sentence with no words is the whimper "m", which the inspector counts as one word.
 - A hyphen in muffled text parts two sounds that would read as one: "a-h" isn't "ah".

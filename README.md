@@ -13,7 +13,7 @@ Build it with `stet build -o frost`, and then:
 Open the sheets in a browser. Without `-o`, the SVG is printed. The seed is 1 unless you give one, so use the same seed and rules for both sheets. The exit code is 2 for a wrong command line or rules file, and 1 if the drawing can't be saved.
 
 ## How words are heard and quoted
-The endings 'll, 'd, 've and 's leave no sound, so "he'll" muffles as "he" and "you'd've" as "you". "You're" muffles as "your", "they're" as "there" and "we're" as "weer". Beyond this, pronunciation is a guess from spelling.
+The endings 'll, 'd, 've and 's leave no sound, so "he'll" muffles as "he" and "you'd've" as "you". "You're" muffles as "your", "they're" as "there" and "we're" as "weer". An acute accent (´) or a backtick (\`) does as well as an apostrophe. Beyond this, pronunciation is a guess from spelling.
 
 A sheet quotes the words that you meant as you typed them: “He'll”, “don't”, “Zoë”. A digit is quoted by its name, and a long word is cut short.
 

@@ -17,11 +17,13 @@ type Role =
 const digit_names = ["zero", "one", "two", "three", "four", "five", "six", "seven", "eight", "nine"]
 const zero_width_space = '\u{200b}'
 
+// Takes off capitals and accents, and gives every shape of apostrophe its ASCII form.
+fn folded(text: Str) -> Text { text_search.fold(text.replace("´", "'").replace("`", "'")) }
+
 fn role_of(char: Char) -> Role {
   if unicode.digit_value(char) is some(digit) { return :digit(digit_names[digit]) }
 
-  // Folding gives every shape of apostrophe its ASCII form.
-  plain = text_search.fold("{char}").chars.first() else char
+  plain = folded("{char}").chars.first() else char
   if plain == '\'' { return :joiner }
   if unicode.is_letter(plain) { return :letter }
   match unicode.category(plain) {
@@ -64,7 +66,7 @@ pub fn words_of(sentence: Str) -> List<TypedWord> {
 }
 
 fn parts_of(typed: Str) -> List<Text> {
-  letters = english.uncontracted(text_search.fold(unicode.nfc(typed)))
+  letters = english.uncontracted(folded(unicode.nfc(typed)))
   unicode
     .split_where(letters, char => not unicode.is_letter(char))
     .filter(part => not part.is_empty())
@@ -73,6 +75,6 @@ fn parts_of(typed: Str) -> List<Text> {
 
 // Words that differ only in case, accents or the shape of an apostrophe have the same key.
 pub fn key(typed: Str) -> Text {
-  // `text_search.fold` alone misses the capitals of some alphabets.
-  text_search.fold(unicode.nfd(unicode.fold_full(typed)))
+  // `folded` alone misses the capitals of some alphabets.
+  folded(unicode.nfd(unicode.fold_full(typed)))
 }
