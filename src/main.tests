@@ -193,6 +193,13 @@ test "compare shows the same frost for each remark as draw does" with scenarios 
   })
 }
 
+test "the annex letters each gate with its scale, and its details stay ×3" with scenarios {
+  with_tool(() => {
+    compared = run_command("compare 'I did it for science' mm").stdout
+    expect compared.count("×0.73<") == 2 and compared.count("×3<") == 4
+  })
+}
+
 test "compare finds remarks that muffle alike identical" with scenarios {
   with_tool(() => {
     compared = run_command("compare 'tin lid' 'Did it!'").stdout
