@@ -6,9 +6,10 @@ import re
 
 import cases
 from paper import (SVG, check_metres, corners, elevations, groups, heard, metres, numbers, panel,
-                   sheet, sounds_in, stated, texts, twigs)
+                   placements, sheet, sounds_in, stated, texts, twigs)
 
 TONGUE = (296, 450)  # The middle of its tip, on the gate.
+GROUND, GATE_WIDTH, LENS_RADIUS = 860, 1280, 132
 
 
 def by_sound(found):
@@ -59,6 +60,25 @@ def check_fronts(drawing):
         measured = [math.dist(point, TONGUE) for point in corners(arc)]
         measured.append(corners(arrow)[1][0] - TONGUE[0])
         assert all(abs(radius - int(figure.text[1:])) < 0.6 for radius in measured), figure.text
+
+
+def check_scales(drawing):
+    """Each gate and each detail is at the scale that's lettered below it, or else at full size."""
+    figures, views = [], []
+    for element, x, y, scale in placements(drawing):
+        if figure := re.search(r"×([\d.]+)$", element.text or ""):
+            figures.append((x + scale * float(element.get("x")), y + scale * float(element.get("y")),
+                            float(figure[1])))
+        elif groups(element, "fitting"):
+            views.append(("a gate", x, y + scale * GROUND, x + scale * GATE_WIDTH, scale))
+        elif element.get("clip-path"):
+            magnified = scale * numbers(element[0].get("transform"))[2]
+            views.append(("a detail", x - LENS_RADIUS, y + LENS_RADIUS, x + LENS_RADIUS, magnified))
+
+    assert views
+    for name, left, bottom, right, scale in views:
+        lettered = [figure for x, y, figure in figures if left < x < right and 0 < y - bottom < 60]
+        assert (lettered or [1]) == [scale], f"{name} is drawn ×{scale:g}, and lettered {lettered}"
 
 
 def check_specimen(entry, sound, count):
@@ -149,6 +169,9 @@ for case in cases.drawn(dice_seed=2, rounds=8):
     compared = sheet("compare", case.sentence, case.other, *case.options)
     check_findings(compared, said, heard(case.other))
     check_tally(compared)
+
+    for drawing in [as_found, compared, sheet("rescue", case.sentence, *case.options)]:
+        check_scales(drawing)
 
 alike = sheet("compare", "tin lid", "Did it!")
 check_findings(alike, heard("tin lid"), heard("Did it!"))

@@ -5,7 +5,7 @@ import math
 import unicodedata
 
 import cases
-from paper import SVG, centre, distance, groups, numbers, sheet, views
+from paper import SVG, centre, distance, groups, placements, sheet, views
 
 EVERY_SOUND = "See, they buy no new far corner cow; it gets that hot, young ugly mum, wow"
 
@@ -19,19 +19,18 @@ def box_of(text):
     return left, y - 0.76 * size, left + width, y
 
 
-def lettered(element, x=0, y=0, scale=1):
-    """Each line of text, with its box on the sheet. The stamp's slight tilt is left out."""
-    if element.get("transform", "").startswith("translate"):
-        right, down, factor = numbers(element.get("transform"))
-        x, y, scale = x + scale * right, y + scale * down, scale * factor
-    if element.tag == SVG + "text" and element.text:
-        yield element.text, [origin + scale * edge for origin, edge in zip([x, y] * 2, box_of(element))]
-    for child in element:
-        yield from lettered(child, x, y, scale)
+def on_sheet(box, x, y, scale):
+    return [origin + scale * edge for origin, edge in zip([x, y] * 2, box)]
+
+
+def lettered(drawing):
+    """Each line of text, with its box on the sheet."""
+    return [(element.text, on_sheet(box_of(element), *place)) for element, *place in placements(drawing)
+            if element.tag == SVG + "text" and element.text]
 
 
 def check_lettering(drawing):
-    lines = list(lettered(drawing))
+    lines = lettered(drawing)
     for text, (left, top, right, bottom) in lines:
         assert 18 < left and right < 1982 and 18 < top and bottom < 1396, f"{text} is off the sheet"
     for (one, a), (other, b) in itertools.combinations(lines, 2):

@@ -32,6 +32,16 @@ def numbers(text):
     return [float(number) for number in re.findall(r"-?[\d.]+", text)]
 
 
+def placements(element, x=0, y=0, scale=1):
+    """Each element, with where its origin is on the sheet and its scale. Tilts are left out."""
+    if element.get("transform", "").startswith("translate"):
+        right, down, factor = numbers(element.get("transform"))
+        x, y, scale = x + scale * right, y + scale * down, scale * factor
+    yield element, x, y, scale
+    for child in element:
+        yield from placements(child, x, y, scale)
+
+
 @functools.lru_cache(8)
 def twigs(layer):
     """Each twig in a layer of frost, as (root, tip, sound), in tenths of a millimetre."""
