@@ -2,7 +2,6 @@
 
 ## Open questions
 - Should a breath's arc enclose all of its frost? Here it marks how far the breath sowed crystals, and they grow on past it. In "I did it for science", breath 1 is marked R290 and has frost out to 411 mm. A sound that finds no room within its breath's arc is sown beyond it. Arcs around the farthest twigs wouldn't always be in the breaths' order.
-- Should the annex state the scale of its gates? They're drawn at 0.73, unlabelled, and a detail's "×3" is of full size, as on sheet 1. So there it's about 4.1 times its ring.
 
 ## Rules that must always hold
 1. Sentences that muffle alike grow identical frost from the same seed, on every sheet, however they were typed, and with whichever apostrophe.
@@ -31,6 +30,7 @@
 - The rescue's heaviest loss is the one word, at one place in the sentence, that lost the most twigs, even if the section had no room to show it.
 - A callout keeps clear of the others and of the details' letters, even if its leader has to cross another or point at a light twig. If there's no such place, it stays where it is.
 - A rewritten rule may be empty. Its sound then grows nothing and gets no callout.
+- A scale is always of full size. The annex letters each gate ×0.73, so a ×3 detail there is about 4.1 times its ring.
 - The legend lists only the sounds that were spoken.
 - `--out` may replace any file but the one given to `--rules`.
 - The program makes SVG and text only. No sound file is asked for.

@@ -10,6 +10,8 @@ import ./plane { Spot, spot }
 import ./sheet { TitleBlock }
 import ./sounds { Sound }
 
+const gate_scale = 0.73
+
 pub data Exhibit { remark: Remark, frost: Frost }
 
 pub fn draw(left: Exhibit, right: Exhibit) -> Text {
@@ -36,7 +38,12 @@ fn half(exhibit: Exhibit, letters: [Text], left: F64, first_detail: F64) -> Html
   view = blueprint.annotated_elevation(exhibit.remark, exhibit.frost, magnified)
   Html.join([
     sheet.heading(exhibit.remark, left + 30.0, 900.0),
-    pen.placed(view, spot(left + 10.0, 150.0), 0.73),
+    pen.placed(view, spot(left + 10.0, 150.0), gate_scale),
+    pen.caption(
+      "ELEVATION, AS FOUND",
+      "ironwork and frost, ×{gate_scale}",
+      spot(left + 112.0, 808.0),
+    ),
     Html.join(List.filled_by(magnified.size, at => {
       centre = spot(first_detail + 310.0 * F64(at), 1010.0)
       pen.placed(magnified[at].view(exhibit.remark, exhibit.frost), centre)
