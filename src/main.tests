@@ -200,6 +200,15 @@ test "the annex letters each gate with its scale, and its details stay ×3" with
   })
 }
 
+test "a sheet with breaths' arcs says once what they mean" with scenarios {
+  (command, count) = each(("draw", 1), ("compare mm", 1), ("rescue", 0))
+  with_tool(() => {
+    printed = run_command("{command} 'I did it for science'").stdout
+    expect printed.count(">R290<") == count
+    expect printed.count(">An arc is how far a breath carried. Frost may lie beyond it.<") == count
+  })
+}
+
 test "compare finds remarks that muffle alike identical" with scenarios {
   with_tool(() => {
     compared = run_command("compare 'tin lid' 'Did it!'").stdout
