@@ -37,6 +37,8 @@ def placements(element, x=0, y=0, scale=1):
     if element.get("transform", "").startswith("translate"):
         right, down, factor = numbers(element.get("transform"))
         x, y, scale = x + scale * right, y + scale * down, scale * factor
+    elif element.get("transform", "").startswith("scale"):
+        scale *= numbers(element.get("transform"))[0]
     yield element, x, y, scale
     for child in element:
         yield from placements(child, x, y, scale)
