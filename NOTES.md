@@ -1,7 +1,6 @@
 # Notes
 
 ## Open questions
-- Should a breath's arc enclose all of its frost? Here it marks how far the breath sowed crystals, and they grow on past it. In "I did it for science", breath 1 is marked R290 and has frost out to 411 mm. A sound that finds no room within its breath's arc is sown beyond it. Arcs around the farthest twigs wouldn't always be in the breaths' order.
 
 ## Rules that must always hold
 1. Sentences that muffle alike grow identical frost from the same seed, on every sheet, however they were typed, and with whichever apostrophe.
@@ -24,6 +23,7 @@
 - A word with no surviving sound, or in another alphabet, is the grunt "uh". Vowel signs, as in Hindi or Thai, break it into several grunts, but it's quoted whole, and the inspector counts it as one word. A sentence with no words is the whimper "m", which the inspector counts as one word.
 - A hyphen in muffled text parts two sounds that would read as one: "a-h" isn't "ah".
 - A breath is as many whole words as fit in four sounds, or one longer word. More breaths cover more of the gate.
+- A breath's arc is how far it carried, and sheet 1 and the annex say so. Its crystals grow on past the arc, and a sound that finds no room within it is sown beyond it.
 - The gate has only so much room, so in a very long speech some breaths leave no mark, and the inspector says how many. Long text is cut short with an ellipsis, but the frost grows from all of it.
 - A branch stops at other frost, a point where other frost is about to start, the tongue, the ground or a little past the iron. It also stops at a step under 0.9 mm, or a fork narrower than about 11 degrees.
 - The channel starts at the jug's lip, so the falling water melts any frost that sticks up into it.

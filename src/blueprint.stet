@@ -30,6 +30,7 @@ pub fn draw(remark: Remark, frost: Frost) -> Text {
     sheet.heading(remark, 70.0, 1250.0),
     pen.placed(view, spot(50.0, 140.0)),
     pen.caption("ELEVATION, AS FOUND", "ironwork and frost", spot(190.0, 1036.0)),
+    elevation.fronts_note(spot(695.0, 1073.0)),
     pen.placed(legend.draw(frost), spot(40.0, 1080.0)),
     pen.placed(margin, spot(sheet.column_left + 20.0, 760.0)),
     pen.placed(tongue.dimensioned(), spot(1785.0, 545.0)),

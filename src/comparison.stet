@@ -2,6 +2,7 @@
 import markup
 import ./blueprint
 import ./details
+import ./elevation
 import ./frost { Frost }
 import ./inspector { metres }
 import ./muffle { Remark }
@@ -28,6 +29,7 @@ pub fn draw(left: Exhibit, right: Exhibit) -> Text {
     half(left, ["A", "B"], 40.0, 215.0),
     half(right, ["C", "D"], 1000.0, 1475.0),
     pen.line(:chain, [spot(1000.0, 40.0), spot(1000.0, 830.0)]),
+    elevation.fronts_note(spot(600.0, 845.0)),
     pen.placed(margin, spot(720.0, 860.0)),
     pen.placed(tally(left, right), spot(40.0, 1210.0)),
   ])

@@ -3,7 +3,7 @@ import markup
 import ./frost { Frost }
 import ./gate
 import ./pen { circle, label, line }
-import ./plane { spot, toward }
+import ./plane { Spot, spot, toward }
 import ./sounds { Sound }
 import ./twigs { Point, Twig, Weight, units_per_mm }
 
@@ -81,4 +81,15 @@ pub fn fronts(frost: Frost) -> Html {
 
   marks.push(line(:faint, [spot(gate.contact.x, gate.ground), spot(gate.contact.x, level + 6.0)]))
   Html.join(marks)
+}
+
+// A sheet that draws the `fronts` says this once.
+pub fn fronts_note(middle: Spot) -> Html {
+  label(
+    "An arc is how far a breath carried. Frost may lie beyond it.",
+    middle,
+    12.0,
+    :quiet,
+    :middle,
+  )
 }
