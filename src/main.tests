@@ -1,5 +1,7 @@
 // These tests run the real main on a simulated machine.
 import server/scenarios { CommandResult, read_file, run_command, write_file }
+import ./reading
+import ./sounds { Sound }
 
 fn with_tool(scene: fn()) { scenarios.run(main, autostart: false, scene) }
 
@@ -80,6 +82,60 @@ test "draw prints a sheet, or saves the same one" with scenarios {
     expect run_command("draw 'I did it for <science> & you' -o a.svg") == CommandResult {}
     expect read_file("a.svg") == printed
   })
+}
+
+// The twigs of the specimen of "oh" on a saved sheet. Each has its sound, and how far right of the
+// foot and above it its two ends are, in half steps.
+fn saved_specimen(sentence: Str, rules: Str) -> List<(Text, F64, F64, F64, F64)> {
+  write_file("mine", rules)
+  expect run_command("draw '{sentence}' --rules mine -o sheet.svg") == CommandResult {}
+  strokes = reading.specimen_in(read_file("sheet.svg") else panic("the sheet is saved"), :oh)
+  foot = strokes.max_by(stroke => stroke.root.y) else panic("there's a specimen")
+  unit = F64(foot.root.y - foot.tip.y)
+  strokes
+    .sorted_by(stroke => (stroke.tip.x, -stroke.tip.y))
+    .map(
+      stroke => (
+        stroke.sound,
+        F64(stroke.root.x - foot.root.x) / unit,
+        F64(foot.root.y - stroke.root.y) / unit,
+        F64(stroke.tip.x - foot.root.x) / unit,
+        F64(foot.root.y - stroke.tip.y) / unit,
+      )
+    )
+}
+
+test "a specimen is a stem of two steps, with half a step left and a whole one right"
+    with scenarios {
+  with_tool(() => {
+    expect saved_specimen("oh", "oh = F [+90 50% F] [-90 F] F\n") == [
+      ("oh", 0.0, 2.0, -1.0, 2.0),
+      ("oh", 0.0, 0.0, 0.0, 1.0),
+      ("oh", 0.0, 1.0, 0.0, 2.0),
+      ("oh", 0.0, 2.0, 0.0, 3.0),
+      ("oh", 0.0, 3.0, 0.0, 4.0),
+      ("oh", 0.0, 2.0, 1.0, 2.0),
+      ("oh", 1.0, 2.0, 2.0, 2.0),
+    ]
+  })
+}
+
+test "a specimen has what next hands over, as a flip leaves it" with scenarios {
+  with_tool(() => {
+    expect saved_specimen("mm oh ee", "m = F\noh = F flip +90 50% next\nee = F -90 F") == [
+      ("oh", 0.0, 0.0, 0.0, 1.0),
+      ("oh", 0.0, 1.0, 0.0, 2.0),
+      ("ee", 0.0, 2.0, 1.0, 2.0),
+      ("ee", 1.0, 2.0, 1.0, 3.0),
+    ]
+  })
+}
+
+test "the sheet has every standard rule's specimen, twig for twig" {
+  every_sound = "See, they buy no new far corner cow; it gets that hot, young ugly mum, wow"
+  found = examine(every_sound, Grammar.standard(), 7)
+  expect found.remark.speech.first_uses().size == Sound.all.size
+  reading.expect_specimens_drawn(blueprint.draw(found.remark, found.frost), found.frost)
 }
 
 test "callouts quote He'll, and not hell" with scenarios {
