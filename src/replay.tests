@@ -2,10 +2,14 @@
 // as the notation in standard.rules describes them.
 import random
 import ./crystal { Bud, Grower }
+import ./frost
 import ./gate
 import ./grammar { Degrees, Grammar }
+import ./legend
 import ./plane { point_of, spot_of, toward }
+import ./reading
 import ./sounds { Sound, Speech, Word }
+import ./thicket { Thicket }
 import ./twigs { Point, Twig }
 
 // With so few, a sound is often spoken at several places in a speech.
@@ -125,13 +129,12 @@ fn Sowing.bud(self, speech: Speech) -> Bud {
   }
 }
 
-fn expect_retraced(speech: Speech, rules: Map<Sound, List<Move>>, seeds: [Bud]) {
-  grammar =
-    Grammar.rewritten(rules.map((sound, moves) => "{sound.spelling} = {written(moves)}").join("\n"))
-  var grower = Grower(speech, grammar, random.new(1))
-  grower.grow(seeds)
+fn grammar_of(rules: Map<Sound, List<Move>>) -> Grammar {
+  Grammar.rewritten(rules.map((sound, moves) => "{sound.spelling} = {written(moves)}").join("\n"))
+}
 
-  var replay = Replay { speech, rules, traced: Map.of(grower.thicket.twigs, twig => (twig, 0)) }
+fn expect_retraced(speech: Speech, rules: Map<Sound, List<Move>>, seeds: [Bud], grown: [Twig]) {
+  var replay = Replay { speech, rules, traced: Map.of(grown, twig => (twig, 0)) }
   for Bud { at, heading, step, hand, spoken, .. } in seeds {
     replay.start_rule(Turtle { at, heading, step, hand, spoken })
   }
@@ -145,7 +148,8 @@ fn expect_retraced(speech: Speech, rules: Map<Sound, List<Move>>, seeds: [Bud]) 
   if replay.traced.any((_, walks) => walks > 1) { return }
 
   // A rule is only cut short by something that's in the way.
-  var thicket = copy grower.thicket
+  var thicket = Thicket()
+  for twig in grown { expect thicket.add(twig) }
   for twig in replay.missed {
     tip = spot_of(twig.tip)
     expect not gate.is_near_iron(tip, 9.9)
@@ -181,5 +185,29 @@ test "each twig was grown by the rule of the sound that it's recorded under" (
   sowings: Few<Sowing>,
 ) {
   speech = Speech(words.map(word => Word(word.map(voice => voice.sound))))
-  expect_retraced(speech, by_sound(rules), sowings.map(sowing => sowing.bud(speech)))
+  seeds = sowings.map(sowing => sowing.bud(speech))
+  var grower = Grower(speech, grammar_of(by_sound(rules)), random.new(1))
+  grower.grow(seeds)
+  expect_retraced(speech, by_sound(rules), seeds, grower.thicket.twigs)
+}
+
+test "each specimen in the legend is its rule, followed upward from its foot" (
+  words: Few<Few<Voice>>,
+  rules: [DrawnRule; 3],
+  seed: u64,
+) {
+  speech = Speech(words.map(word => Word(word.map(voice => voice.sound))))
+  grown = frost.grow(speech, grammar_of(by_sound(rules)), seed)
+  reading.expect_specimens_drawn(legend.draw(grown).into_text(), grown)
+  for spoken in speech.first_uses() {
+    specimen = grown.specimen(spoken)
+    foot = Bud { at: specimen.twigs()[0].root, heading: 90.0, step: 11.0, spoken }
+    expect_retraced(speech, by_sound(rules), [foot], specimen.twigs())
+
+    // It has the post to itself, with room for 6 steps in any direction.
+    expect [0.0, 90.0, 180.0, 270.0].all(heading => {
+      far = spot_of(foot.at) + toward(heading) * 66.0
+      gate.is_near_iron(far, 0.0) and not gate.is_near_tongue(far, 1.0)
+    })
+  }
 }

@@ -95,6 +95,10 @@ def check_specimen(entry, sound, count):
         assert 0 < x + left + across * scale / 10 < float(name.get("x"))
         assert 0 < y + top + down * scale / 10 < numbers(cell.get("d"))[3]
 
+    # It's large enough to make out: three times life size, or nearly as large as there's room for.
+    xs, ys = zip(*(end for twig in own + handed_over for end in twig[:2]))
+    assert scale == 3 or max(max(xs) - min(xs), max(ys) - min(ys)) * scale / 10 > 1.6 * x
+
 
 def check_legend(drawing, sentence, seed, breaths):
     """It counts each spoken sound's twigs, and its rules, copied off the sheet, grow this frost."""
