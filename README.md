@@ -56,7 +56,8 @@ The scripts in test/ read finished sheets with geometry of their own:
 | melt.py | The rescue has sheet 1's frost, melted just where the channel is drawn. The channel runs unbroken from the jug's lip to the ground, and under the stuck tongue. |
 | figures.py | The metres, the twig counts, the breaths' radii, the scale of each gate and detail, the annex's findings and the tally's bars. The legend's rules, copied off the sheet, grow the same frost, and each sound that grew has a specimen that fits its cell. |
 | losses.py | The rescue's metres, its percentages and its heaviest loss. |
-| lettering.py | No two lines of lettering overlap. No leader runs through another callout, a quoted word or a detail's letter. A sheet with arcs explains them, and that line and the gates' captions cover no stroke. |
+| lettering.py | No two lines of lettering overlap. No leader runs through another callout, a quoted word or a detail's letter. |
+| footnotes.py | A sheet with arcs explains them, and that line and the gates' captions cover no stroke. |
 | tongue.py | Each dimension of the tongue, against its outline. |
 | quotes.py | Everything in quotation marks was really typed or really heard. |
 

@@ -4,6 +4,7 @@ import math
 import os
 import re
 import subprocess
+import unicodedata
 import xml.etree.ElementTree as xml
 
 import cases
@@ -81,6 +82,25 @@ def centre(circle):
 
 def texts(element):
     return [text.text or "" for text in element.iter(SVG + "text")]
+
+
+def box_of(text):
+    """The left, top, right and bottom of a line of DejaVu Sans Mono, without its descenders."""
+    size, x, y = (float(text.get(name)) for name in ["font-size", "x", "y"])
+    width = 0.602 * size * sum(2 if unicodedata.east_asian_width(char) in "WF" else 1
+                               for char in text.text if unicodedata.category(char) not in ["Mn", "Cf"])
+    left = x - width * {"start": 0, "middle": 0.5, "end": 1}[text.get("text-anchor")]
+    return left, y - 0.76 * size, left + width, y
+
+
+def on_sheet(box, x, y, scale):
+    return [origin + scale * edge for origin, edge in zip([x, y] * 2, box)]
+
+
+def lettered(drawing):
+    """Each line of text, with its box on the sheet."""
+    return [(element.text, on_sheet(box_of(element), *place)) for element, *place in placements(drawing)
+            if element.tag == SVG + "text" and element.text]
 
 
 def panel(drawing, title):
