@@ -1,13 +1,15 @@
 # Notes
 
 ## Open questions
+- Should a rule's cost be limited, as well as its length? A rule of 100 steps can still take over 16 GB, or 21 minutes, and README.md has both. Here any rule within the limit is grown. A cap on the branches that are tried would bound the cost, but would refuse some rules only once they'd begun to grow. Dropping branches that are too small to grow changes the order of the others, and so the standard frost.
+- Should a specimen be grown on open paper? Here it's cut off where the post ends, about 30 steps up and 12 to each side, or by the tongue, about 8 steps down. So 40 Fs and then `[+90 F]` is shown without its arm, and a rule that never shrinks takes the shape of the gate. On open paper, such a rule would need some other place to stop.
 
 ## Rules that must always hold
 1. Sentences that muffle alike grow identical frost from the same seed, on every sheet, however they were typed, and with whichever apostrophe.
 2. Branches never cross, whatever rules I write.
 3. Every callout names the sound that really grew the branch it points at, and quotes the word that made that sound.
 4. With the standard rules, whatever I say, even a lone whimper, grows frost on the post, the hinges and the bars.
-5. The legend shows the rules that really grew the frost.
+5. The legend shows the rules that really grew the frost, and each specimen has the shape that its rule gives.
 6. The rescue melts the frost in the water's channel and no other, and the channel reaches the tongue.
 7. Every word that a sheet quotes as meant is one that I typed, as I typed it, apart from digits, words cut short and the whimper of an empty remark.
 8. Every count, length, percentage and dimension on a sheet is true of what's drawn there.
@@ -32,5 +34,7 @@
 - A rewritten rule may be empty. Its sound then grows nothing and gets no callout.
 - A scale is always of full size. The annex letters each gate ×0.73, so a ×3 detail there is about 4.1 times its ring.
 - The legend lists only the sounds that were spoken.
+- A specimen is one branch, grown upward on the bare post from a step of 11 mm, or a longer one if its rule would shrink that to nothing. It's of the sound's first use in the speech, and what it hands over to other sounds is dimmed.
+- A rules file that isn't UTF-8, even in a comment, is refused with the number of the first such line.
 - `--out` may replace any file but the one given to `--rules`.
 - The program makes SVG and text only. No sound file is asked for.

@@ -27,7 +27,14 @@ The file is UTF-8 text. A line ends at LF, CR LF or a bare CR, in any mixture, a
 
 A rule may have 100 steps at most. Every F, turn, resizing, flip, self and next is one step, and so is each `[` and each `]`. A file with a longer rule is refused, even if that sound isn't spoken.
 
-A sheet takes well under a second. Rewritten rules can cost far more, since each side branch is tried at every joint. One that fills the gate can take 20 seconds and 500 MB with 20 side branches.
+A sheet takes well under a second. Rewritten rules can cost far more, since each side branch is tried at every joint. One that fills the gate with 20 side branches takes about 20 seconds and 500 MB. **The limit doesn't stop a rule from using up your memory,** if it's written to, since each `self` starts all of its side branches again. These are the costliest that were found, for `draw oh`. Each has 100 steps, and "×15" means written out 15 times.
+
+| Rule | What it takes |
+|-|-|
+| `oh = 4%`, `[F]` ×15, `F 400% 250% 250% [+60 self] -60`, `self` ×45 | 21 minutes and 0.7 GB |
+| `oh =`, `[1%]` ×15, `4% F 400% 250% 250% [+60 self] -60`, `self` ×45 | 16 GB when it was stopped, after 2½ minutes |
+
+Two rules that are joined by `next` reached 16 GB in 80 seconds.
 
 ## What's proved
 The proofs are about the frost as it's held in memory. Writing it into the SVG, and all lettering, is only tested.
@@ -42,8 +49,10 @@ The proofs are about the frost as it's held in memory. Writing it into the SVG, 
 - Each word is charged with just its own twigs, grown and melted, and the heaviest loss is a word that no other outdid. The percentages are only tested.
 
 ## What's only tested
-- The phonetics, including the contractions, and the reading of rules.
+- The phonetics, including the contractions, and that every apostrophe is heard alike.
+- Every rule in a file is used, or the file is refused with the number of a line that's wrong.
 - Growth follows the rules. src/replay.tests retraces crystals of generated rules with a plain turtle, and accounts for every twig. It leaves out `~`, which has examples only.
+- Each specimen in the legend has its rule's shape. The same turtle retraces the specimens of generated rules, and those and the standard ones are read back from the SVG, twig for twig. A specimen is grown on the post, so what stops a branch there stops it too.
 - With the standard rules, generated speeches and seeds, every lone sound and the longest speeches all frost the post, the hinges and the bars, and each sound that's spoken grows a branch.
 - Each callout and detail quotes the very word that grew the branch under its dot.
 - Sentences that muffle alike have the same strokes on all three sheets.
@@ -54,13 +63,13 @@ The scripts in test/ read finished sheets with geometry of their own:
 |-|-|
 | drawings.py | No twigs cross or run into each other's ink, each callout's dot is on a twig of its sound, and each detail shows all that's in its ring. |
 | melt.py | The rescue has sheet 1's frost, melted just where the channel is drawn. The channel runs unbroken from the jug's lip to the ground, and under the stuck tongue. |
-| figures.py | The metres, the twig counts, the breaths' radii, the scale of each gate and detail, the annex's findings and the tally's bars. The legend's rules, copied off the sheet, grow the same frost, and each sound that grew has a specimen that fits its cell. |
+| figures.py | The metres, the twig counts, the breaths' radii, the scale of each gate and detail, the annex's findings and the tally's bars. The legend's rules, copied off the sheet, grow the same frost, and each sound that grew has a specimen that fits its cell and is large enough to make out. |
 | losses.py | The rescue's metres, its percentages and its heaviest loss. |
 | lettering.py | No two lines of lettering overlap. No leader runs through another callout, a quoted word or a detail's letter. |
 | footnotes.py | A sheet with arcs explains them, and that line and the gates' captions cover no stroke. |
 | tongue.py | Each dimension of the tongue, against its outline. |
 | quotes.py | Everything in quotation marks was really typed or really heard. |
 
-The first five try random sentences, seeds and rules, which are the same on every run. test/cases.py says how to try others. Lettering is measured as DejaVu Sans Mono, so a letter that the browser takes from another font may be wider. The shape of a specimen is only tested for one simple rule.
+The first five try random sentences, seeds and rules, which are the same on every run. test/cases.py says how to try others. Lettering is measured as DejaVu Sans Mono, so a letter that the browser takes from another font may be wider.
 
 Indexes and number ranges that aren't proved are checked at run time.
