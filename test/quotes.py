@@ -54,5 +54,5 @@ for at in range(0, len(everything), 4):
     some = everything[at:at + 4]
     check_sheet("draw", some)
     check_sheet("rescue", some)
-    check_sheet("compare", some[:2], some[2:])
+    check_sheet("compare", some[:len(some) // 2], some[len(some) // 2:])
 check_sheet("draw", ["It's", "its"])
