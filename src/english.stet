@@ -157,6 +157,12 @@ const respellings = Map.of_pairs([
   ("idea", "ighdeeuh"),
   ("lukewarm", "lookworm"),
   ("zero", "zeero"),
+  ("seven", "sevven"),
+  ("eleven", "ilevven"),
+  ("nineteen", "nighnteen"),
+  ("nineteenth", "nighnteenth"),
+  ("ninety", "nighntee"),
+  ("hundred", "hundredd"),
   ("move", "moov"),
   ("nothing", "nuthing"),
   ("something", "sumthing"),

@@ -24,6 +24,12 @@ expect hear("'4th' R2").meant == ["four", "th", "R", "two"]
 expect hear("'…'").meant == ["mm"]
 expect muffled("42") == muffled("four two")
 
+test "six number words aren't heard as they're spelled" {
+  expect muffled("seven eleven hundred") == "hehheh ihyehheh huhweh"
+  expect muffled("nineteen nineteenth ninety") == "iyee iyee iyee"
+  expect muffled("7") == "hehheh"
+}
+
 test "whimpers and words with nothing to pronounce still make a sound" {
   expect muffled(each("", " ", "...", "🥶", "mmm")) == "m"
   expect muffled(each("nnn", "t", "мороз")) == "uh"
