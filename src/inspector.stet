@@ -48,23 +48,34 @@ pub fn findings(remark: Remark, frost: Frost) -> List<Text> {
   notes
 }
 
-// Notes the first two different words that came out the same.
+// Notes the first two different words that came out the same, from first sound to last.
 fn ambiguity(remark: Remark) -> Text? {
   keys = remark.meant.map(typed => wording.key(typed))
-  var first_sources = Map<Text, Size>()
-  for index, word in remark.speech.words {
-    source = remark.sources[index]
-    earlier = first_sources.get_or_insert(spell(word), source)
+  var first_sources = Map<List<Text>, Size>()
+  for source, outcome in outcomes(remark) {
+    earlier = first_sources.get_or_insert(outcome, source)
     if keys[earlier] != keys[source] {
-      return "{quoted(spell(word))} is made to serve for both {quoted(remark.meant[earlier])} and "
-        + "{quoted(remark.meant[source])}. The inspector has given the benefit of the doubt."
+      return "{quoted(outcome.join(" "))} is made to serve for both "
+        + "{quoted(remark.meant[earlier])} and {quoted(remark.meant[source])}. "
+        + "The inspector has given the benefit of the doubt."
     }
   }
 
   none
 }
 
-fn quoted(word: Str) -> Text { "“{unicode.truncate(word, 24)}”" }
+// For each typed word, the muffled words that it came out as.
+fn outcomes(remark: Remark) -> List<List<Text>> {
+  var found = List.filled(remark.meant.size, List<Text>())
+  for index, word in remark.speech.words { found[remark.sources[index]].push(spell(word)) }
+  found
+}
+
+// There's room for the longest number that's read in words.
+fn quoted(text: Str) -> Text {
+  words = text.words().map(word => unicode.truncate(word, 24))
+  "“{unicode.truncate(words.join(" "), 120)}”"
+}
 
 fn growth_notes(frost: Frost) -> List<Text> {
   all = frost.twigs()

@@ -36,6 +36,18 @@ test "two words that came out the same are quoted as they were typed" {
 
 expect ambiguity_in("No, no") is none
 
+test "a word that comes out as several is compared and quoted whole" {
+  expect ambiguity_in("नमस्ते мороз") is none
+  expect ambiguity_in("नमस्ते мороз किक") is some(note)
+    and note.starts_with("“uh uh” is made to serve for both “नमस्ते” and “किक”.")
+}
+
+test "what came out is cut short if it's a long word, or a great many" {
+  (word, quote) =
+    each(("ma".repeat(20), "ma".repeat(11) + "m"), ("का".repeat(50), "uh ".repeat(39) + "uh"))
+  expect ambiguity_in("{word} {word}'s") is some(note) and note.starts_with("“{quote}…” is made")
+}
+
 fn other_case(keystroke: Keystroke) -> Keystroke {
   Keystroke { ..keystroke, is_fancy: not keystroke.is_fancy }
 }
