@@ -15,7 +15,15 @@ Open the sheets in a browser. Without `-o`, the SVG is printed. The seed is 1 un
 ## How words are heard and quoted
 The endings 'll, 'd, 've and 's leave no sound, so "he'll" muffles as "he" and "you'd've" as "you". "You're" muffles as "your", "they're" as "there" and "we're" as "weer". An acute accent (´) or a backtick (\`) does as well as an apostrophe. Beyond this, pronunciation is a guess from spelling.
 
-A sheet quotes the words that you meant as you typed them: “He'll”, “don't”, “Zoë”. A digit is quoted by its name, and a long word is cut short.
+A sheet quotes the words and numbers that you meant as you typed them: “He'll”, “Zoë”, “1,200”, “4th”. A long one is cut short.
+
+## Numbers
+A run of digits, in any script, is one word. Commas between digits belong to it only if they all mark thousands: "1,200" is one number, and "1,200,5" is three. Other punctuation parts numbers, so "7:45" is "seven forty five" and "3.5" is "three five".
+
+- Up to 999,999,999, a number is read in British words: "one hundred and one thousand", "two thousand and five".
+- A larger number, or one that starts with 0, is read digit by digit.
+- If the letters straight after it are just st, nd, rd or th, they make it an ordinal, so "21st" and "21th" are "twenty first". Other letters are a word apart, as in "R2" and "4thly".
+- It may have silent endings, as in "80's" and "4th's".
 
 ## Rewriting the rules
 `./frost rules` prints the standard rules and explains their notation. A file of your own needs only the sounds that you change:

@@ -59,7 +59,8 @@ table Saying | typed: Str | quoted: Str {
   he         | "he,"      | "he"
   be         | "be"       | "be"
   sorry      | "(sorry)"  | "sorry"
-  three      | "3's"      | "three"
+  three      | "3's"      | "3&#39;s"
+  number     | "1,200th," | "1,200th"
   ugh        | "ugh"      | "ugh"
   hindi      | "नमस्ते"     | "नमस्ते"
 }

@@ -173,15 +173,23 @@ const respellings = Map.of_pairs([
 const silent_endings = ["'ll", "'d", "'ve", "'s", "'"]
 const sound_alikes = Map.of_pairs([("you're", "your"), ("they're", "there"), ("we're", "weer")])
 
+// Takes off one silent ending, if there is one. `word` is in lower case with straight apostrophes.
+pub fn without_ending(word: Str) -> Str? {
+  word.trim_suffix(try silent_endings.first_where(ending => word.ends_with(ending)))
+}
+
+// Takes off every silent ending.
+pub fn stem(word: Str) -> Str {
+  var rest = word
+  while without_ending(rest) is some(shorter) { rest = shorter }
+  rest
+}
+
 // Returns the word to pronounce in place of `word`, which is in lower case with straight
 // apostrophes. The result has no apostrophes, and is empty if `word` is nothing but silent endings.
 pub fn uncontracted(word: Str) -> Text {
-  var stem = word
-  while silent_endings.first_where(ending => stem.ends_with(ending)) is some(ending) {
-    stem = stem.trim_suffix(ending)
-  }
-
-  (sound_alikes.get(stem) else stem).replace("'", "")
+  bare = stem(word)
+  (sound_alikes.get(bare) else bare).replace("'", "")
 }
 
 const readings: List<Reading> = expand_rows()

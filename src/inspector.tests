@@ -42,6 +42,19 @@ test "a word that comes out as several is compared and quoted whole" {
     and note.starts_with("“uh uh” is made to serve for both “नमस्ते” and “किक”.")
 }
 
+test "numbers came out the same only if all their words did, and they're different numbers" {
+  expect ambiguity_in(each("21, 22", "21, 1", "1200, 1,200", "1200 ௧,௨௦௦", "4th 4TH")) is none
+  expect ambiguity_in("2, two") is some(note) and note.contains("both “2” and “two”.")
+}
+
+test "all that the longest number came out as is quoted" {
+  heard = muffle.hear("777,777,777").speech.text()
+  expect ambiguity_in("777,777,777 777777777th") is some(note)
+    and note.starts_with("“{heard}” is made to serve for both “777,777,777” and “777777777th”.")
+}
+
+expect notes_on("1,200 4th").contains("attempted 2 words and achieved 13 sounds, in 5 breaths")
+
 test "what came out is cut short if it's a long word, or a great many" {
   (word, quote) =
     each(("ma".repeat(20), "ma".repeat(11) + "m"), ("का".repeat(50), "uh ".repeat(39) + "uh"))

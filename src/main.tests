@@ -51,6 +51,35 @@ test "say takes an acute accent or a backtick for an apostrophe" with scenarios 
   })
 }
 
+// What `say` prints for a speech, which is given with a bar between its breaths.
+fn printed_for(speech: Str) -> Text {
+  var text = speech.replace("|", " ") + "\n"
+  for at, breath in speech.split('|').list() { text.add("  breath {at + 1}: {breath}\n") }
+  text
+}
+
+test "say reads numbers in words" with scenarios {
+  (sentence, speech) = each(
+    (
+      "1,205 2005 101000 1000000 90 0",
+      "wuh|howha|oo|huhweh|a hi oo|howha|a hi|wuh|huhweh|a wuh|howha|wuh|mihyihyo|iyee|heewoh",
+    ),
+    (
+      "4th 21ST 100th's 80's 4thly R2 7:45 007 1,200,5",
+      "hor|wehyee|her wuh|huhweh|ayyee|hor hi|w oo|hehheh|horwee|hi|heewoh|heewoh|hehheh|wuh oo|huhweh|hi",
+    ),
+    (
+      "999,999,999 or 1000000000, eleven, 19th",
+      "I|huhweh|a iyee|I|mihyihyo|I|huhweh|a iyee|I|howha|I|huhweh|a iyee|I or wuh|"
+        + "heewoh|".repeat(9)
+        + "ihyehheh|iyee",
+    ),
+  )
+  with_tool(() => {
+    expect run_command("say \"{sentence}\"") == CommandResult { stdout: printed_for(speech) }
+  })
+}
+
 test "a wrong command line exits with 2" with scenarios {
   with_tool(() => {
     expect run_command("say").exit_code == 2

@@ -20,9 +20,9 @@ test "sounds that need a tongue are lost, so different words muffle alike" {
 expect muffled("Yes, aaaaah, I'm going") == "yeh ah im gohwihng"
 expect hear("i SAID, help").meant == ["i", "SAID", "help"]
 expect hear("I'll ask Zoë").meant == ["I'll", "ask", "Zoë"]
-expect hear("'4th' R2").meant == ["four", "th", "R", "two"]
+expect hear("'4th' R2").meant == ["4th", "R", "2"]
 expect hear("'…'").meant == ["mm"]
-expect muffled("42") == muffled("four two")
+expect muffled("42") == muffled("forty two")
 
 test "six number words aren't heard as they're spelled" {
   expect muffled("seven eleven hundred") == "hehheh ihyehheh huhweh"
@@ -129,8 +129,9 @@ expect hear("don{each("\u{1ffd}", "\u{1fef}", "\u{ff40}")}t").meant == ["don", "
 expect muffled("'s 'd, 'll-'ve") == muffled("s d ll ve")
 expect muffled("i'd\u{200c}l'm") == muffled("id lm")  // This 'd isn't at the end of its word.
 
-test "a digit of any script is read by its name" {
-  expect hear(each("੩", "௩", "៣", "𝟑")).meant == ["three"]
+test "a digit of any script is read by its name, and quoted as it was typed" {
+  digit = each("੩", "௩", "៣", "𝟑")
+  expect muffled(digit) == muffled("three") and hear(digit).meant == [digit]
 }
 
 test "a letter muffles the same whether or not its accent is a character of its own" {

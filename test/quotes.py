@@ -12,7 +12,8 @@ SVG = "{http://www.w3.org/2000/svg}"
 QUOTED = {word: word for word in [
     "He'll", "I’ll", "don't", "SHE'D", "you'd've", "We‘re", "o'clock", "It's", "its", "Tim", "i",
     "Zoë", "Chloe\u0308", "Straße", "Hawaiʻi", "Мороз", "नमस्ते", "No", "won´t", "Who`s",
-]} | {"7": "seven", "Shouldn't've": "Shouldn't…"}
+    "7", "21ST", "80's", "1,000", "٤٠",
+]} | {"Shouldn't've": "Shouldn't…"}
 AROUND = ["{}", "{},", "'{}'", "‘{}!’", "({})", '"{}?"', "{}…", "`{}´"]
 
 
