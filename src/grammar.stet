@@ -1,4 +1,5 @@
 // The branching rules: one for each sound. standard.rules explains the notation.
+import ./lines
 import ./sounds { Sound }
 
 const max_steps = 100
@@ -143,19 +144,15 @@ pub fn Grammar.rewritten(file: [u8]) -> Grammar {
 }
 
 fn parse_lines(file: [u8]) -> Map<Sound, Rule> {
-  // `lines` doesn't take a bare CR for a line end.
-  unified = file.replace("\r\n", "\n").replace("\r", "\n")
-  text = unified.utf8() else {
-    index = unified.split('\n').list().find_where(line => line.utf8() is none)
-      else panic("lines of UTF-8 join into UTF-8")
-    fail BadLine { number: index + 1, problem: :not_utf8 }
-  }
+  // A line that isn't UTF-8 is reported ahead of any other mistake.
+  decoded = lines.of(file).map(line => {
+    content = line.content else fail BadLine { number: line.number, problem: :not_utf8 }
+    (line.number, copy content)
+  })
 
   var rules = Map<Sound, Rule>()
-  for index, line in text.trim_prefix("\u{feff}").lines() {
-    (content, _) = line.cut('#')
-    if content.is_blank() { continue }
-    add_line(edit rules, content) catch problem { fail BadLine { number: index + 1, problem } }
+  for (number, content) in decoded {
+    add_line(edit rules, content) catch problem { fail BadLine { number, problem } }
   }
 
   rules

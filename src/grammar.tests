@@ -55,6 +55,8 @@ test "a comment may hold any UTF-8, and is refused for anything else" (comment: 
     == if file.utf8() is none { BadLine { number: 2, problem: :not_utf8 } } else { none }
 }
 
+expect problem_in(concat(["zz = F\n", [0xe9]])) == BadLine { number: 2, problem: :not_utf8 }
+
 table LineEnd | text: Str {
   lf          | "\n"
   cr_lf       | "\r\n"
