@@ -7,7 +7,7 @@ import ./numbers
 // `typed` is for quoting. `parts` are for pronouncing, so they have no capitals, accents or silent
 // endings. A number's are the words that it's read as. A word has several only if something breaks
 // it up, as a Hindi vowel sign does.
-pub data TypedWord { typed: Text, parts: List<Text> }
+pub data TypedWord { typed: Text, parts: List<Text>, is_number: Bool = false }
 
 type Role =
   | letter
@@ -109,7 +109,7 @@ fn is_ordinal(suffix: Str) -> Bool { ordinal_letters.has(english.stem(folded(suf
 fn number_of(numeral: Str, suffix: Str) -> TypedWord {
   digits = digits_in(numeral)
   parts = if is_ordinal(suffix) { numbers.ordinal(digits) } else { numbers.cardinal(digits) }
-  TypedWord { typed: numeral + suffix, parts }
+  TypedWord { typed: numeral + suffix, parts, is_number: true }
 }
 
 fn digits_in(numeral: Str) -> List<numbers.Digit> {
