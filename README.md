@@ -10,7 +10,7 @@ Build it with `stet build -o frost`, and then:
     ./frost compare "I regret nothing" "Fetch a kettle" -o annex.svg
     ./frost draw "mm" --seed 7 -o whimper.svg
 
-Open the sheets in a browser. Without `-o`, the SVG is printed. The seed is 1 unless you give one, so use the same seed and rules for both sheets. The exit code is 2 for a wrong command line or rules file, and 1 if the drawing can't be saved.
+Open the sheets in a browser. Without `-o`, the SVG is printed. The seed is 1 unless you give one, so use the same seed and rules for both sheets. The exit code is 2 for a wrong command line, rules file or word list, and 1 if the drawing can't be saved.
 
 ## How words are heard and quoted
 The endings 'll, 'd, 've and 's leave no sound, so "he'll" muffles as "he" and "you'd've" as "you". "You're" muffles as "your", "they're" as "there" and "we're" as "weer". An acute accent (´) or a backtick (\`) does as well as an apostrophe. Beyond this, pronunciation is a guess from spelling.
@@ -24,6 +24,19 @@ A run of digits, in any script, is one word. Commas between digits belong to it 
 - A larger number, or one that starts with 0, is read digit by digit.
 - If the letters straight after it are just st, nd, rd or th, they make it an ordinal, so "21st" and "21th" are "twenty first". Other letters are a word apart, as in "R2" and "4thly".
 - It may have silent endings, as in "80's" and "4th's".
+
+## Your own pronunciations
+`say`, `draw`, `rescue` and `compare` (for both remarks) take `--words FILE`, with lines such as:
+
+    Siobhan = shivawn
+    PC = pee see
+    999 = nine nine nine
+
+The left is one word or number, less any punctuation around it. It's heard as the right would be with no list, so entries never chain, and the sheets still quote what you typed. An entry outranks any built-in pronunciation.
+
+It matches whole words, ignoring case, accents, the apostrophe's shape, and a number's commas and script. If a word has no entry, its silent endings come off one at a time until one matches, so "Siobhan's" uses "Siobhan". A number with no entry uses those of the words that it's read as, so `one = wan` changes "21".
+
+Encoding, line ends, blank lines and comments are as in a rules file. A line needs exactly one `=`, exactly one word on the left and at least one on the right, and no word may have two entries. Otherwise the list is refused, with the number of its first wrong line.
 
 ## Rewriting the rules
 `./frost rules` prints the standard rules and explains their notation. A file of your own needs only the sounds that you change:

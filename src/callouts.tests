@@ -4,6 +4,7 @@ import ./frost { grow }
 import ./gate
 import ./muffle
 import ./grammar { Grammar }
+import ./word_list { WordList }
 
 const every_sound = "See, they buy no new far corner cow; it gets that hot, young ugly mum, wow"
 
@@ -61,6 +62,7 @@ table Saying | typed: Str | quoted: Str {
   sorry      | "(sorry)"  | "sorry"
   three      | "3's"      | "3&#39;s"
   number     | "1,200th," | "1,200th"
+  listed     | "PC's"     | "PC&#39;s"
   ugh        | "ugh"      | "ugh"
   hindi      | "नमस्ते"     | "नमस्ते"
 }
@@ -72,14 +74,18 @@ fn sparse_rules() -> Grammar {
   Grammar.rewritten(Sound.all.map(sound => "{sound.spelling} = F [+60 90% F 30% next]").join("\n"))
 }
 
+fn heard(sentence: Str) -> Remark {
+  muffle.hear(sentence, WordList.parse("PC = pee see\none = a 1"))
+}
+
 fn exhibit_of(sayings: [Saying], rules: Grammar, seed: u64) -> Exhibit {
-  remark = muffle.hear(sayings.map(saying => saying.typed).join(" "))
+  remark = heard(sayings.map(saying => saying.typed).join(" "))
   Exhibit { remark, frost: grow(remark.speech, rules, seed) }
 }
 
 // For each sound in turn, the word that makes it. This hears each word alone, to count its sounds.
 fn speakers(sayings: [Saying]) -> List<Saying> {
-  sayings.flat_map(saying => List.filled(muffle.hear(saying.typed).speech.spoken.size, saying))
+  sayings.flat_map(saying => List.filled(heard(saying.typed).speech.spoken.size, saying))
 }
 
 fn between(svg: Str, opening: Str, closing: Str) -> Str {

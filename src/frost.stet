@@ -10,6 +10,7 @@ import ./sites { Site, share_start }
 import ./sounds { Breath, Sound, Speech }
 import ./thicket { Thicket }
 import ./twigs { Coordinate, Point, Twig, is_inked_apart, stays_off }
+import ./word_list { WordList }
 
 // `fronts` has how far from the tongue each breath got, in millimetres.
 pub type Frost {
@@ -73,9 +74,16 @@ pub fn grow(speech: Speech, grammar: Grammar, seed: u64) -> Frost uses nothing {
   Frost { speech, grammar, seed, fronts, thicket: sower.grower.thicket }
 }
 
-// Sentences that muffle to the same words grow identical frost from the same seed and rules.
-pub proof fn alike_sentences_grow_alike(one: Str, other: Str, grammar: Grammar, seed: u64) {
-  claim if hear(one) returns first and hear(other) returns second {
+// Sentences that muffle to the same words grow identical frost from the same seed and rules,
+// whichever word list each was heard with.
+pub proof fn alike_sentences_grow_alike(
+  one: Str,
+  other: Str,
+  lists: [WordList; 2],
+  grammar: Grammar,
+  seed: u64,
+) {
+  claim if hear(one, lists[0]) returns first and hear(other, lists[1]) returns second {
     if first.speech.words == second.speech.words {
       identical(grow(first.speech, grammar, seed), grow(second.speech, grammar, seed))
     }

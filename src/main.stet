@@ -5,34 +5,42 @@ import system
 import ./blueprint
 import ./comparison { Exhibit }
 import ./frost
-import ./grammar { BadLine, Grammar }
+import ./grammar { Grammar }
 import ./muffle
 import ./rescue
+import ./word_list { WordList }
 
 // Draws the frost that a remark would grow, if you made it with your tongue stuck to a gatepost.
 type Command =
   | draw(sentence: Text, Options)  // draw sheet 1, the frost as found, as SVG
   | rescue(sentence: Text, Options)  // draw sheet 2, the rescue, as SVG
   | compare(first: Text, second: Text, Options)  // draw two remarks side by side, as SVG
-  | say(sentence: Text)  // print how the sentence comes out, breath by breath
+  | say(sentence: Text, SayOptions)  // print how the sentence comes out, breath by breath
   | rules  // print the standard rules, ready to be rewritten
 
 data Options {
   out: cli.File?,    // save the drawing here instead of printing it
   seed: u64 = 1,     // another seed grows other frost from the same sounds
   rules: cli.File?,  // a file of rules to use in place of the standard ones
+  words: cli.File?,  // a file of lines such as: Siobhan = shivawn
+}
+
+data SayOptions {
+  words: cli.File?,  // a file of lines such as: Siobhan = shivawn
 }
 
 Command is cli.Cli
 
 Options is cli.Cli {
-  out as "-o --out FILE", seed as "--seed N", rules as "--rules FILE"
+  out as "-o --out FILE", seed as "--seed N", rules as "--rules FILE", words as "--words FILE"
 }
+
+SayOptions is cli.Cli { words as "--words FILE" }
 
 type Failure = bad_input(Text) | not_saved(Text)
 
-fn transcript(sentence: Str) -> Text {
-  speech = muffle.hear(sentence).speech
+fn transcript(sentence: Str, list: WordList) -> Text {
+  speech = muffle.hear(sentence, list).speech
   var text = "{speech.text()}\n"
   for index, breath in speech.breaths {
     text.add("  breath {index + 1}: {speech.breath_text(breath)}\n")
@@ -41,31 +49,52 @@ fn transcript(sentence: Str) -> Text {
   text
 }
 
-fn load_grammar(options: Options) -> Grammar {
-  file = options.rules else return Grammar.standard()
+// Refuses a file that saving to `out` would replace. `name` is for that message.
+fn read_input(file: cli.File, name: Str, out: cli.File?) -> List<u8> {
   contents = io.read(file.path()) catch e { fail Failure.bad_input("{e}") }
-  if options.out is some(out) {
-    is_same = io.is_same_file(out.path(), file.path()) catch e { fail Failure.not_saved("{e}") }
-    if is_same { fail Failure.bad_input("--out would overwrite the rules") }
+  if out is some(saved) {
+    is_same = io.is_same_file(saved.path(), file.path()) catch e { fail Failure.not_saved("{e}") }
+    if is_same { fail Failure.bad_input("--out would overwrite {name}") }
   }
 
-  Grammar.rewritten(contents) catch BadLine(bad) {
-    fail Failure.bad_input("{file.text()}, line {bad.number}: {bad.problem.message()}")
-  }
+  contents
+}
+
+fn wrong_line(file: cli.File, number: Int, message: Str) -> Failure {
+  :bad_input("{file.text()}, line {number}: {message}")
+}
+
+fn load_grammar(options: Options) -> Grammar {
+  file = options.rules else return Grammar.standard()
+  contents = read_input(file, "the rules", options.out)
+  Grammar.rewritten(contents) catch bad { fail wrong_line(file, bad.number, bad.problem.message()) }
+}
+
+fn load_words(words: cli.File?, out: cli.File?) -> WordList {
+  file = words else return word_list.empty
+  contents = read_input(file, "the word list", out)
+  WordList.parse(contents) catch bad { fail wrong_line(file, bad.number, bad.problem.message()) }
 }
 
 fn deliver(text: Str, out: Path?) {
   io.save_or_print(out, add => add(text)) catch e { fail Failure.not_saved("{e}") }
 }
 
-fn examine(sentence: Str, rules: Grammar, seed: u64) -> Exhibit {
-  remark = muffle.hear(sentence)
+fn examine(sentence: Str, rules: Grammar, list: WordList, seed: u64) -> Exhibit {
+  remark = muffle.hear(sentence, list)
   Exhibit { remark, frost: frost.grow(remark.speech, rules, seed) }
 }
 
 // Sentences that muffle alike give every command the same frost, and get the same rescue.
-pub proof fn alike_sentences_are_drawn_alike(one: Str, other: Str, rules: Grammar, seed: u64) {
-  claim if examine(one, rules, seed) returns first and examine(other, rules, seed) returns second {
+pub proof fn alike_sentences_are_drawn_alike(
+  one: Str,
+  other: Str,
+  rules: Grammar,
+  lists: [WordList; 2],
+  seed: u64,
+) {
+  claim if examine(one, rules, lists[0], seed) returns first
+      and examine(other, rules, lists[1], seed) returns second {
     if first.remark.speech.words == second.remark.speech.words {
       identical(first.frost, second.frost)
         and identical(rescue.body(first.frost), rescue.body(second.frost))
@@ -76,20 +105,22 @@ pub proof fn alike_sentences_are_drawn_alike(one: Str, other: Str, rules: Gramma
 fn run(command: Command) {
   match command {
     :draw(sentence, options) => {
-      found = examine(sentence, load_grammar(options), options.seed)
+      (rules, list) = (load_grammar(options), load_words(options.words, options.out))
+      found = examine(sentence, rules, list, options.seed)
       deliver(blueprint.draw(found.remark, found.frost), options.out?.path())
     }
     :rescue(sentence, options) => {
-      found = examine(sentence, load_grammar(options), options.seed)
+      (rules, list) = (load_grammar(options), load_words(options.words, options.out))
+      found = examine(sentence, rules, list, options.seed)
       deliver(rescue.draw(found.remark, found.frost), options.out?.path())
     }
     :compare(first, second, options) => {
-      rules = load_grammar(options)
-      left = examine(first, rules, options.seed)
-      right = examine(second, rules, options.seed)
+      (rules, list) = (load_grammar(options), load_words(options.words, options.out))
+      left = examine(first, rules, list, options.seed)
+      right = examine(second, rules, list, options.seed)
       deliver(comparison.draw(left, right), options.out?.path())
     }
-    :say(sentence) => deliver(transcript(sentence), none)
+    :say(sentence, options) => deliver(transcript(sentence, load_words(options.words, none)), none)
     :rules => deliver(grammar.standard_text(), none)
   }
 }

@@ -80,6 +80,51 @@ test "say reads numbers in words" with scenarios {
   })
 }
 
+test "say obeys a word list" with scenarios {
+  (sentence, list, speech) = each(
+    (
+      "SIOBHÁN’s laughing. Don't laugh, Dr Lee, ring 999",
+      "# mine\rSiobhan = shivawn\r\n\nlaugh = larf # not lor\nDr. = doctor\n999 = nine nine nine",
+      "hihhor|orwihng|oh ah|ogor ee|wihng I|I I",
+    ),
+    (
+      "tea, coffee, he'd've, he'll, 21, 1200, 4th",
+      "tea = coffee\ncoffee = tea\nhe = she ma\nhe'd = who\none = wan\n1,200 = 12 hundred\nfourth = 1\n",
+      "go-hee|ee hoo|hee mah|wehyee|wa weh|huhweh|wuh",
+    ),
+  )
+  with_tool(() => {
+    write_file("mine", list)
+    expect run_command("say \"{sentence}\" --words mine")
+      == CommandResult { stdout: printed_for(speech) }
+  })
+}
+
+test "a wrong word list is refused, even if its words aren't spoken" with scenarios {
+  command = each("say", "draw", "draw -o a.svg", "rescue -o a.svg", "compare mm")
+  (list, message) = each(
+    ("Zoë = zoey\n\n# again\nZOE = zo\nlaugh =\n", "line 4: 'ZOE' already has an entry"),
+    ("4th = forth\rwell-fed = welfed\r", "line 2: expected just one word or number before the ="),
+  )
+  with_tool(() => {
+    write_file("mine", list)
+    expect run_command("{command} oh --words mine")
+      == CommandResult { exit_code: 2, stderr: "frost: mine, {message}\n" }
+    missing = run_command("{command} oh --words missing")
+    expect missing.exit_code == 2 and missing == run_command("draw oh --rules missing")
+    expect read_file("a.svg") is none
+  })
+}
+
+test "a word list isn't overwritten" with scenarios {
+  with_tool(() => {
+    write_file("mine", "laugh = larf\n")
+    expect run_command("{each("draw", "rescue", "compare mm")} oh -o ./mine --words mine")
+      == CommandResult { exit_code: 2, stderr: "frost: --out would overwrite the word list\n" }
+    expect read_file("mine") == "laugh = larf\n"
+  })
+}
+
 test "a wrong command line exits with 2" with scenarios {
   with_tool(() => {
     expect run_command("say").exit_code == 2
@@ -162,7 +207,7 @@ test "a specimen has what next hands over, as a flip leaves it" with scenarios {
 
 test "the sheet has every standard rule's specimen, twig for twig" {
   every_sound = "See, they buy no new far corner cow; it gets that hot, young ugly mum, wow"
-  found = examine(every_sound, Grammar.standard(), 7)
+  found = examine(every_sound, Grammar.standard(), word_list.empty, 7)
   expect found.remark.speech.first_uses().size == Sound.all.size
   reading.expect_specimens_drawn(blueprint.draw(found.remark, found.frost), found.frost)
 }
@@ -357,5 +402,17 @@ test "drawn sentences that muffle alike are drawn alike from any seed" (twins: T
   with_tool(() => {
     write_file("quick", "ih = F\nor = F next\nh = F\nee = F\noo = F\noh = F\nuh = F\ni = F ~30 F")
     expect_alike_sheets(twins, "--seed {seed} --rules quick")
+  })
+}
+
+test "every sheet has the frost of the remark written out, and quotes no respelling"
+    with scenarios {
+  command = each("draw @", "rescue @", "compare @ @")
+  with_tool(() => {
+    write_file("mine", "Siobhan = shivawn\ntwo = twa")
+    listed = run_command(command.replace("@", `"Siobhan's 1,200"`) + " --words mine").stdout
+    written = run_command(command.replace("@", "'shivawn one thousand twa hundred'")).stdout
+    expect strokes_in(listed).size > 50 and strokes_in(listed) == strokes_in(written)
+    expect not ["shivawn", "thousand", "twa", "hundred"].any(word => listed.contains(word))
   })
 }

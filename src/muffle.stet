@@ -2,6 +2,7 @@
 import unicode
 import ./english { Phone }
 import ./sounds { Sound, Speech, Word }
+import ./word_list { WordList }
 import ./wording
 
 // `meant` has the words as they were typed. For each word of `speech`, `sources` has the position
@@ -13,33 +14,41 @@ pub fn Remark.word_behind(self, position: Size) -> Str {
   @meant[@sources[@speech.spoken[position].word]]
 }
 
-// With nothing to say, one still whimpers.
-fn words_to_say(sentence: Str) -> List<wording.TypedWord> {
-  words = wording.words_of(sentence)
-  if words.is_empty() { wording.words_of("mm") } else { words }
+// A typed word, and the parts to pronounce for it.
+data Utterance { typed: Text, parts: List<Text> }
+
+fn utter(word: wording.TypedWord, list: WordList) -> Utterance {
+  Utterance { typed: word.typed, parts: list.respelling(word) else word.parts }
 }
 
-pub fn hear(sentence: Str) -> Remark {
+// With nothing to say, one still whimpers, whatever the list has for "mm".
+fn words_to_say(sentence: Str, list: WordList) -> List<Utterance> {
+  words = wording.words_of(sentence)
+  if words.is_empty() { return [Utterance { typed: "mm", parts: ["mm"] }] }
+  words.map(word => utter(word, list))
+}
+
+pub fn hear(sentence: Str, list: WordList = word_list.empty) -> Remark {
   // The speech is made from its muffled words alone.
   claim identical(result.speech, Speech(result.speech.words))
 
   // Each muffled word is traced to a typed word, which is quoted whole and really muffles to it.
-  claim result.meant == words_to_say(sentence).map(word => word.typed)
+  claim result.meant == words_to_say(sentence, list).map(word => word.typed)
   claim result.sources.size == result.speech.words.size
   claim every at, source in result.sources {
-    source < result.meant.size and any part in words_to_say(sentence)[source].parts {
+    source < result.meant.size and any part in words_to_say(sentence, list)[source].parts {
       muffle(english.pronounce(part)) == result.speech.words[at]
     }
   }
 
   // No word is left out or repeated, and none changes places.
-  claim every source, word in words_to_say(sentence) {
+  claim every source, word in words_to_say(sentence, list) {
     result.sources.count(other => other == source) == word.parts.size
   }
 
   claim result.sources.is_sorted()
 
-  words = words_to_say(sentence)
+  words = words_to_say(sentence, list)
   var muffled = List<Word>(), sources = List<Size>()
   for source, word in words {
     for part in word.parts {

@@ -138,3 +138,38 @@ test "a letter muffles the same whether or not its accent is a character of its 
   (composed, apart) = each(("がんばれ", "か\u{3099}んは\u{3099}れ"), ("\u{95b}रा", "ज\u{93c}रा"))
   expect muffled(composed) == muffled(apart)
 }
+
+test "an empty remark's whimper takes no entry, but a typed one does" {
+  list = WordList.parse("mm = oh")
+  expect hear(each("", "…"), list).speech.text() == "m" and hear("mm", list).speech.text() == "oh"
+}
+
+test "an entry outranks a built-in pronunciation" {
+  word = each("tongue", "you're", "seven", "7", "he'll", "नमस्ते")
+  expect hear(word, WordList.parse("{word} = ma")).speech.text() == "mah"
+}
+
+// Each has what's written out for it under the test's list, where @ is the drawn respelling.
+table Phrase | typed: Str | written: Str {
+  listed     | "PC"       | "@"
+  ending     | "pc’d've"  | "@"
+  chained    | "tea"      | "PC one"
+  longer     | "PCs"      | "PCs"
+  number     | "1,200"    | "twelve hundred"
+  within     | "101"      | "@ hundred and @"
+  ordinal    | "22nd's"   | "twenty second"
+}
+
+type Phrases = List<Phrase> where it.size > 0
+
+test "a remark is heard as it would be with no list, and its numbers and listed words written out" (
+  phrases: Phrases,
+  respelling: Sentence,
+) {
+  right = typed(respelling).replace("\n", " ")
+  list = WordList.parse("PC = {right}\ntea = PC 1\n1200 = 12 hundred\none = {right}")
+  remark = hear(phrases.map(phrase => phrase.typed).join(" "), list)
+  expect remark.speech
+    == hear(phrases.map(phrase => phrase.written.replace("@", right)).join(" ")).speech
+  expect remark.meant == phrases.map(phrase => copy phrase.typed)
+}
