@@ -34,7 +34,7 @@ A run of digits, in any script, is one word. Commas between digits belong to it 
 
 The left is one word or number, less any punctuation around it. It's heard as the right would be with no list, so entries never chain, and the sheets still quote what you typed. An entry outranks any built-in pronunciation.
 
-It matches whole words, ignoring case, accents, the apostrophe's shape, and a number's commas and script. If a word has no entry, its silent endings come off one at a time until one matches, so "Siobhan's" uses "Siobhan". A number with no entry uses those of the words that it's read as, so `one = wan` changes "21".
+It matches whole words, ignoring case, accents, the apostrophe's shape, and a number's commas and script. If a word has no entry, its silent endings come off one at a time until one matches, so "Siobhan's" uses "Siobhan". A number with no entry uses those of the words that it's read as, so `one = wan` changes "21". Sheet 1 says how many typed words used an entry.
 
 Encoding, line ends, blank lines and comments are as in a rules file. A line needs exactly one `=`, exactly one word on the left and at least one on the right, and no word may have two entries. Otherwise the list is refused, with the number of its first wrong line.
 

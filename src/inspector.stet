@@ -40,6 +40,11 @@ pub fn findings(remark: Remark, frost: Frost) -> List<Text> {
       + "{speech.spoken.size.with_noun("sound", "sounds")}, in "
       + "{speech.breaths.size.with_noun("breath", "breaths")}.",
   ]
+  if remark.respelled > 0 {
+    words = remark.respelled.with_noun("word", "words")
+    notes.push("The subject's own pronunciation was accepted for {words}.")
+  }
+
   if ambiguity(remark) is some(note) { notes.push(note) }
   notes.append(growth_notes(frost))
 

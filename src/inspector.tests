@@ -2,9 +2,10 @@ import ./frost { grow }
 import ./grammar { Grammar }
 import ./muffle
 import ./typing { Apostrophe, Keystroke, Sentence, TypedWord, typed }
+import ./word_list { WordList }
 
-fn notes_on(sentence: Str, rules: Str = "") -> Text {
-  remark = muffle.hear(sentence)
+fn notes_on(sentence: Str, rules: Str = "", words: Str = "") -> Text {
+  remark = muffle.hear(sentence, WordList.parse(words))
   findings(remark, grow(remark.speech, Grammar.rewritten(rules), 1)).join("\n")
 }
 
@@ -26,6 +27,20 @@ test "the words that were attempted are those that were typed" (sentence: Senten
   barren = Sound.all.map(sound => "{sound.spelling} =").join("\n")
   expect notes_on(typed(sentence), barren).contains("attempted {sentence.size.with_commas()} word")
 }
+
+const my_words = "PC = pee see\none = wan\nmm = mm"
+
+test "each typed word that used an entry is counted once" {
+  (sentence, count) =
+    each(("my PC", "1 word"), ("101", "1 word"), ("mm", "1 word"), ("PC, pc's, 21, 22", "3 words"))
+  expect notes_on(sentence, words: my_words)
+    .contains("\nThe subject's own pronunciation was accepted for {count}.\n")
+}
+
+expect not notes_on(each("", "PCs 22"), words: my_words).contains("pronunciation")
+
+expect notes_on("wan one", words: my_words)
+  .contains("“wa” is made to serve for both “wan” and “one”")
 
 fn ambiguity_in(sentence: Str) -> Text? { ambiguity(muffle.hear(sentence)) }
 

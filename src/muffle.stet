@@ -6,8 +6,15 @@ import ./word_list { WordList }
 import ./wording
 
 // `meant` has the words as they were typed. For each word of `speech`, `sources` has the position
-// in `meant` of the word that it came from.
-pub data Remark { sentence: Text, meant: List<Text>, sources: List<Size>, speech: Speech }
+// in `meant` of the word that it came from. `respelled` counts the typed words that used an entry
+// of the word list.
+pub data Remark {
+  sentence: Text,
+  meant: List<Text>,
+  sources: List<Size>,
+  respelled: Size,
+  speech: Speech,
+}
 
 // The typed word that the sound at `position` in the speech came from.
 pub fn Remark.word_behind(self, position: Size) -> Str {
@@ -15,10 +22,11 @@ pub fn Remark.word_behind(self, position: Size) -> Str {
 }
 
 // A typed word, and the parts to pronounce for it.
-data Utterance { typed: Text, parts: List<Text> }
+data Utterance { typed: Text, parts: List<Text>, is_respelled: Bool = false }
 
 fn utter(word: wording.TypedWord, list: WordList) -> Utterance {
-  Utterance { typed: word.typed, parts: list.respelling(word) else word.parts }
+  parts = list.respelling(word) else return Utterance { typed: word.typed, parts: word.parts }
+  Utterance { typed: word.typed, parts, is_respelled: true }
 }
 
 // With nothing to say, one still whimpers, whatever the list has for "mm".
@@ -61,6 +69,7 @@ pub fn hear(sentence: Str, list: WordList = word_list.empty) -> Remark {
     sentence: unicode.words(sentence).join(" "),
     meant: words.map(word => word.typed),
     sources,
+    respelled: words.count(word => word.is_respelled),
     speech: Speech(muffled),
   }
 }
