@@ -57,6 +57,11 @@ for sentence in longest:
     for command in [["draw"], ["rescue"], ["compare", sentence]]:
         check(*command, sentence, "--seed", str(2**64 - 1))
 
+# This has all of the inspector's notes, with the longest quotation.
+with open("lettering.words", "w") as file:
+    file.write("and = und\n")
+check("draw", "777,777,777 777777777th " * 300, "--words", "lettering.words")
+
 # All the heavy twigs of this speech's "ah" are beside the letter of a detail.
 *_, hemmed_in = cases.drawn(dice_seed=77, rounds=45)
 check("draw", hemmed_in.sentence, *hemmed_in.options)

@@ -12,13 +12,17 @@ SVG = "{http://www.w3.org/2000/svg}"
 QUOTED = {word: word for word in [
     "He'll", "I’ll", "don't", "SHE'D", "you'd've", "We‘re", "o'clock", "It's", "its", "Tim", "i",
     "Zoë", "Chloe\u0308", "Straße", "Hawaiʻi", "Мороз", "नमस्ते", "No", "won´t", "Who`s",
-    "7", "21ST", "80's", "1,000", "٤٠",
+    "7", "21ST", "80's", "1,000", "٤٠", "Siobhan's", "PC",
 ]} | {"Shouldn't've": "Shouldn't…"}
 AROUND = ["{}", "{},", "'{}'", "‘{}!’", "({})", '"{}?"', "{}…", "`{}´"]
 
+with open("quotes.words", "w") as file:
+    file.write("Siobhan = shivawn\nPC = pee see\none = wan\n")
+
 
 def run(*arguments):
-    return subprocess.run([os.environ["PROGRAM"], *arguments], check=True, capture_output=True).stdout
+    command = [os.environ["PROGRAM"], *arguments, "--words", "quotes.words"]
+    return subprocess.run(command, check=True, capture_output=True).stdout
 
 
 def quotes(element):
@@ -42,7 +46,7 @@ def check_sheet(command, *word_lists):
     assert sounds or command == "rescue"
 
     as_meant = set(sentences) | typed | {QUOTED[word] for word in typed}
-    as_heard = sounds | {piece for text in heard.values() for piece in text.split()}
+    as_heard = sounds | set(heard.values()) | {piece for text in heard.values() for piece in text.split()}
     as_heard |= {" ".join(heard[word] for word in words) for words in word_lists}
     strays = quotes(drawing) - as_meant - as_heard
     assert not strays, f"{command} quotes {strays}, but the sheet is of {sentences}"

@@ -21,3 +21,10 @@ for sentence in "$speech" "$word" "$broken"; do
     rm $sheet
   done
 done
+
+# The most words that numbers can be read as, and the most endings to look up, with a long list.
+numbers=$(yes 777777777 | head -n 13000 | tr '\n' ' ')
+{ echo 'seven = sven'; seq 100000 | sed 's/.*/& = oh &/'; } > long.words
+"$PROGRAM" draw "$numbers" --words long.words -o draw.svg
+sed 's/<[^>]*>//g' draw.svg | tr '\n' ' ' | grep -q 'accepted for 13,000 words\.'
+test "$("$PROGRAM" compare "$numbers" "$broken" --words long.words | tail -n 1)" = '</svg>'
