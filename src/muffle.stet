@@ -36,6 +36,10 @@ fn words_to_say(sentence: Str, list: WordList) -> List<Utterance> {
   words.map(word => utter(word, list))
 }
 
+spec fn muffles_to(word: Utterance, heard: Word) -> Bool {
+  any part in word.parts { muffle(english.pronounce(part)) == heard }
+}
+
 pub fn hear(sentence: Str, list: WordList = word_list.empty) -> Remark {
   // The speech is made from its muffled words alone.
   claim identical(result.speech, Speech(result.speech.words))
@@ -49,6 +53,11 @@ pub fn hear(sentence: Str, list: WordList = word_list.empty) -> Remark {
     }
   }
 
+  // Whatever the list says, the words that are quoted are those that were typed.
+  claim if wording.words_of(sentence).size > 0 {
+    result.meant == wording.words_of(sentence).map(word => word.typed)
+  }
+
   // No word is left out or repeated, and none changes places.
   claim every source, word in words_to_say(sentence, list) {
     result.sources.count(other => other == source) == word.parts.size
@@ -59,7 +68,23 @@ pub fn hear(sentence: Str, list: WordList = word_list.empty) -> Remark {
   words = words_to_say(sentence, list)
   var muffled = List<Word>(), sources = List<Size>()
   for source, word in words {
-    for part in word.parts {
+    invariant sources.size == muffled.size and sources.is_sorted()
+    invariant every earlier in sources { earlier < source }
+    invariant every at, earlier in sources { muffles_to(words[earlier], muffled[at]) }
+    invariant every earlier in 0..source {
+      sources.count(other => other == earlier) == words[earlier].parts.size
+    }
+
+    for done, part in word.parts {
+      invariant sources.size == muffled.size and sources.is_sorted()
+      invariant every earlier in sources { earlier <= source }
+      invariant every at, earlier in sources { muffles_to(words[earlier], muffled[at]) }
+      invariant every earlier in 0..source {
+        sources.count(other => other == earlier) == words[earlier].parts.size
+      }
+
+      invariant sources.count(other => other == source) == done
+
       muffled.push(muffle(english.pronounce(part)))
       sources.push(source)
     }

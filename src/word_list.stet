@@ -5,6 +5,8 @@ import ./wording { TypedWord }
 
 // Has the parts of each respelling, by the key of the word that it's for.
 pub type WordList { entries: Map<Text, List<Text>> }
+  // No entry can silence a word.
+  claim every _, parts in @entries { parts.size > 0 }
 
 pub const empty = WordList { entries: Map() }
 
@@ -38,6 +40,10 @@ pub fn WordList.parse(file: [u8]) -> WordList {
 }
 
 fn WordList.add_line(edit self, line: Str) {
+  // A line that's accepted adds an entry, and no line changes an earlier one.
+  claim if succeeds { @entries.size == old @entries.size + 1 }
+  claim every listed, earlier in old @entries { @entries.get(listed) == earlier }
+
   [left, right] = line.split('=').list() else fail Problem.not_one_equals_sign
   [word] = wording.words_of(left) else fail Problem.not_one_word
   parts = wording.words_of(right).flat_map(said => said.parts)
@@ -50,6 +56,9 @@ fn WordList.add_line(edit self, line: Str) {
 
 // The parts to pronounce in place of the word's own, or none if it uses no entry.
 pub fn WordList.respelling(self, word: TypedWord) -> List<Text>? {
+  // A word's own entry outranks any other.
+  claim if @entries.get(wording.key(word.typed)) is some(own) { result == own }
+
   if @entry_for(wording.key(word.typed)) is some(parts) { return parts }
 
   // A number's parts are whole words, and each is its own key.
