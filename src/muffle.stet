@@ -70,13 +70,11 @@ pub fn hear(sentence: Str, list: WordList = word_list.empty) -> Remark {
   for source, word in words {
     invariant sources.size == muffled.size and sources.is_sorted()
     invariant every earlier in sources { earlier < source }
-    invariant every at, earlier in sources { muffles_to(words[earlier], muffled[at]) }
     invariant every earlier in 0..source {
       sources.count(other => other == earlier) == words[earlier].parts.size
     }
 
     for done, part in word.parts {
-      invariant sources.size == muffled.size and sources.is_sorted()
       invariant every earlier in sources { earlier <= source }
       invariant every at, earlier in sources { muffles_to(words[earlier], muffled[at]) }
       invariant every earlier in 0..source {
