@@ -5,7 +5,11 @@ pub data Line { number: Int, content: Text? }
 
 // Leaves out the lines that have nothing but spaces or a comment.
 pub fn of(file: [u8]) -> List<Line> {
-  unified = (file.strip_prefix("\u{feff}") else file).replace("\r\n", "\n").replace("\r", "\n")
+  // An editor may add a byte order mark to a file that already has one.
+  var unmarked = file
+  while unmarked.strip_prefix("\u{feff}") is some(rest) { unmarked = rest }
+
+  unified = unmarked.replace("\r\n", "\n").replace("\r", "\n")
   var found = List<Line>()
   for index, bytes in unified.split('\n').list() {
     content = bytes.utf8().map(text => copy text.cut('#').0)
@@ -18,3 +22,5 @@ pub fn of(file: [u8]) -> List<Line> {
 
 expect of("\u{feff}a # b\r\n \r# c\nd")
   == [Line { number: 1, content: "a " }, Line { number: 4, content: "d" }]
+
+expect of("\u{feff}\u{feff}# mine").is_empty()
