@@ -60,17 +60,22 @@ Two rules that are joined by `next` reached 16 GB in 80 seconds.
 ## What's proved
 The proofs are about the frost as it's held in memory. Writing it into the SVG, and all lettering, is only tested.
 
-- **Sentences that muffle to the same sounds, word for word, grow identical frost** from the same seed and rules, and get identical views and notes on the rescue sheet. That words which are printed alike have the same sounds is only tested.
+- **Sentences that muffle to the same sounds, word for word, grow identical frost** from the same seed and rules, whichever word list each was heard with, and get identical views and notes on the rescue sheet. That words which are printed alike have the same sounds is only tested.
 - **Branches never cross,** whatever the rules: a twig touches older frost at its own root or not at all, and never runs over the starting point of a branch that was sown along with it. Unless one of two twigs grows from an end of the other, neither has an end within the other's ink. That later crystals are sown on bare iron, and that twigs are drawn no wider than the proof takes them to be, is only tested.
 - **A twig is recorded under the sound whose rule grew it.** It's laid by an F in that sound's rule, and a branch only passes to another sound by starting that sound's rule, from a rule that has `next`. Which sound comes next, and what each turn and resizing does, is only tested.
 - No rule of over 100 steps is ever grown. That steps are counted as above, and that shorter rules are accepted, is only tested.
 - The twigs that a sound's callout is chosen from are real ones of that sound's, and there are some if the sound grew anything. That the callout's dot and name match the chosen twig is only tested.
-- Each sound is recorded under the muffled word that it's part of, and each muffled word under a typed word that muffles to it. No typed word is dropped, repeated or moved. Finding the words in the sentence, and that a callout quotes the right one, is only tested.
+- Each sound is recorded under the muffled word that it's part of, and each muffled word under a typed word that muffles to it. No typed word is dropped, repeated or moved, and no word list changes the words that are kept for quoting. Finding the words and numbers in the sentence, what each is read or respelled as, and that a callout quotes the right one, is only tested.
+- Each line that a word list takes in adds an entry, which isn't empty, and changes no earlier one. Looking up a word that has its own entry gives that entry. Which spellings count as the same word, and that the entry is what the line says, is only tested.
 - **The rescue melts exactly the twigs that have any point inside one of the channel's pools,** and leaves the others, with none counted twice. Where the pools lie is only tested.
 - Each word is charged with just its own twigs, grown and melted, and the heaviest loss is a word that no other outdid. The percentages are only tested.
 
 ## What's only tested
 - The phonetics, including the contractions, and that every apostrophe is heard alike.
+- How numbers are found and read. src/numbers.tests compares them with a plain reading, group by group.
+- Every entry in a word list is obeyed, or the list is refused with the number of its first wrong line.
+- A remark is heard as it would be with no list, and its numbers and listed words written out.
+- The inspector's count of the words that used an entry, and the note on two words that came out the same.
 - Every rule in a file is used, or the file is refused with the number of a line that's wrong.
 - Growth follows the rules. src/replay.tests retraces crystals of generated rules with a plain turtle, and accounts for every twig. It leaves out `~`, which has examples only.
 - Each specimen in the legend has its rule's shape. The same turtle retraces the specimens of generated rules, and those and the standard ones are read back from the SVG, twig for twig. A specimen is grown on the post, so what stops a branch there stops it too.
@@ -89,7 +94,7 @@ The scripts in test/ read finished sheets with geometry of their own:
 | lettering.py | No two lines of lettering overlap. No leader runs through another callout, a quoted word or a detail's letter. |
 | footnotes.py | A sheet with arcs explains them, and that line and the gates' captions cover no stroke. |
 | tongue.py | Each dimension of the tongue, against its outline. |
-| quotes.py | Everything in quotation marks was really typed or really heard. |
+| quotes.py | Everything in quotation marks was really typed or really heard, and is never a respelling. |
 
 The first five try random sentences, seeds and rules, which are the same on every run. test/cases.py says how to try others. Lettering is measured as DejaVu Sans Mono, so a letter that the browser takes from another font may be wider.
 
