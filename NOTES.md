@@ -1,8 +1,8 @@
 # Notes
 
 ## Open questions
-- Should "80's" use an entry for "eighty's"? Here the ending belongs to the number and not to its last word, so the entries that are tried are "80's", "80" and "eighty".
-- Should "ninetieth" and "eleventh" be mended too? They aren't among the six number words that were, so "90th" is "ihyehyiyeh" though "90" is "iyee", and "11th" is "ehyehheh" though "11" is "ihyehheh".
+- When one typed word comes out as several, as "21" does, should the heaviest loss count them together? Here it does, so that "its twigs" is true of the word that's named. So "21" and "twenty one" melt alike, but may have different heaviest losses.
+- Should the rescue quote more than 10 letters where it has room? Here "as callouts do" includes their cut, so "Shouldn't've" is “Shouldn't…” in the heaviest loss and the section.
 
 ## Rules that must always hold
 1. Sentences that muffle alike grow identical frost from the same seed, on every sheet, however they were typed, and with whichever apostrophe.
@@ -11,19 +11,20 @@
 4. With the standard rules, whatever I say, even a lone whimper, grows frost on the post, the hinges and the bars.
 5. The legend shows the rules that really grew the frost, and each specimen has the shape that its rule gives.
 6. The rescue melts the frost in the water's channel and no other, and the channel reaches the tongue.
-7. Every word that a sheet quotes as meant is one that I typed, as I typed it, apart from words cut short and the whimper of an empty remark.
+7. Every word that a sheet quotes as meant is one that I typed, as I typed it and never its respelling, apart from words cut short and the whimper of an empty remark.
 8. Every count, length, percentage and dimension on a sheet is true of what's drawn there.
 9. Every rule in my file is used, or the file is refused and I'm told which line is wrong.
 10. Every entry in my word list is obeyed, or I'm told which line is wrong.
 11. A remark grows exactly the frost that it would with no list, and its numbers and listed words written out.
+12. No lettering in the section overlaps other lettering.
 
 ## Other rules that a user would notice
 - T, d, n and l are lost. A hiss becomes "h", unless it comes after the word's last vowel, where it's lost. B and p become "m", k becomes "g" and r becomes "w". Two vowels that meet get a "y" or a "w" between them.
 - Case and accents don't change how a word is pronounced. Nor does an apostrophe, outside the contractions that README.md lists.
-- Typed or read from digits, seven is "hehheh", eleven "ihyehheh", hundred "huhweh", and nineteen, nineteenth and ninety "iyee".
+- Typed or read from digits, seven is "hehheh", eleven and eleventh "ihyehheh", hundred "huhweh", and nineteen, nineteenth and ninety "iyee". Each of twentieth to ninetieth is its ten with "yeh" added.
 - Commas mark thousands if there are one to three digits before the first and three after each. So "0,200" is one number, read digit by digit, and "1234,567" is two. Only the plain comma does this, and any other character between digits parts them, even an invisible one.
 - An ordinal's letters may have accents, but no apostrophe before or between them: "4'th" is “4” and “th”. A number that's read digit by digit can be an ordinal, so "00th" is "zero zeroth".
-- A number can have a silent ending, so "80's" muffles as "80". After other punctuation, as in "Jr.'s", the apostrophe is taken for a quotation mark, and the "s" is a word of its own.
+- A number can have a silent ending, so "80's" muffles as "80". It tries the entries "80's", "80" and "eighty", but not "eighty's". After other punctuation, as in "Jr.'s", the apostrophe is taken for a quotation mark, and the "s" is a word of its own.
 - Punctuation between words doesn't change the muffling or the breaths, so "I did it, for science!" grows the same frost as "i did it for science".
 - A quoted word keeps its capitals, its accents and any apostrophe between its letters, but not the punctuation around it. The apostrophes are ' ’ ‘ ʼ ʻ ′ ＇ ´ and \`. Any other punctuation ends a word, and so does a digit: "well-fed" is “well” and “fed”, and "R2" is “R” and “2”.
 - For the inspector's note on two words that came out the same, words that differ only in case, accents, the shape of the apostrophe, or a number's commas and script are one word. "No, no" and "1200, 1,200" get no note, and "Its, it's" and "2, two" get one.
@@ -37,7 +38,9 @@
 - The gate has only so much room, so in a very long speech some breaths leave no mark, and the inspector says how many. Long text is cut short with an ellipsis, but the frost grows from all of it.
 - A branch stops at other frost, a point where other frost is about to start, the tongue, the ground or a little past the iron. It also stops at a step under 0.9 mm, or a fork narrower than about 11 degrees.
 - The channel starts at the jug's lip, so the falling water melts any frost that sticks up into it.
-- The rescue's heaviest loss is the one word, at one place in the sentence, that lost the most twigs, even if the section had no room to show it.
+- The rescue's heaviest loss is the one typed word, at one place in the sentence, that lost the most twigs, even if the section had no room to show it. Its twigs are those of all that it came out as.
+- The section letters each typed word once, centred under as much of what it came out as is shown. The ellipsis for the rest of a long remark gets no word.
+- Callouts, the heaviest loss and the section cut a typed word short past 10 letters. The section cuts it shorter only if it would run into a neighbour.
 - A callout keeps clear of the others and of the details' letters, even if its leader has to cross another or point at a light twig. If there's no such place, it stays where it is.
 - A rewritten rule may be empty. Its sound then grows nothing and gets no callout.
 - A scale is always of full size. The annex letters each gate ×0.73, so a ×3 detail there is about 4.1 times its ring.
