@@ -159,9 +159,18 @@ const respellings = Map.of_pairs([
   ("zero", "zeero"),
   ("seven", "sevven"),
   ("eleven", "ilevven"),
+  ("eleventh", "ilevventh"),
   ("nineteen", "nighnteen"),
   ("nineteenth", "nighnteenth"),
   ("ninety", "nighntee"),
+  ("twentieth", "twenteeyeth"),
+  ("thirtieth", "thirteeyeth"),
+  ("fortieth", "forteeyeth"),
+  ("fiftieth", "fifteeyeth"),
+  ("sixtieth", "sixteeyeth"),
+  ("seventieth", "seventeeyeth"),
+  ("eightieth", "eighteeyeth"),
+  ("ninetieth", "nighnteeyeth"),
   ("hundred", "hundredd"),
   ("move", "moov"),
   ("nothing", "nuthing"),

@@ -74,6 +74,11 @@ test "say reads numbers in words" with scenarios {
         + "heewoh|".repeat(9)
         + "ihyehheh|iyee",
     ),
+    ("11th, Eleventh, 11, 12th, 19th", "ihyehheh|ihyehheh|ihyehheh|weh|iyee"),
+    (
+      "20th thirtieth 40th FIFTIETH 60th seventieth 80th's 90th ninetieth 90",
+      "wehyeeyeh|heryeeyeh|horweeyeh|hihheeyeh|hihgheeyeh|hehhehyeeyeh|ayyeeyeh|iyeeyeh|iyeeyeh|iyee",
+    ),
   )
   with_tool(() => {
     expect run_command("say \"{sentence}\"") == CommandResult { stdout: printed_for(speech) }
@@ -92,6 +97,7 @@ test "say obeys a word list" with scenarios {
       "tea = coffee\ncoffee = tea\nhe = she ma\nhe'd = who\none = wan\n1,200 = 12 hundred\nfourth = 1\n",
       "go-hee|ee hoo|hee mah|wehyee|wa weh|huhweh|wuh",
     ),
+    ("80's, eighty's, 90th, 20th", "eighty's = oh\nninetieth = ooh\n", "ayyee oh|oo|wehyeeyeh"),
   )
   with_tool(() => {
     write_file("mine", list)

@@ -30,6 +30,22 @@ test "six number words aren't heard as they're spelled" {
   expect muffled("7") == "hehheh"
 }
 
+expect muffled("eleventh 11th") == "ihyehheh ihyehheh"
+
+test "the ordinal of a ten is that ten with yeh added" {
+  (ten, ordinal) = each(
+    (20, "twentieth"),
+    (30, "thirtieth"),
+    (40, "fortieth"),
+    (50, "fiftieth"),
+    (60, "sixtieth"),
+    (70, "seventieth"),
+    (80, "eightieth"),
+    (90, "ninetieth"),
+  )
+  expect muffled(each("{ten}th", ordinal)) == muffled("{ten}") + "yeh"
+}
+
 test "whimpers and words with nothing to pronounce still make a sound" {
   expect muffled(each("", " ", "...", "🥶", "mmm")) == "m"
   expect muffled(each("nnn", "t", "мороз")) == "uh"
