@@ -171,10 +171,13 @@ fn word_spot(target: Spot, centre: Spot) -> Spot {
     + spot(0.0, if target.y > centre.y { -balloon_radius - 7.0 } else { balloon_radius + 15.0 })
 }
 
+// A typed word, as a callout quotes it.
+pub fn quoted(word: Str) -> Text { "“{unicode.truncate(word, word_letters)}”" }
+
 // `target` is where the middle of the twig is drawn, which a magnified detail moves.
 pub fn balloon(remark: Remark, twig: Twig, target: Spot, centre: Spot) -> Html {
   spoken = remark.speech.spoken[twig.spoken]
-  word = "“{unicode.truncate(remark.word_behind(twig.spoken), word_letters)}”"
+  word = quoted(remark.word_behind(twig.spoken))
   leader = Html.join([line(:halo, [centre, target]), line(:medium, [centre, target])])
   marks = [
     leader,

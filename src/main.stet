@@ -85,7 +85,7 @@ fn examine(sentence: Str, rules: Grammar, list: WordList, seed: u64) -> Exhibit 
   Exhibit { remark, frost: frost.grow(remark.speech, rules, seed) }
 }
 
-// Sentences that muffle alike give every command the same frost, and get the same rescue.
+// Sentences that muffle alike give every command the same frost, and the water melts the same.
 pub proof fn alike_sentences_are_drawn_alike(
   one: Str,
   other: Str,

@@ -361,6 +361,30 @@ test "every sheet can be drawn when the rules grow nothing" with scenarios {
   })
 }
 
+// Each line of lettering in a piece of a sheet.
+fn lettering_in(svg: Str) -> List<Text> {
+  lines = svg.lines().filter(line => line.ends_with("</text>") and not line.contains("></"))
+  lines.map(line => copy line.trim_suffix("</text>").cut_last('>').1 else panic("it has a tag"))
+}
+
+test "the heaviest loss is a word as it was typed" with scenarios {
+  (sentence, loss) = each(
+    (
+      "Please tell mum that I will be late for tea because of the gate",
+      "“Please”, at 3,067 of its 19,693",
+    ),
+    ("Siobhan’s laughing", "“Siobhan’s”, at 4,120 of its 35,535"),
+    ("", "“mm”, at 5,347 of its 44,827"),
+  )
+  with_tool(() => {
+    write_file("mine", "Siobhan = shivawn\n")
+    printed = run_command("rescue '{sentence}' --words mine").stdout
+    expect lettering_in(printed)
+      .join(" ")
+      .contains("4. The heaviest loss is {loss} twigs. It is not expected to be missed. 5.")
+  })
+}
+
 // The two texts of a row muffle alike.
 table Twins | one: Str | other: Str {
   lost      | "tin"    | "LID!"
@@ -382,6 +406,17 @@ fn strokes_in(svg: Str) -> List<Text> {
   kept.map(line => copy line)
 }
 
+// The lines of a rescue sheet, less the sentence and the name of the heaviest loss. The notes are
+// run together, since that name decides where their lines break.
+fn without_typed_words(svg: Str, sentence: Str) -> List<Text> {
+  (views, some(rest)) = svg.cut_text("1. Tell the subject") else panic("there's a method")
+  (notes, some(block)) = rest.cut_text("</g>") else panic("the method ends")
+  (before, after) = lettering_in("<text>{notes}").join(" ").cut_text("“")
+  figures = after.map(named => copy (named.cut_text("”").1 else panic("the quotation ends")))
+  lines = views.lines().filter(line => not line.contains(">“{sentence}”<"))
+  lines.map(line => copy line) + [before, figures else "", block]
+}
+
 fn expect_alike_sheets(twins: [Twins], options: Str) {
   one = twins.map(pair => pair.one).join(" ")
   other = twins.map(pair => pair.other).join(" ")
@@ -391,12 +426,12 @@ fn expect_alike_sheets(twins: [Twins], options: Str) {
     expect strokes == strokes_in(run_command("{command} '{other}' {options}").stdout)
   }
 
-  // The rescue sheets differ in nothing but the line that says what was meant.
+  // The rescue sheets differ in nothing but what they quote as meant. Each of these words comes out
+  // as one, so even the heaviest loss has the same figures.
   first = run_command("rescue '{one}' {options}").stdout
   second = run_command("rescue '{other}' {options}").stdout
   expect first.contains("class=\"standing\"") and first.contains(">“{one}”<")
-  expect first.lines().filter(line => not line.contains(">“{one}”<"))
-    == second.lines().filter(line => not line.contains(">“{other}”<"))
+  expect without_typed_words(first, one) == without_typed_words(second, other)
 }
 
 test "sentences that muffle alike are drawn alike on every sheet" with scenarios {

@@ -1,5 +1,6 @@
 // Sheet 2, on which lukewarm water melts a channel through the sentence.
 import markup
+import ./callouts
 import ./elevation
 import ./frost { Frost }
 import ./inspector { metres }
@@ -21,11 +22,21 @@ pub fn draw(remark: Remark, frost: Frost) -> Text {
     seed: frost.seed,
   }
 
-  sheet.document(block, [sheet.heading(remark, 70.0, 1030.0), body(frost)])
+  drawn = body(frost)
+  steps = method(drawn.thaw, section.typed_losses(remark, frost, drawn.thaw.melted))
+  margin = inspector.margin("METHOD OF RESCUE", steps, "RELEASED", 566.0, 440.0)
+  sheet.document(block, [
+    sheet.heading(remark, 70.0, 1030.0),
+    drawn.views,
+    pen.placed(margin, spot(sheet.column_left + 20.0, 760.0)),
+  ])
 }
 
-// All the views and notes. They're given nothing of what was typed, so they can't depend on it.
-pub fn body(frost: Frost) -> Html {
+pub data Body { views: Html, thaw: Thaw }
+
+// All the views, and what melted. They're given nothing of what was typed, so they can't depend on
+// it.
+pub fn body(frost: Frost) -> Body {
   channel = water.run(frost.seed)
   thaw = channel.melt(frost.twigs())
   losses = section.losses(frost, thaw.melted)
@@ -41,18 +52,17 @@ pub fn body(frost: Frost) -> Html {
     tongue.owner(),
     Html.join(watched.map(((letter, centre)) => lens.ring(letter, spot_of(centre)))),
   ])
-  margin = inspector.margin("METHOD OF RESCUE", method(thaw, losses), "RELEASED", 566.0, 440.0)
-  Html.join([
+  views = Html.join([
     pen.placed(view, spot(50.0, 140.0)),
     pen.caption("ELEVATION, DURING RESCUE", "melted frost is shown faintly", spot(720.0, 1040.0)),
     pen.placed(section.draw(losses, spot(1310.0, 294.0)), spot(40.0, 1080.0)),
-    pen.placed(margin, spot(sheet.column_left + 20.0, 760.0)),
     Html.join(List.filled_by(watched.size, row => {
       (letter, centre) = watched[row]
       pair = before_and_after(frost, channel, letter, centre)
       pen.placed(pair, spot(1475.0, 200.0 + 345.0 * F64(row)))
     })),
   ])
+  Body { views, thaw }
 }
 
 fn bank_near(channel: Channel, level: F64) -> Point {
@@ -126,8 +136,8 @@ fn method(thaw: Thaw, losses: [Loss]) -> List<Text> {
   ]
   if section.heaviest(losses) is some(worst) {
     steps.push(
-      "The heaviest loss is “{worst.text}”, at {worst.melted.with_commas()} of its "
-        + "{worst.grown.with_noun("twig", "twigs")}. It is not expected to be missed."
+      "The heaviest loss is {callouts.quoted(worst.text)}, at {worst.melted.with_commas()} "
+        + "of its {worst.grown.with_noun("twig", "twigs")}. It is not expected to be missed."
     )
   }
 

@@ -2,6 +2,7 @@
 import markup
 import unicode
 import ./frost { Frost }
+import ./muffle { Remark }
 import ./pen { label }
 import ./plane { Spot, spot }
 import ./sounds { spell }
@@ -29,6 +30,14 @@ pub fn losses(frost: Frost, melted: [Twig]) -> List<Loss> {
   var found = frost.speech.words.map(word => Loss { text: unicode.truncate(spell(word), 20) })
   for twig in frost.twigs() { found[word_of(frost, twig)].grown += 1 }
   for twig in melted { found[word_of(frost, twig)].melted += 1 }
+  found
+}
+
+// Returns the loss of each typed word, which may have come out as several.
+pub fn typed_losses(remark: Remark, frost: Frost, melted: [Twig]) -> List<Loss> {
+  var found = remark.meant.map(typed => Loss { text: typed })
+  for twig in frost.twigs() { found[remark.sources[word_of(frost, twig)]].grown += 1 }
+  for twig in melted { found[remark.sources[word_of(frost, twig)]].melted += 1 }
   found
 }
 

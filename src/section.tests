@@ -1,6 +1,7 @@
 import ./frost { grow }
 import ./grammar { Grammar }
 import ./muffle
+import ./word_list { WordList }
 
 test "each word is charged with its own melted twigs" {
   frost = grow(muffle.hear("oh see").speech, Grammar.standard(), 1)
@@ -23,4 +24,16 @@ test "the heaviest loss may be a word under the ellipsis" {
   last_word = frost.twigs().filter(twig => frost.sound_of(twig) != :oh)
   expect heaviest(losses(frost, last_word))
     == Loss { text: "hee", grown: last_word.size, melted: last_word.size }
+}
+
+test "a typed word is charged with the twigs of all that it came out as, at one place" {
+  remark = muffle.hear("PC, Oh! oh", WordList.parse("PC = pee sigh"))
+  frost = grow(remark.speech, Grammar.standard(), 1)
+  melted = frost.twigs().filter(twig => frost.sound_of(twig) != :m)
+  [pee, sigh, first, second] = losses(frost, melted) else panic("four words are heard")
+  expect typed_losses(remark, frost, melted) == [
+    Loss { text: "PC", grown: pee.grown + sigh.grown, melted: pee.melted + sigh.melted },
+    Loss { ..first, text: "Oh" },
+    Loss { ..second, text: "oh" },
+  ]
 }

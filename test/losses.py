@@ -11,8 +11,9 @@ from paper import (check_metres, corners, groups, heard, panel, sheet, sounds_in
                    views)
 
 # A few of the long ones fill the section, and leave the rest of the sentence under an ellipsis.
+# Each number comes out as two words.
 WORDS = ["ee", "ate", "I", "oh", "ooze", "ah", "or", "err", "ow", "it", "end", "at", "on", "shh", "mm",
-         "see", "young", "wow", "mum" * 9, "gig" * 9, "haha" * 9, "wore" * 9, "yeng" * 9]
+         "see", "young", "wow", "42", "85", "mum" * 9, "gig" * 9, "haha" * 9, "wore" * 9, "yeng" * 9]
 MUFFLED = {word: " ".join(heard(word)) for word in WORDS}
 
 
@@ -40,16 +41,17 @@ def check_losses(words, options):
     check_metres(left, standing)
 
     def loss(some):
-        own = {sound for word in some for sound in sounds_in(MUFFLED[word])}
+        own = {sound for muffled in some for sound in sounds_in(muffled)}
         return [sum(sound in own for _, _, sound in found) for found in (melted, melted + standing)]
 
     section = panel(drawing, "SECTION THROUGH THE SENTENCE")
     names, percents = groups(section, "bold")[1:], groups(section, "plain")
     banks = corners(groups(section, "water")[0])
-    assert len(names) == len(percents) and (len(names) == len(words) or names[-1].text == "…")
+    spoken = [muffled for word in words for muffled in MUFFLED[word].split()]
+    assert len(names) == len(percents) and (len(names) == len(spoken) or names[-1].text == "…")
     for at, (name, percent) in enumerate(zip(names, percents)):
-        assert is_cut_from(name.text, MUFFLED[words[at]]) and name.get("x") == percent.get("x")
-        lost, grown = loss(words[at:] if name.text == "…" else [words[at]])
+        assert is_cut_from(name.text, spoken[at]) and name.get("x") == percent.get("x")
+        lost, grown = loss(spoken[at:] if name.text == "…" else [spoken[at]])
         share = lost / max(grown, 1)
         assert abs(int(percent.text[:-1]) - 100 * share) < 0.501, f"{name.text}: {percent.text}"
 
@@ -61,15 +63,18 @@ def check_losses(words, options):
     assert bool(worst) == bool(melted), "the heaviest loss is missing, or made up"
     if not worst:
         return False
-    (word,) = [word for word in words if is_cut_from(worst[0], MUFFLED[word])]
-    assert list(worst[1:]) == [f"{count:,}" for count in loss([word])]
-    assert loss([word])[0] == max(loss([other])[0] for other in words), f"{word} didn't lose most"
-    return names[-1].text == "…" and words.index(word) >= len(names) - 1
+    (word,) = [word for word in words if is_cut_from(worst[0], word)]
+    lost, grown = loss([MUFFLED[word]])
+    assert worst[1:] == (f"{lost:,}", f"{grown:,}")
+    assert lost == max(loss([MUFFLED[other]])[0] for other in words), f"{word} didn't lose most"
+    return names[-1].text == "…" and spoken.index(MUFFLED[word].split()[0]) >= len(names) - 1
 
 
 dice = random.Random(os.environ.get("DICE", 3))
 for case in cases.drawn(dice_seed=3, rounds=12):
     check_losses(sentence_of(dice), case.options)
+
+check_losses(["oh", "42", "mm"], [])
 
 # Only the last word grows anything.
 with open("late.rules", "w") as file:
