@@ -14,7 +14,7 @@ pub data Callout { twig: Twig, balloon: Spot }
 
 const balloon_radius = 17.0
 const dot_radius = 4.5
-const word_size = 12.0
+pub const word_size = 12.0
 const word_letters = 10
 
 // Places in the open air around the gate. There are at least as many as there are sounds.

@@ -385,6 +385,24 @@ test "the heaviest loss is a word as it was typed" with scenarios {
   })
 }
 
+test "the section has each word as it was typed" with scenarios {
+  (sentence, words) = each(
+    (
+      "Please tell mum that I will be late for tea because of the gate",
+      "Please tell mum that I will be late for tea because of the gate",
+    ),
+    ("Siobhan’s laughing, (1,200)!", "Siobhan’s laughing 1,200"),
+    ("", "mm"),
+  )
+  with_tool(() => {
+    write_file("mine", "Siobhan = shivawn\n")
+    printed = run_command("rescue '{sentence}' --words mine").stdout
+    section = printed.cut_text("THE SENTENCE</text>").1 else panic("there's a section")
+    expect lettering_in(section.cut_text("</g>").0).filter(line => line.starts_with("“"))
+      == words.words().map(word => "“{word}”")
+  })
+}
+
 // The two texts of a row muffle alike.
 table Twins | one: Str | other: Str {
   lost      | "tin"    | "LID!"
@@ -406,14 +424,16 @@ fn strokes_in(svg: Str) -> List<Text> {
   kept.map(line => copy line)
 }
 
-// The lines of a rescue sheet, less the sentence and the name of the heaviest loss. The notes are
-// run together, since that name decides where their lines break.
+// The lines of a rescue sheet, less the sentence, the section's typed words and the name of the
+// heaviest loss. The notes are run together, since that name decides where their lines break.
 fn without_typed_words(svg: Str, sentence: Str) -> List<Text> {
   (views, some(rest)) = svg.cut_text("1. Tell the subject") else panic("there's a method")
   (notes, some(block)) = rest.cut_text("</g>") else panic("the method ends")
   (before, after) = lettering_in("<text>{notes}").join(" ").cut_text("“")
   figures = after.map(named => copy (named.cut_text("”").1 else panic("the quotation ends")))
-  lines = views.lines().filter(line => not line.contains(">“{sentence}”<"))
+  (above, some(section)) = views.cut_text(">SECTION THROUGH") else panic("there's a section")
+  lines = above.lines().filter(line => not line.contains(">“{sentence}”<"))
+    + section.lines().filter(line => not line.contains(">“"))
   lines.map(line => copy line) + [before, figures else "", block]
 }
 

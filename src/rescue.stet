@@ -14,6 +14,8 @@ import ./tongue
 import ./twigs { Point, Twig, units_per_mm }
 import ./water { Channel, Thaw }
 
+const section_room = spot(1310.0, 294.0)
+
 pub fn draw(remark: Remark, frost: Frost) -> Text {
   block = TitleBlock {
     title: "THE RESCUE",
@@ -23,16 +25,18 @@ pub fn draw(remark: Remark, frost: Frost) -> Text {
   }
 
   drawn = body(frost)
+  typed_words = section.typed_words(remark, drawn.losses, section_room)
   steps = method(drawn.thaw, section.typed_losses(remark, frost, drawn.thaw.melted))
   margin = inspector.margin("METHOD OF RESCUE", steps, "RELEASED", 566.0, 440.0)
   sheet.document(block, [
     sheet.heading(remark, 70.0, 1030.0),
     drawn.views,
+    pen.placed(Html.join([drawn.section, typed_words]), spot(40.0, 1080.0)),
     pen.placed(margin, spot(sheet.column_left + 20.0, 760.0)),
   ])
 }
 
-pub data Body { views: Html, thaw: Thaw }
+pub data Body { views: Html, section: Html, thaw: Thaw, losses: List<Loss> }
 
 // All the views, and what melted. They're given nothing of what was typed, so they can't depend on
 // it.
@@ -55,14 +59,13 @@ pub fn body(frost: Frost) -> Body {
   views = Html.join([
     pen.placed(view, spot(50.0, 140.0)),
     pen.caption("ELEVATION, DURING RESCUE", "melted frost is shown faintly", spot(720.0, 1040.0)),
-    pen.placed(section.draw(losses, spot(1310.0, 294.0)), spot(40.0, 1080.0)),
     Html.join(List.filled_by(watched.size, row => {
       (letter, centre) = watched[row]
       pair = before_and_after(frost, channel, letter, centre)
       pen.placed(pair, spot(1475.0, 200.0 + 345.0 * F64(row)))
     })),
   ])
-  Body { views, thaw }
+  Body { views, section: section.draw(losses, section_room), thaw, losses }
 }
 
 fn bank_near(channel: Channel, level: F64) -> Point {

@@ -1,6 +1,7 @@
 // The sentence written out, with the water's channel cut through it.
 import markup
 import unicode
+import ./callouts { word_size }
 import ./frost { Frost }
 import ./muffle { Remark }
 import ./pen { label }
@@ -53,6 +54,7 @@ pub fn heaviest(words: [Loss]) -> Loss? {
 }
 
 const letters_across = 64.0
+const ellipsis = "…"
 
 // Words that don't fit across the section are counted together, under an ellipsis.
 fn columns_of(words: [Loss]) -> List<Loss> {
@@ -62,7 +64,7 @@ fn columns_of(words: [Loss]) -> List<Loss> {
     if letters > letters_across {
       rest = words[at..]
       grown = rest.sum(loss => loss.grown)
-      return words[..at] + [Loss { text: "…", grown, melted: rest.sum(loss => loss.melted) }]
+      return words[..at] + [Loss { text: ellipsis, grown, melted: rest.sum(loss => loss.melted) }]
     }
   }
 
@@ -71,13 +73,30 @@ fn columns_of(words: [Loss]) -> List<Loss> {
 
 fn Loss.letters(self) -> F64 { F64(max(@text.char_count(), 2) + 1) }
 
-// Draws the section in a box of this size, with its top left corner at the origin.
-pub fn draw(words: [Loss], room: Spot) -> Html {
-  columns = columns_of(words)
-  letters = columns.sum(column => column.letters())
+data Column { loss: Loss, left: F64, width: F64 }
+
+// `size` is that of the muffled lettering. The channel runs along `level`, and the percentages
+// stand on `percent_level`.
+data Layout { columns: List<Column>, size: F64, level: F64, percent_level: F64 }
+
+fn Layout.new(words: [Loss], room: Spot) -> Layout {
+  shown = columns_of(words)
+  letters = shown.sum(loss => loss.letters())
   size = min((room.x - 80.0) / letters / pen.letter_width, 150.0)
   pitch = size * pen.letter_width
+  var columns = List<Column>(), left = (room.x - letters * pitch) / 2.0
+  for loss in shown {
+    columns.push(Column { loss, left, width: loss.letters() * pitch })
+    left += loss.letters() * pitch
+  }
+
   level = room.y * 0.5
+  Layout { columns, size, level, percent_level: level + size * 0.55 + 34.0 }
+}
+
+// Draws the section in a box of this size, with its top left corner at the origin.
+pub fn draw(words: [Loss], room: Spot) -> Html {
+  Layout { columns, size, level, percent_level } = Layout(words, room)
   var marks: List<Html> = [
     pen.box(:blank, spot(0.0, 0.0), room),
     label("SECTION THROUGH THE SENTENCE", spot(16.0, 24.0), 15.0, :bold),
@@ -91,14 +110,13 @@ pub fn draw(words: [Loss], room: Spot) -> Html {
   ]
 
   // Each knot is a place along the sentence, and the width of the channel there.
-  var knots: List<Spot> = [spot(0.0, 3.0)], left = (room.x - letters * pitch) / 2.0
+  var knots: List<Spot> = [spot(0.0, 3.0)]
   for column in columns {
-    middle = left + column.letters() * pitch / 2.0
-    percent = "{(100.0 * column.share()).to_fixed(0)}%"
-    marks.push(label(column.text, spot(middle, level + size * 0.3), size, :bold, :middle))
-    marks.push(label(percent, spot(middle, level + size * 0.55 + 34.0), 16.0, :plain, :middle))
-    knots.push(spot(middle, 3.0 + size * 0.8 * column.share()))
-    left += column.letters() * pitch
+    middle = column.left + column.width / 2.0
+    percent = "{(100.0 * column.loss.share()).to_fixed(0)}%"
+    marks.push(label(column.loss.text, spot(middle, level + size * 0.3), size, :bold, :middle))
+    marks.push(label(percent, spot(middle, percent_level), 16.0, :plain, :middle))
+    knots.push(spot(middle, 3.0 + size * 0.8 * column.loss.share()))
   }
 
   knots.push(spot(room.x, 3.0))
@@ -121,4 +139,45 @@ fn banks(knots: [Spot], level: F64, size: F64) -> List<Spot> {
   }
 
   upper + lower.reversed()
+}
+
+// A typed word, and the middle of the columns that it came out as.
+data Quote { typed: Text, middle: F64 }
+
+// The least space between two quoted words.
+const quote_gap = 4.0
+
+// Letters each typed word under what it came out as, in the box that `draw` fills.
+pub fn typed_words(remark: Remark, words: [Loss], room: Spot) -> Html {
+  layout = Layout(words, room)
+  quotes = quotes_under(layout.columns, remark)
+  Html.join(List.filled_by(quotes.size, at => {
+    Quote { typed, middle } = quotes[at]
+    var width = 2.0 * min(middle, room.x - middle)
+    if at > 0 { width = min(width, room_beside(quotes[at - 1], middle)) }
+    if quotes.get(at + 1) is some(next) { width = min(width, room_beside(next, middle)) }
+    kept = pen.shortened(typed, word_size, width - quote_gap - pen.width_of("“”", word_size))
+    baseline = spot(middle, layout.percent_level + 20.0)
+    label(callouts.quoted(kept), baseline, word_size, :quiet, :middle)
+  }))
+}
+
+fn quotes_under(columns: [Column], remark: Remark) -> List<Quote> {
+  shown = columns.count(column => column.loss.text != ellipsis)
+  var quotes = List<Quote>(), first = 0
+  for run in remark.sources[..shown].chunks_by(source => source) {
+    width = columns[first..first + run.size].sum(column => column.width)
+    quotes.push(Quote { typed: remark.meant[run[0]], middle: columns[first].left + width / 2.0 })
+    first += run.size
+  }
+
+  quotes
+}
+
+// How wide a word that's centred on `middle` may be, with its gap. It can reach halfway to its
+// neighbour, or further if the neighbour doesn't need its own half.
+fn room_beside(neighbour: Quote, middle: F64) -> F64 {
+  apart = (neighbour.middle - middle).abs()
+  needed = pen.width_of(callouts.quoted(neighbour.typed), word_size) + quote_gap
+  2.0 * apart - min(needed, apart)
 }

@@ -37,3 +37,27 @@ test "a typed word is charged with the twigs of all that it came out as, at one 
     Loss { ..second, text: "oh" },
   ]
 }
+
+// The typed words of a sentence's section, with a space between them.
+fn quoted_in(sentence: Str) -> Text {
+  remark = muffle.hear(sentence)
+  words = remark.speech.words.map(word => Loss { text: spell(word) })
+  lines = typed_words(remark, words, spot(1310.0, 294.0)).text().split_text("</text>").list()
+  lines.filter_map(line => line.cut('>').1.map(word => copy word)).join(" ")
+}
+
+test "a word that comes out as several is lettered once, and a repeated one each time" {
+  expect quoted_in("21 no no नमस्ते") == "“21” “no” “no” “नमस्ते”"
+}
+
+test "the ellipsis gets no word, though it may take the end of one" {
+  expect quoted_in("oh ".repeat(21) + "see") == "“oh” ".repeat(21).trim()
+  expect quoted_in("oh ".repeat(21)) == "“oh” ".repeat(21).trim()
+  expect quoted_in("oh ".repeat(19) + "42 see") == "“oh” ".repeat(19) + "“42”"
+}
+
+test "a word is cut as a callout's is, and shorter only if a neighbour needs the room" {
+  expect quoted_in("extraordinarily") == "“extraordi…”"
+  expect quoted_in("knoll’s I ".repeat(20)).starts_with("“knoll’s” “I” “knoll’s”")
+  expect quoted_in("knoll’s ".repeat(30)).starts_with("“knol…” “knol…”")
+}

@@ -4,7 +4,7 @@ import itertools
 import math
 
 import cases
-from paper import box_of, centre, distance, groups, lettered, sheet, views
+from paper import box_of, centre, distance, groups, lettered, panel, sheet, views
 
 EVERY_SOUND = "See, they buy no new far corner cow; it gets that hot, young ugly mum, wow"
 
@@ -40,10 +40,24 @@ def check_callouts(drawing):
                 assert not strikes(leader, box_of(text)), f"the leader of {name} strikes out {text.text}"
 
 
+def check_section(drawing):
+    """The typed words are a callout's size, below the percentages, and inside the box."""
+    section = panel(drawing, "SECTION THROUGH THE SENTENCE")
+    quotes = groups(section, "quiet")[1:]
+    assert quotes
+    for quote in quotes:
+        left, top, right, bottom = box_of(quote)
+        assert quote.get("font-size") == "12"
+        assert all(box_of(percent)[3] < top for percent in groups(section, "plain"))
+        assert 0 < left and right < 1310 and bottom + 3 < 294, f"{quote.text} is out of the box"
+
+
 def check(*arguments):
     drawing = sheet(*arguments)
     check_lettering(drawing)
     check_callouts(drawing)
+    if arguments[0] == "rescue":
+        check_section(drawing)
 
 
 for seed in range(1, 21):
@@ -56,6 +70,12 @@ for sentence in longest:
     print(sentence[:20])
     for command in [["draw"], ["rescue"], ["compare", sentence]]:
         check(*command, sentence, "--seed", str(2**64 - 1))
+
+# These have the narrowest columns, under words of every length, and then the tallest lettering.
+for sentence in ["Достопримечательность " * 30, " ".join("t" * (7 * at % 13 + 1) for at in range(30)),
+                 "I 凍った舌が痛い knoll's " * 10, "किताबों की " * 10, ""]:
+    print(sentence[:20])
+    check("rescue", sentence)
 
 # This has all of the inspector's notes, with the longest quotation.
 with open("lettering.words", "w") as file:

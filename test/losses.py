@@ -7,8 +7,8 @@ import os
 import random
 
 import cases
-from paper import (check_metres, corners, groups, heard, panel, sheet, sounds_in, stated, twigs,
-                   views)
+from paper import (box_of, check_metres, corners, groups, heard, panel, sheet, sounds_in, stated,
+                   twigs, views)
 
 # A few of the long ones fill the section, and leave the rest of the sentence under an ellipsis.
 # Each number comes out as two words.
@@ -58,6 +58,19 @@ def check_losses(words, options):
         # The channel through a word widens by the same share of its letters' height, about 0.8 em.
         across = [y for x, y in banks if abs(x - float(name.get("x"))) < 0.11]
         assert abs(max(across) - min(across) - 3 - share * 0.8 * float(name.get("font-size"))) < 0.3
+
+    # Each typed word is centred under as many of its muffled words as are shown.
+    shown = [name for name in names if name.text != "…"]
+    quotes = groups(section, "quiet")[1:]
+    for word in words:
+        count = len(MUFFLED[word].split())
+        own, shown = shown[:count], shown[count:]
+        if own:
+            quote = quotes.pop(0)
+            assert quote.text[0] + quote.text[-1] == "“”" and is_cut_from(quote.text[1:-1], word)
+            middle = (box_of(own[0])[0] + box_of(own[-1])[2]) / 2
+            assert abs(float(quote.get("x")) - middle) < 0.2, f"{quote.text} isn't under its sounds"
+    assert not quotes, "the section has a word too many"
 
     worst = stated(drawing, "METHOD OF RESCUE", r"heaviest loss is “(.*?)”, at (\S+) of its (\S+) tw")
     assert bool(worst) == bool(melted), "the heaviest loss is missing, or made up"

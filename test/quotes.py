@@ -48,6 +48,9 @@ def check_sheet(command, *word_lists):
     as_meant = set(sentences) | typed | {QUOTED[word] for word in typed}
     as_heard = sounds | set(heard.values()) | {piece for text in heard.values() for piece in text.split()}
     as_heard |= {" ".join(heard[word] for word in words) for words in word_lists}
+    if command == "rescue":
+        as_heard = {" ".join(heard[word] for word in word_lists[0])}  # Only its heading is as heard.
+        assert quotes(drawing) >= {QUOTED[word] for word in typed}, f"a word of {sentences} is missing"
     strays = quotes(drawing) - as_meant - as_heard
     assert not strays, f"{command} quotes {strays}, but the sheet is of {sentences}"
 
