@@ -36,6 +36,14 @@ pub fn losses(frost: Frost, melted: [Twig]) -> List<Loss> {
 
 // Returns the loss of each typed word, which may have come out as several.
 pub fn typed_losses(remark: Remark, frost: Frost, melted: [Twig]) -> List<Loss> {
+  // Each is named as it was typed, and charged with all of its own twigs and no other word's.
+  claim result.size == remark.meant.size
+  claim every source, loss in result {
+    loss.text == remark.meant[source]
+      and loss.grown == frost.twigs().count(twig => remark.sources[word_of(frost, twig)] == source)
+      and loss.melted == melted.count(twig => remark.sources[word_of(frost, twig)] == source)
+  }
+
   var found = remark.meant.map(typed => Loss { text: typed })
   for twig in frost.twigs() { found[remark.sources[word_of(frost, twig)]].grown += 1 }
   for twig in melted { found[remark.sources[word_of(frost, twig)]].melted += 1 }
