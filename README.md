@@ -15,7 +15,7 @@ Open the sheets in a browser. Without `-o`, the SVG is printed. The seed is 1 un
 ## How words are heard and quoted
 The endings 'll, 'd, 've and 's leave no sound, so "he'll" muffles as "he" and "you'd've" as "you". "You're" muffles as "your", "they're" as "there" and "we're" as "weer". An acute accent (´) or a backtick (\`) does as well as an apostrophe. Beyond this, pronunciation is a guess from spelling.
 
-A sheet quotes the words and numbers that you meant as you typed them: “He'll”, “Zoë”, “1,200”, “4th”. A long one is cut short.
+A sheet quotes the words and numbers that you meant as you typed them: “He'll”, “Zoë”, “1,200”, “4th”. A long one is cut short. The rescue names its heaviest loss that way, and its section has each of your words under what it came out as.
 
 ## Numbers
 A run of digits, in any script, is one word. Commas between digits belong to it only if they all mark thousands: "1,200" is one number, and "1,200,5" is three. Other punctuation parts numbers, so "7:45" is "seven forty five" and "3.5" is "three five".
@@ -60,7 +60,7 @@ Two rules that are joined by `next` reached 16 GB in 80 seconds.
 ## What's proved
 The proofs are about the frost as it's held in memory. Writing it into the SVG, and all lettering, is only tested.
 
-- **Sentences that muffle to the same sounds, word for word, grow identical frost** from the same seed and rules, whichever word list each was heard with, and get identical views and notes on the rescue sheet. That words which are printed alike have the same sounds is only tested.
+- **Sentences that muffle to the same sounds, word for word, grow identical frost** from the same seed and rules, whichever word list each was heard with, and lose the same twigs in the rescue. Its views are identical too, apart from the typed words in the section. Its notes aren't covered, since the heaviest loss is a typed word. That words which are printed alike have the same sounds is only tested.
 - **Branches never cross,** whatever the rules: a twig touches older frost at its own root or not at all, and never runs over the starting point of a branch that was sown along with it. Unless one of two twigs grows from an end of the other, neither has an end within the other's ink. That later crystals are sown on bare iron, and that twigs are drawn no wider than the proof takes them to be, is only tested.
 - **A twig is recorded under the sound whose rule grew it.** It's laid by an F in that sound's rule, and a branch only passes to another sound by starting that sound's rule, from a rule that has `next`. Which sound comes next, and what each turn and resizing does, is only tested.
 - No rule of over 100 steps is ever grown. That steps are counted as above, and that shorter rules are accepted, is only tested.
@@ -68,7 +68,7 @@ The proofs are about the frost as it's held in memory. Writing it into the SVG, 
 - Each sound is recorded under the muffled word that it's part of, and each muffled word under a typed word that muffles to it. No typed word is dropped, repeated or moved, and no word list changes the words that are kept for quoting. Finding the words and numbers in the sentence, what each is read or respelled as, and that a callout quotes the right one, is only tested.
 - Each line that a word list takes in adds an entry, which isn't empty, and changes no earlier one. Looking up a word that has its own entry gives that entry. Which spellings count as the same word, and that the entry is what the line says, is only tested.
 - **The rescue melts exactly the twigs that have any point inside one of the channel's pools,** and leaves the others, with none counted twice. Where the pools lie is only tested.
-- Each word is charged with just its own twigs, grown and melted, and the heaviest loss is a word that no other outdid. The percentages are only tested.
+- Each muffled word is charged with just its own twigs, grown and melted, and each typed word with those of the muffled words that are recorded under it. The heaviest loss is a word that no other outdid. The percentages, and that the note gives the heaviest of the typed words, are only tested.
 
 ## What's only tested
 - The phonetics, including the contractions, and that every apostrophe is heard alike.
@@ -81,6 +81,7 @@ The proofs are about the frost as it's held in memory. Writing it into the SVG, 
 - Each specimen in the legend has its rule's shape. The same turtle retraces the specimens of generated rules, and those and the standard ones are read back from the SVG, twig for twig. A specimen is grown on the post, so what stops a branch there stops it too.
 - With the standard rules, generated speeches and seeds, every lone sound and the longest speeches all frost the post, the hinges and the bars, and each sound that's spoken grows a branch.
 - Each callout and detail quotes the very word that grew the branch under its dot.
+- The section letters each typed word under what it came out as, clear of all other lettering.
 - Sentences that muffle alike have the same strokes on all three sheets.
 
 The scripts in test/ read finished sheets with geometry of their own:
@@ -90,8 +91,8 @@ The scripts in test/ read finished sheets with geometry of their own:
 | drawings.py | No twigs cross or run into each other's ink, each callout's dot is on a twig of its sound, and each detail shows all that's in its ring. |
 | melt.py | The rescue has sheet 1's frost, melted just where the channel is drawn. The channel runs unbroken from the jug's lip to the ground, and under the stuck tongue. |
 | figures.py | The metres, the twig counts, the breaths' radii, the scale of each gate and detail, the annex's findings and the tally's bars. The legend's rules, copied off the sheet, grow the same frost, and each sound that grew has a specimen that fits its cell and is large enough to make out. |
-| losses.py | The rescue's metres, its percentages and its heaviest loss. |
-| lettering.py | No two lines of lettering overlap. No leader runs through another callout, a quoted word or a detail's letter. |
+| losses.py | The rescue's metres, its percentages, its heaviest loss and where each typed word stands in the section. |
+| lettering.py | No two lines of lettering overlap. No leader runs through another callout, a quoted word or a detail's letter. The section's typed words are below its percentages and inside its box. |
 | footnotes.py | A sheet with arcs explains them, and that line and the gates' captions cover no stroke. |
 | tongue.py | Each dimension of the tongue, against its outline. |
 | quotes.py | Everything in quotation marks was really typed or really heard, and is never a respelling. |
