@@ -58,17 +58,19 @@ A sheet takes well under a second. Rewritten rules can cost far more, since each
 Two rules that are joined by `next` reached 16 GB in 80 seconds.
 
 ## What's proved
-The proofs are about the frost as it's held in memory. Writing it into the SVG, and all lettering, is only tested.
+A twig is one straight piece of a branch. It's recorded under a sound, each sound under a muffled word, and each muffled word under a typed word.
 
-- **Sentences that muffle to the same sounds, word for word, grow identical frost** from the same seed and rules, whichever word list each was heard with, and lose the same twigs in the rescue. Its views are identical too, apart from the typed words in the section. Its notes aren't covered, since the heaviest loss is a typed word. That words which are printed alike have the same sounds is only tested.
-- **Branches never cross,** whatever the rules: a twig touches older frost at its own root or not at all, and never runs over the starting point of a branch that was sown along with it. Unless one of two twigs grows from an end of the other, neither has an end within the other's ink. That later crystals are sown on bare iron, and that twigs are drawn no wider than the proof takes them to be, is only tested.
-- **A twig is recorded under the sound whose rule grew it.** It's laid by an F in that sound's rule, and a branch only passes to another sound by starting that sound's rule, from a rule that has `next`. Which sound comes next, and what each turn and resizing does, is only tested.
+The proofs are about the frost and these records as they're held in memory. Looking up a twig's sound or word in the records, writing the SVG, and all lettering, figures included, are only tested.
+
+- **Sentences that muffle to the same sounds, word for word, grow identical frost** from the same seed and rules, even with different word lists. They lose the same twigs in the rescue, though they may name different words as the heaviest loss. That words which are printed alike have the same sounds is only tested.
+- **Branches never cross,** whatever the rules. A twig touches older frost at its own root or not at all, and never runs over the starting point of a branch that was sown along with it. No twig has an end within another's ink, unless one grows from an end of the other. That later crystals are sown on bare iron, and that twigs are drawn no wider than the proof takes them to be, is only tested.
+- **A twig is recorded under the sound whose rule grew it,** by an F in that rule. A branch passes to another sound only from a rule that has `next`, and then starts that sound's rule from the beginning. Which sound comes next, and what each turn and resizing does, is only tested.
 - No rule of over 100 steps is ever grown. That steps are counted as above, and that shorter rules are accepted, is only tested.
-- The twigs that a sound's callout is chosen from are real ones of that sound's, and there are some if the sound grew anything. That the callout's dot and name match the chosen twig is only tested.
-- Each sound is recorded under the muffled word that it's part of, and each muffled word under a typed word that muffles to it. No typed word is dropped, repeated or moved, and no word list changes the words that are kept for quoting. Finding the words and numbers in the sentence, what each is read or respelled as, and that a callout quotes the right one, is only tested.
-- Each line that a word list takes in adds an entry, which isn't empty, and changes no earlier one. Looking up a word that has its own entry gives that entry. Which spellings count as the same word, and that the entry is what the line says, is only tested.
-- **The rescue melts exactly the twigs that have any point inside one of the channel's pools,** and leaves the others, with none counted twice. Where the pools lie is only tested.
-- Each muffled word is charged with just its own twigs, grown and melted, and each typed word with those of the muffled words that are recorded under it. The heaviest loss is a word that no other outdid. The percentages, and that the note gives the heaviest of the typed words, are only tested.
+- If a sound grew anything, its callout has twigs to choose from, and they're all that sound's own. That the callout's dot and name match the chosen twig is only tested.
+- Each sound is recorded under the muffled word that it's part of, and each muffled word under a typed word that muffles to it. No typed word is dropped, repeated or moved, and no word list changes the words that are kept for quoting. Finding the words and numbers in the sentence, what each is read or respelled as, the order of the words within that reading, and that a callout quotes the right word, are only tested.
+- Each line of a word list that's accepted as an entry adds one, which isn't empty, and changes no earlier one. Looking up a word that has its own entry gives that entry. Which spellings count as the same word, and that the entry is what the line says, is only tested.
+- **The rescue melts exactly the twigs that have any point inside the channel,** and leaves the others, with none counted twice. Where the channel runs is only tested.
+- A word's counts of grown and melted twigs take in all of its own twigs and no other word's, whether it's a muffled word or a typed one. Of the words that are compared, none lost more twigs than the one that's picked as the heaviest loss. That the rescue counts the twigs that really melted, and compares all the typed words, is only tested.
 
 ## What's only tested
 - The phonetics, including the contractions, and that every apostrophe is heard alike.
