@@ -6,9 +6,9 @@ Two small bugs, both in the lettering of unusual text. I found no panic, lost da
 ### What I tried
 - Every given case and the ticket's three heaviest losses, which are all right.
 - The build from before the ticket, side by side. Of 1,029 words and 2,400 numbers and ordinals, only those with the nine ordinals changed. 25 sentences had the same sheet 1, and the same strokes in the rescue.
-- The section for 150 English sentences and 250 strings of marks, joiners, digits and apostrophes. The quoted words were as typed and in order, and the English ones were clear of each other. I measured 16 more sections in Chromium.
+- The section for 150 English sentences, whose words were clear of each other, and for 250 strings of marks, joiners, digits and apostrophes, whose words were as typed and in order. I measured 16 more sections in Chromium.
 - losses.py, lettering.py, melt.py and figures.py with 60 new rounds each, and drawings.py with 20.
-- Letters of every script alone, and with their case and accents changed. Word lists in seven scripts.
+- Letters of every script alone, and with their case and accents changed. Word lists in eight scripts.
 - Remarks of up to 131 KB and a list of 200,000 entries, which took 1.2 s at most.
 - `--out` onto the word list by a link, a hard link and /dev/stdin, onto a folder and into a missing one. `rules` piped into `--rules`.
 
