@@ -1,8 +1,7 @@
 # Notes
 
 ## Open questions
-- When one typed word comes out as several, as "21" does, should the heaviest loss count them together? Here it does, so that "its twigs" is true of the word that's named. So "21" and "twenty one" melt alike, but may have different heaviest losses.
-- Should the rescue quote more than 10 letters where it has room? Here "as callouts do" includes their cut, so "Shouldn't've" is “Shouldn't…” in the heaviest loss and the section.
+None.
 
 ## Rules that must always hold
 1. Sentences that muffle alike grow identical frost from the same seed, on every sheet, however they were typed, and with whichever apostrophe.
@@ -35,12 +34,12 @@
 - A hyphen in muffled text parts two sounds that would read as one: "a-h" isn't "ah".
 - A breath is as many whole words as fit in four sounds, or one longer word. More breaths cover more of the gate.
 - A breath's arc is how far it carried, and sheet 1 and the annex say so. Its crystals grow on past the arc, and a sound that finds no room within it is sown beyond it.
-- The gate has only so much room, so in a very long speech some breaths leave no mark, and the inspector says how many. Long text is cut short with an ellipsis, but the frost grows from all of it.
+- The gate has only so much room, so a breath may leave no mark, even in an ordinary sentence. The inspector then says how many left none. Long text is cut short with an ellipsis, but the frost grows from all of it.
 - A branch stops at other frost, a point where other frost is about to start, the tongue, the ground or a little past the iron. It also stops at a step under 0.9 mm, or a fork narrower than about 11 degrees.
 - The channel starts at the jug's lip, so the falling water melts any frost that sticks up into it.
-- The rescue's heaviest loss is the one typed word, at one place in the sentence, that lost the most twigs, even if the section had no room to show it. Its twigs are those of all that it came out as.
+- The rescue's heaviest loss is the one typed word, at one place in the sentence, that lost the most twigs, even if the section had no room to show it. Its twigs are those of all that it came out as, so "21" and "twenty one" melt alike, but may have different heaviest losses.
 - The section letters each typed word once, centred under as much of what it came out as is shown. The ellipsis for the rest of a long remark gets no word.
-- Callouts, the heaviest loss and the section cut a typed word short past 10 letters. The section cuts it shorter only if it would run into a neighbour.
+- Callouts, the heaviest loss and the section cut a typed word short past 10 letters, even where there's room. A wide letter, as in Korean, counts as two. The section cuts it shorter only if it would run into a neighbour.
 - A callout keeps clear of the others and of the details' letters, even if its leader has to cross another or point at a light twig. If there's no such place, it stays where it is.
 - A rewritten rule may be empty. Its sound then grows nothing and gets no callout.
 - A scale is always of full size. The annex letters each gate ×0.73, so a ×3 detail there is about 4.1 times its ring.
