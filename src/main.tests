@@ -131,6 +131,23 @@ test "a word list isn't overwritten" with scenarios {
   })
 }
 
+test "a second word list or rules file is refused, and the first isn't overwritten" with scenarios {
+  (command, option) = each(
+    ("say 'a b' --words a.words --words b.words", "--words"),
+    ("draw tea --words a.words --words b.words -o a.words", "--words"),
+    ("compare oh tea --rules my.rules --rules my.rules", "--rules"),
+  )
+  with_tool(() => {
+    write_file("a.words", "a = oh\n")
+    write_file("b.words", "b = ee\n")
+    write_file("my.rules", "oh = F F\n")
+    result = run_command(command)
+    expect read_file("a.words") == "a = oh\n"
+    expect result.exit_code == 2 and result.stdout == "" and result.stderr.contains(option)
+    expect run_command("say a --words a.words") == CommandResult { stdout: "oh\n  breath 1: oh\n" }
+  })
+}
+
 test "a wrong command line exits with 2" with scenarios {
   with_tool(() => {
     expect run_command("say").exit_code == 2
