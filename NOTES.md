@@ -16,6 +16,7 @@ None.
 10. Every entry in my word list is obeyed, or I'm told which line is wrong.
 11. A remark grows exactly the frost that it would with no list, and its numbers and listed words written out.
 12. No lettering in the section overlaps other lettering.
+13. No file that I give as rules or as a word list is ever ignored or overwritten.
 
 ## Other rules that a user would notice
 - T, d, n and l are lost. A hiss becomes "h", unless it comes after the word's last vowel, where it's lost. B and p become "m", k becomes "g" and r becomes "w". Two vowels that meet get a "y" or a "w" between them.
@@ -46,5 +47,5 @@ None.
 - The legend lists only the sounds that were spoken.
 - A specimen is one branch, grown upward on the bare post from a step of 11 mm, or a longer one if its rule would shrink that to nothing. It's of the sound's first use in the speech, and what it hands over to other sounds is dimmed.
 - A rules file that isn't UTF-8, even in a comment, is refused with the number of the first such line. A word list is too, unless an earlier line is wrong in another way.
-- `--out` may replace any file but those given to `--rules` and `--words`. If an option is given twice, the last one counts.
+- `--out` may replace any file but those given to `--rules` and `--words`.
 - The program makes SVG and text only. No sound file is asked for.

@@ -10,7 +10,7 @@ Build it with `stet build -o frost`, and then:
     ./frost compare "I regret nothing" "Fetch a kettle" -o annex.svg
     ./frost draw "mm" --seed 7 -o whimper.svg
 
-Open the sheets in a browser. Without `-o`, the SVG is printed. The seed is 1 unless you give one, so use the same seed and rules for both sheets. The exit code is 2 for a wrong command line, rules file or word list, and 1 if the drawing can't be saved.
+Open the sheets in a browser. Without `-o`, the SVG is printed. The seed is 1 unless you give one, so use the same seed and rules for both sheets. The exit code is 2 for a wrong command line, rules file or word list, and 1 if the drawing can't be saved. An option that's given twice is refused, under either of its names and even with the same value.
 
 ## How words are heard and quoted
 The endings 'll, 'd, 've and 's leave no sound, so "he'll" muffles as "he" and "you'd've" as "you". "You're" muffles as "your", "they're" as "there" and "we're" as "weer". An acute accent (´) or a backtick (\`) does as well as an apostrophe. Beyond this, pronunciation is a guess from spelling.
@@ -79,6 +79,7 @@ The proofs are about the frost and these records as they're held in memory. Look
 - A remark is heard as it would be with no list, and its numbers and listed words written out.
 - The inspector's count of the words that used an entry, and the note on two words that came out the same.
 - Every rule in a file is used, or the file is refused with the number of a line that's wrong.
+- A repeated option is refused, and `--out` never replaces the rules or the word list.
 - Growth follows the rules. src/replay.tests retraces crystals of generated rules with a plain turtle, and accounts for every twig. It leaves out `~`, which has examples only.
 - Each specimen in the legend has its rule's shape. The same turtle retraces the specimens of generated rules, and those and the standard ones are read back from the SVG, twig for twig. A specimen is grown on the post, so what stops a branch there stops it too.
 - With the standard rules, generated speeches and seeds, every lone sound and the longest speeches all frost the post, the hinges and the bars, and each sound that's spoken grows a branch.

@@ -126,7 +126,8 @@ fn run(command: Command) {
 }
 
 fn main() -> u8 {
-  command = cli.read<Command>("frost") catch e { return cli.report(e) }
+  // If the last of two files counted, the first would be ignored, and --out could overwrite it.
+  command = cli.read<Command>("frost", reject_repeats: true) catch e { return cli.report(e) }
   run(command) catch failure {
     return match failure {
       :bad_input(message) => io.report(2, "frost: {system.unquoted_line(message)}")

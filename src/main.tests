@@ -148,6 +148,26 @@ test "a second word list or rules file is refused, and the first isn't overwritt
   })
 }
 
+test "any option that's given twice is refused, under either name and with any value"
+    with scenarios {
+  command = each("draw oh", "rescue oh", "compare oh mm")
+  (options, name) = each(
+    ("-o a.svg -o a.svg", "--out"),
+    ("-oa.svg --out b.svg", "--out"),
+    ("--out=a.svg --seed 2 -o b.svg", "--out"),
+    ("--seed 1 -o a.svg --seed=1", "--seed"),
+    ("--rules empty --rules empty -o a.svg", "--rules"),
+    ("--words=empty -o a.svg --words empty", "--words"),
+  )
+  with_tool(() => {
+    write_file("empty", "")
+    result = run_command("{command} {options}")
+    expect result.exit_code == 2 and result.stdout == ""
+    expect result.stderr.lines().size == 1 and result.stderr.contains("{name} was given twice")
+    expect read_file("a.svg") is none and read_file("b.svg") is none
+  })
+}
+
 test "a wrong command line exits with 2" with scenarios {
   with_tool(() => {
     expect run_command("say").exit_code == 2
