@@ -440,6 +440,16 @@ test "the section has each word as it was typed" with scenarios {
   })
 }
 
+test "a bracket takes in all five percentages of 125" with scenarios {
+  with_tool(() => {
+    printed = run_command("rescue 'I am 125'").stdout
+    expect lettering_in(printed).join(" ").contains("“125”, at 5,108 of its 59,199 twigs")
+    section = reading.section_in(printed)
+    expect section.brackets.map(bracket => section.percentages_in(bracket))
+      == [["10%", "10%", "0%", "9%", "0%"]]
+  })
+}
+
 // The two texts of a row muffle alike.
 table Twins | one: Str | other: Str {
   lost      | "tin"    | "LID!"

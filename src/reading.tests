@@ -1,5 +1,6 @@
-// Reads the legend's specimens back from SVG, for tests to compare with their rules.
+// Reads the legend's specimens and the rescue's section back from SVG, for tests to check.
 import ./frost { Frost }
+import ./plane { Spot, spot }
 import ./sounds { Sound }
 import ./twigs { Point }
 
@@ -83,4 +84,49 @@ pub fn expect_specimens_drawn(svg: Str, frost: Frost) {
     drawn = specimen_in(svg, own)
     expect drawn.size == grown.size and Set.of(drawn) == Set.of(grown)
   }
+}
+
+// A line of lettering, and the middle of its baseline.
+pub data Lettering { text: Text, at: Spot }
+
+// Each bracket is the corners of its line, from left to right.
+pub data Section {
+  percentages: List<Lettering> = [],
+  quotes: List<Lettering> = [],
+  brackets: List<List<Spot>> = [],
+}
+
+pub fn section_in(svg: Str) -> Section {
+  rest = svg.cut_text("THE SENTENCE</text>").1 else panic("there's a section")
+  var section = Section {}
+  for line in rest.cut_text("</g>").0.lines() {
+    if line.starts_with("<path class=\"medium\"") {
+      corners = between(line, " d=\"M", "\"").split('L').map(pair => {
+        spot(number_in(pair.cut(' ').0), number_in(pair.cut_last(' ').1 else ""))
+      })
+
+      section.brackets.push(corners)
+    } else if line.ends_with("%</text>") {
+      section.percentages.push(lettering_of(line))
+    } else if line.ends_with("”</text>") {
+      section.quotes.push(lettering_of(line))
+    }
+  }
+
+  section
+}
+
+fn number_in(text: Str) -> F64 { text.to_float() else panic("{text} isn't a number") }
+
+fn lettering_of(line: Str) -> Lettering {
+  at = spot(number_in(between(line, " x=\"", "\"")), number_in(between(line, " y=\"", "\"")))
+  Lettering { text: between(line, ">", "<"), at }
+}
+
+pub fn takes_in(bracket: [Spot], percentage: Lettering) -> Bool {
+  bracket[0].x < percentage.at.x < bracket[bracket.size - 1].x
+}
+
+pub fn Section.percentages_in(self, bracket: [Spot]) -> List<Text> {
+  @percentages.filter(percentage => takes_in(bracket, percentage)).map(inside => inside.text)
 }
