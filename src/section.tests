@@ -1,6 +1,7 @@
 import ./frost { grow }
 import ./grammar { Grammar }
 import ./muffle
+import ./reading { takes_in }
 import ./word_list { WordList }
 
 test "each word is charged with its own melted twigs" {
@@ -60,4 +61,61 @@ test "a word is cut as a callout's is, and shorter only if a neighbour needs the
   expect quoted_in("extraordinarily") == "“extraordi…”"
   expect quoted_in("knoll’s I ".repeat(20)).starts_with("“knoll’s” “I” “knoll’s”")
   expect quoted_in("knoll’s ".repeat(30)).starts_with("“knol…” “knol…”")
+}
+
+// `count` is how many words each comes out as.
+table Said | typed: Str    | count: Int {
+  short    | "I"           | 1
+  long     | "somebody"    | 1
+  cut      | "knoll’s"     | 1
+  listed   | "PC"          | 2
+  ordinal  | "21st"        | 2
+  broken   | "नमस्ते"        | 2
+  number   | "125"         | 5
+  longest  | "777,777,777" | 17
+}
+
+type Saying = List<Said> where it.size > 0
+
+// A word has the percentages in the bracket above it, or with no bracket, the one above it.
+fn expect_percentages_attributed(said: [Said]) {
+  remark = muffle.hear(said.map(word => word.typed).join(" "), WordList.parse("PC = pee see"))
+  expect remark.speech.words.size == said.sum(word => word.count)
+  words = remark.speech.words.map(word => Loss { text: spell(word) })
+  room = spot(1310.0, 294.0)
+  svg = Html.join([draw(words, room), typed_words(remark, words, room)]).into_text()
+  section = reading.section_in(svg)
+  shown = section.percentages[..section.percentages.size - svg.count(">…<")]
+
+  var first = 0
+  for at, quote in section.quotes {
+    own = shown[first..].first_items(said[at].count)
+    above = section.brackets.filter(bracket => takes_in(bracket, quote))
+    expect above.size == if said[at].count > 1 { 1 } else { 0 }
+    if above is [bracket] {
+      expect section.percentages.filter(percentage => takes_in(bracket, percentage)) == own
+      (left, right) = (bracket[0], bracket[bracket.size - 1])
+      expect ((left.x + right.x) / 2.0 - quote.at.x).abs() < 0.11
+
+      // An end is closed if it turns up from the bracket's line.
+      level = bracket[1].y
+      expect own[0].at.y < level < quote.at.y
+      expect left.y < level and (right.y < level) == (own.size == said[at].count)
+    } else {
+      expect own.map(percentage => percentage.at.x) == [quote.at.x]
+    }
+
+    first += own.size
+  }
+
+  expect first == shown.size
+  expect section.brackets.size == said[..section.quotes.size].count(word => word.count > 1)
+}
+
+test "the section shows which percentages belong to each word that it quotes" (said: Saying) {
+  expect_percentages_attributed(said)
+}
+
+test "a bracket is open on the right, wherever the ellipsis cuts into its word" {
+  expect_percentages_attributed(List.filled(each(0..=22), Said.short) + [:number, :listed])
 }

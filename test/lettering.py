@@ -4,7 +4,7 @@ import itertools
 import math
 
 import cases
-from paper import box_of, centre, distance, groups, lettered, panel, sheet, views
+from paper import SVG, box_of, centre, corners, distance, groups, lettered, panel, sheet, views
 
 EVERY_SOUND = "See, they buy no new far corner cow; it gets that hot, young ugly mum, wow"
 
@@ -51,6 +51,17 @@ def check_section(drawing):
         assert all(box_of(percent)[3] < top for percent in groups(section, "plain"))
         assert 0 < left and right < 1310 and bottom + 3 < 294, f"{quote.text} is out of the box"
 
+    # A bracket and its ink stay in the box, and off the others, and all lettering with its halo.
+    brackets = [corners(bracket) for bracket in groups(section, "medium")]
+    assert all(one[-1][0] + 3 < other[0][0] for one, other in zip(brackets, brackets[1:]))
+    for bracket in brackets:
+        assert all(1 < x < 1309 and 1 < y < 293 for x, y in bracket), f"{bracket} is out of the box"
+        for text in section.iter(SVG + "text"):
+            left, top, right, bottom = box_of(text)
+            around = left - 2.6, top - 2.6, right + 2.6, bottom + 2.6
+            assert not any(strikes((a, b, None), around) for a, b in zip(bracket, bracket[1:])), \
+                f"a bracket runs into {text.text}"
+
 
 def check(*arguments):
     drawing = sheet(*arguments)
@@ -74,6 +85,11 @@ for sentence in longest:
 # These have the narrowest columns, under words of every length, and then the tallest lettering.
 for sentence in ["Достопримечательность " * 30, " ".join("t" * (7 * at % 13 + 1) for at in range(30)),
                  "I 凍った舌が痛い knoll's " * 10, "किताबों की " * 10, ""]:
+    print(sentence[:20])
+    check("rescue", sentence)
+
+# These have brackets: under the tallest lettering, side by side in the narrowest columns, and open.
+for sentence in ["I 25", "25", "99 " * 20, "knoll's 99 " * 9, "777,777,777"]:
     print(sentence[:20])
     check("rescue", sentence)
 
