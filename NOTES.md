@@ -17,6 +17,7 @@ None.
 11. A remark grows exactly the frost that it would with no list, and its numbers and listed words written out.
 12. No lettering in the section overlaps other lettering.
 13. No file that I give as rules or as a word list is ever ignored or overwritten.
+14. The section shows which percentages belong to each word that it quotes.
 
 ## Other rules that a user would notice
 - T, d, n and l are lost. A hiss becomes "h", unless it comes after the word's last vowel, where it's lost. B and p become "m", k becomes "g" and r becomes "w". Two vowels that meet get a "y" or a "w" between them.
@@ -39,7 +40,7 @@ None.
 - A branch stops at other frost, a point where other frost is about to start, the tongue, the ground or a little past the iron. It also stops at a step under 0.9 mm, or a fork narrower than about 11 degrees.
 - The channel starts at the jug's lip, so the falling water melts any frost that sticks up into it.
 - The rescue's heaviest loss is the one typed word, at one place in the sentence, that lost the most twigs, even if the section had no room to show it. Its twigs are those of all that it came out as, so "21" and "twenty one" melt alike, but may have different heaviest losses.
-- The section letters each typed word once, centred under as much of what it came out as is shown. The ellipsis for the rest of a long remark gets no word.
+- The section letters each typed word once, centred under as much of what it came out as is shown. Its bracket spans those columns, even if only one is shown. The ellipsis for the rest of a long remark gets no word, and is in no bracket.
 - Callouts, the heaviest loss and the section cut a typed word short past 10 letters, even where there's room. A wide letter, as in Korean, counts as two. The section cuts it shorter only if it would run into a neighbour.
 - A callout keeps clear of the others and of the details' letters, even if its leader has to cross another or point at a light twig. If there's no such place, it stays where it is.
 - A rewritten rule may be empty. Its sound then grows nothing and gets no callout.

@@ -15,7 +15,7 @@ Open the sheets in a browser. Without `-o`, the SVG is printed. The seed is 1 un
 ## How words are heard and quoted
 The endings 'll, 'd, 've and 's leave no sound, so "he'll" muffles as "he" and "you'd've" as "you". "You're" muffles as "your", "they're" as "there" and "we're" as "weer". An acute accent (´) or a backtick (\`) does as well as an apostrophe. Beyond this, pronunciation is a guess from spelling.
 
-A sheet quotes the words and numbers that you meant as you typed them: “He'll”, “Zoë”, “1,200”, “4th”. A long one is cut short. The rescue names its heaviest loss that way, and its section has each of your words under what it came out as.
+A sheet quotes the words and numbers that you meant as you typed them: “He'll”, “Zoë”, “1,200”, “4th”. A long one is cut short. The rescue names its heaviest loss that way, and its section has each of your words under what it came out as. If a word came out as several, as “125” does, a bracket takes in their percentages. It's open on the right if there's only room for some of them.
 
 ## Numbers
 A run of digits, in any script, is one word. Commas between digits belong to it only if they all mark thousands: "1,200" is one number, and "1,200,5" is three. Other punctuation parts numbers, so "7:45" is "seven forty five" and "3.5" is "three five".
@@ -84,8 +84,8 @@ The proofs are about the frost and these records as they're held in memory. Look
 - Each specimen in the legend has its rule's shape. The same turtle retraces the specimens of generated rules, and those and the standard ones are read back from the SVG, twig for twig. A specimen is grown on the post, so what stops a branch there stops it too.
 - With the standard rules, generated speeches and seeds, every lone sound and the longest speeches all frost the post, the hinges and the bars, and each sound that's spoken grows a branch.
 - Each callout and detail quotes the very word that grew the branch under its dot.
-- The section letters each typed word under what it came out as, clear of all other lettering.
-- Sentences that muffle alike have the same strokes on all three sheets.
+- The section letters each typed word under what it came out as, clear of all other lettering. A word that came out as several has a bracket under just their percentages.
+- Sentences that muffle alike have the same strokes on all three sheets, apart from those brackets.
 
 The scripts in test/ read finished sheets with geometry of their own:
 
@@ -95,7 +95,7 @@ The scripts in test/ read finished sheets with geometry of their own:
 | melt.py | The rescue has sheet 1's frost, melted just where the channel is drawn. The channel runs unbroken from the jug's lip to the ground, and under the stuck tongue. |
 | figures.py | The metres, the twig counts, the breaths' radii, the scale of each gate and detail, the annex's findings and the tally's bars. The legend's rules, copied off the sheet, grow the same frost, and each sound that grew has a specimen that fits its cell and is large enough to make out. |
 | losses.py | The rescue's metres, its percentages, its heaviest loss and where each typed word stands in the section. |
-| lettering.py | No two lines of lettering overlap. No leader runs through another callout, a quoted word or a detail's letter. The section's typed words are below its percentages and inside its box. |
+| lettering.py | No two lines of lettering overlap. No leader runs through another callout, a quoted word or a detail's letter. The section's typed words are below its percentages and inside its box. Its brackets are inside the box too, and clear of each other and the lettering. |
 | footnotes.py | A sheet with arcs explains them, and that line and the gates' captions cover no stroke. |
 | tongue.py | Each dimension of the tongue, against its outline. |
 | quotes.py | Everything in quotation marks was really typed or really heard, and is never a respelling. |

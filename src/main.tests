@@ -520,7 +520,13 @@ test "every sheet has the frost of the remark written out, and quotes no respell
     write_file("mine", "Siobhan = shivawn\ntwo = twa")
     listed = run_command(command.replace("@", `"Siobhan's 1,200"`) + " --words mine").stdout
     written = run_command(command.replace("@", "'shivawn one thousand twa hundred'")).stdout
-    expect strokes_in(listed).size > 50 and strokes_in(listed) == strokes_in(written)
+
+    // Only the section's bracket shows that "1,200" was one word.
+    section = listed.cut_text(">SECTION THROUGH").1 else ""
+    brackets = section.lines().filter(line => line.starts_with("<path class=\"medium\""))
+    expect brackets.size == if command == "rescue @" { 1 } else { 0 }
+    strokes = strokes_in(listed).filter(stroke => not brackets.has(stroke))
+    expect strokes.size > 50 and strokes == strokes_in(written)
     expect not ["shivawn", "thousand", "twa", "hundred"].any(word => listed.contains(word))
   })
 }

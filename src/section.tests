@@ -44,7 +44,7 @@ fn quoted_in(sentence: Str) -> Text {
   remark = muffle.hear(sentence)
   words = remark.speech.words.map(word => Loss { text: spell(word) })
   lines = typed_words(remark, words, spot(1310.0, 294.0)).text().split_text("</text>").list()
-  lines.filter_map(line => line.cut('>').1.map(word => copy word)).join(" ")
+  lines.filter_map(line => line.cut_last('>').1.map(word => copy word)).join(" ")
 }
 
 test "a word that comes out as several is lettered once, and a repeated one each time" {
