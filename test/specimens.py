@@ -1,0 +1,79 @@
+#!/usr/bin/env python3
+"""Checks that the legend's specimens can be made out, when rewritten rules grow on and on."""
+import collections
+import math
+
+from paper import SVG, groups, numbers, panel, sheet, strokes, texts
+
+POST_WIDTH = 2400  # in a twig's units
+
+# `side` is that of the square that it has to fill, and `scale` takes its twigs to the sheet's units.
+Specimen = collections.namedtuple("Specimen", "own handed_over side scale")
+
+
+def with_rules(rules):
+    with open("specimens.rules", "w") as file:
+        file.write(rules)
+    return "--rules", "specimens.rules"
+
+
+def specimens(drawing):
+    found = {}
+    for entry in panel(drawing, "LEGEND: THE GRAMMAR").findall(SVG + "g"):
+        _, middle, name = entry[:3]
+        if texts(middle) != ["nil"]:
+            (view,) = middle
+            found[name.text] = Specimen(
+                strokes(groups(view, "own")[0]), strokes(groups(view, "dim")[0]),
+                side=1.72 * numbers(middle.get("transform"))[0],
+                scale=numbers(view.get("transform"))[2] / 10)
+    return found
+
+
+def breadth(some):
+    xs, ys = zip(*(end for twig, _ in some for end in twig[:2]))
+    return max(max(xs) - min(xs), max(ys) - min(ys))
+
+
+def check_specimen(sound, specimen):
+    """No patch of it is solid ink, its own twigs can be seen, and it's in one piece. Returns its foot."""
+    own, handed_over, side, scale = specimen
+    patch, ink = side / 5 / scale, collections.Counter()
+    for (root, tip, _), width in own + handed_over:
+        ink[tip[0] // patch, tip[1] // patch] += math.dist(root, tip) * width / patch**2
+    assert max(ink.values()) < 0.6, f"{sound} is a blot, with ink for {max(ink.values()):.0%} of a patch"
+
+    # What it hands over may dwarf it, but only by growth that would fit across the post.
+    assert breadth(own) * scale > side / 5 or POST_WIDTH * scale > side, f"{sound} is a speck"
+
+    # Every twig can be reached from the one root.
+    onward = collections.defaultdict(list)
+    for (root, tip, _), _ in own + handed_over:
+        onward[root].append(tip)
+    (foot,) = set(onward).difference(*onward.values())
+    reached = [foot]
+    for joint in reached:
+        reached += onward.pop(joint, [])
+    assert not onward, f"{sound} is broken"
+    return foot
+
+
+def check_stem(sound, specimen):
+    """It's a stem, whose first three joints have a side branch at 60 degrees on either hand."""
+    joint = check_specimen(sound, specimen)
+    for _ in range(3):
+        leans = {}
+        while len(leans) < 2:
+            joint = leans.get(0, joint)
+            leans = {5 * round(math.degrees(math.atan2(tip[0] - root[0], root[1] - tip[1])) / 5): tip
+                     for (root, tip, _), _ in specimen.own if root == joint}
+            assert 0 in leans, f"the stem of {sound} ends too soon"
+        assert set(leans) == {-60, 0, 60}, f"{sound} branches at {set(leans)}"
+        joint = leans[0]
+
+
+spurs = with_rules("ih = F [+60 50% self] [-60 50% self] self\n")
+found = specimens(sheet("draw", "I did it for science", *spurs))
+for sound in ["ih", "i"]:
+    check_stem(sound, found[sound])
+    assert breadth(found[sound].own) * found[sound].scale > 0.8 * found[sound].side, f"{sound} is small"
