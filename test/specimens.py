@@ -2,8 +2,11 @@
 """Checks that the legend's specimens can be made out, when rewritten rules grow on and on."""
 import collections
 import math
+import os
+import xml.etree.ElementTree as xml
 
-from paper import SVG, groups, numbers, panel, sheet, strokes, texts
+import cases
+from paper import SVG, groups, numbers, panel, run, sheet, strokes, texts
 
 POST_WIDTH = 2400  # in a twig's units
 
@@ -71,6 +74,18 @@ def check_stem(sound, specimen):
         assert set(leans) == {-60, 0, 60}, f"{sound} branches at {set(leans)}"
         joint = leans[0]
 
+
+# Each of these specimens could fill the gate. The sheet takes a few seconds, on a quiet machine.
+maze = "10% F 400% 250% [+60 self] [-60 self] self"
+mazes = with_rules("".join(f"{sound} = {maze}\n" for sound in cases.SOUNDS))
+started = os.times().children_user
+svg = run("draw", "Please tell mum that I will be late for tea because of the gate", *mazes)
+seconds = os.times().children_user - started
+assert len(svg) < 5_000_000 and seconds < 15, f"{len(svg):,} bytes took {seconds:.0f} s"
+found = specimens(xml.fromstring(svg))
+assert len(found) == 12
+for sound, specimen in found.items():
+    check_specimen(sound, specimen)
 
 spurs = with_rules("ih = F [+60 50% self] [-60 50% self] self\n")
 found = specimens(sheet("draw", "I did it for science", *spurs))
