@@ -92,6 +92,9 @@ pub proof fn alike_sentences_grow_alike(
 
 // A single branch of the sound at `position`, grown on a bare post.
 pub fn Frost.specimen(self, position: Size) -> Frost {
+  // No rule can make the legend large.
+  claim result.twigs().size <= 3500
+
   var grower = Grower(@speech, @grammar, random.new(@seed)), step = 11.0
   loop {
     grower.grow([Bud { at: Point { x: 3200, y: 3400 }, heading: 90.0, step, spoken: position }])

@@ -3,11 +3,13 @@
 import collections
 import math
 import os
+import random
 import xml.etree.ElementTree as xml
 
 import cases
 from paper import SVG, groups, numbers, panel, run, sheet, strokes, texts
 
+EVERY_SOUND = "See they buy no new far corner cow it gets that hot young ugly mum wow".split()
 POST_WIDTH = 2400  # in a twig's units
 
 # `side` is that of the square that it has to fill, and `scale` takes its twigs to the sheet's units.
@@ -92,3 +94,23 @@ found = specimens(sheet("draw", "I did it for science", *spurs))
 for sound in ["ih", "i"]:
     check_stem(sound, found[sound])
     assert breadth(found[sound].own) * found[sound].scale > 0.8 * found[sound].side, f"{sound} is small"
+
+
+def endless(dice):
+    """A rule whose stem hardly shrinks, if at all. Its side branches may not either."""
+    sides = [f"[{dice.choice('+-~')}{dice.randint(15, 130)} {dice.randint(20, 110)}% "
+             f"{dice.choice(['F', 'self', 'self', 'next'])}]" for _ in range(dice.randint(0, 4))]
+    stem = dice.choice([100, 100, dice.randint(97, 130), 400])
+    return f"{'F ' * dice.randint(1, 3)}{' '.join(sides)} {dice.choice(['', 'flip', '~3'])} {stem}% self"
+
+
+# Half of the sounds keep their standard rules, and hand over to the others.
+dice = random.Random(os.environ.get("DICE", 5))
+for _ in range(int(os.environ.get("ROUNDS", 6))):
+    rules = "".join(f"{sound} = {endless(dice)}\n" for sound in dice.sample(cases.SOUNDS, 10))
+    sentence = " ".join(dice.sample(EVERY_SOUND, len(EVERY_SOUND)))
+    print(sentence, rules, sep="\n")
+    found = specimens(sheet("draw", sentence, *with_rules(rules)))
+    assert len(found) == 20
+    for sound, specimen in found.items():
+        check_specimen(sound, specimen)
