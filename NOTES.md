@@ -8,7 +8,7 @@ None.
 2. Branches never cross, whatever rules I write.
 3. Every callout names the sound that really grew the branch it points at, and quotes the word or number that I typed to make that sound, never its respelling.
 4. With the standard rules, whatever I say, even a lone whimper, grows frost on the post, the hinges and the bars.
-5. The legend shows the rules that really grew the frost, and each specimen has the shape that its rule gives.
+5. The legend shows the rules that really grew the frost, and each specimen has the shape that its rule gives, unbroken from its root. Growth that goes on and on shows only its beginning, large enough to make out.
 6. The rescue melts the frost in the water's channel and no other, and the channel reaches the tongue.
 7. Every word that a sheet quotes as meant is one that I typed, as I typed it and never its respelling, apart from words cut short and the whimper of an empty remark.
 8. Every count, length, percentage and dimension on a sheet is true of what's drawn there.
@@ -18,6 +18,7 @@ None.
 12. No lettering in the section overlaps other lettering.
 13. No file that I give as rules or as a word list is ever ignored or overwritten.
 14. The section shows which percentages belong to each word that it quotes.
+15. With the standard rules, every specimen is whole.
 
 ## Other rules that a user would notice
 - T, d, n and l are lost. A hiss becomes "h", unless it comes after the word's last vowel, where it's lost. B and p become "m", k becomes "g" and r becomes "w". Two vowels that meet get a "y" or a "w" between them.
@@ -46,7 +47,7 @@ None.
 - A rewritten rule may be empty. Its sound then grows nothing and gets no callout.
 - A scale is always of full size. The annex letters each gate ×0.73, so a ×3 detail there is about 4.1 times its ring.
 - The legend lists only the sounds that were spoken.
-- A specimen is one branch, grown upward on the bare post from a step of 11 mm, or a longer one if its rule would shrink that to nothing. It's of the sound's first use in the speech, and what it hands over to other sounds is dimmed.
+- A specimen is one branch, grown upward on the bare post from a step of 11 mm, or a longer one if its rule would shrink that to nothing. It's of the sound's first use in the speech, and what it hands over to other sounds is dimmed. A whole specimen is magnified three times at most, but a beginning always fills its square.
 - A rules file that isn't UTF-8, even in a comment, is refused with the number of the first such line. A word list is too, unless an earlier line is wrong in another way.
 - `--out` may replace any file but those given to `--rules` and `--words`.
 - The program makes SVG and text only. No sound file is asked for.

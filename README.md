@@ -48,6 +48,8 @@ The file is UTF-8 text. A line ends at LF, CR LF or a bare CR, in any mixture, a
 
 A rule may have 100 steps at most. Every F, turn, resizing, flip, self and next is one step, and so is each `[` and each `]`. A file with a longer rule is refused, even if that sound isn't spoken.
 
+The legend shows a specimen of each rule, grown on the bare post. If it would get to 3,500 twigs, past a side of the post or over 200 mm from its root, **only its beginning is shown:** seven rounds of the rule, or 300 twigs if that's fewer. Each `self` starts another round of its branch, and a `next` starts the last one. The frost on the gate is never cut short in this way.
+
 A sheet takes well under a second. Rewritten rules can cost far more, since each side branch is tried at every joint. One that fills the gate with 20 side branches takes about 20 seconds and 500 MB. **The limit doesn't stop a rule from using up your memory,** if it's written to, since each `self` starts all of its side branches again. These are the costliest that were found, for `draw oh`. Each has 100 steps, and "×15" means written out 15 times.
 
 | Rule | What it takes |
@@ -66,6 +68,7 @@ The proofs are about the frost and these records as they're held in memory. Look
 - **Branches never cross,** whatever the rules. A twig touches older frost at its own root or not at all, and never runs over the starting point of a branch that was sown along with it. No twig has an end within another's ink, unless one grows from an end of the other. That later crystals are sown on bare iron, and that twigs are drawn no wider than the proof takes them to be, is only tested.
 - **A twig is recorded under the sound whose rule grew it,** by an F in that rule. A branch passes to another sound only from a rule that has `next`, and then starts that sound's rule from the beginning. Which sound comes next, and what each turn and resizing does, is only tested.
 - No rule of over 100 steps is ever grown. That steps are counted as above, and that shorter rules are accepted, is only tested.
+- No specimen has more than 3,500 twigs, whatever the rules. Which twigs it has is only tested.
 - If a sound grew anything, its callout has twigs to choose from, and they're all that sound's own. That the callout's dot and name match the chosen twig is only tested.
 - Each sound is recorded under the muffled word that it's part of, and each muffled word under a typed word that muffles to it. No typed word is dropped, repeated or moved, and no word list changes the words that are kept for quoting. Finding the words and numbers in the sentence, what each is read or respelled as, the order of the words within that reading, and that a callout quotes the right word, are only tested.
 - Each line of a word list that's accepted as an entry adds one, which isn't empty, and changes no earlier one. Looking up a word that has its own entry gives that entry. Which spellings count as the same word, and that the entry is what the line says, is only tested.
@@ -81,7 +84,8 @@ The proofs are about the frost and these records as they're held in memory. Look
 - Every rule in a file is used, or the file is refused with the number of a line that's wrong.
 - A repeated option is refused, and `--out` never replaces the rules or the word list.
 - Growth follows the rules. src/replay.tests retraces crystals of generated rules with a plain turtle, and accounts for every twig. It leaves out `~`, which has examples only.
-- Each specimen in the legend has its rule's shape. The same turtle retraces the specimens of generated rules, and those and the standard ones are read back from the SVG, twig for twig. A specimen is grown on the post, so what stops a branch there stops it too.
+- Each specimen in the legend has its rule's shape. The same turtle retraces the specimens of generated rules, and those and the standard ones are read back from the SVG, twig for twig. A specimen is grown on the post, so what stops a branch there stops it too. The turtle also retraces the beginnings of two endless rules.
+- With the standard rules, every specimen is whole.
 - With the standard rules, generated speeches and seeds, every lone sound and the longest speeches all frost the post, the hinges and the bars, and each sound that's spoken grows a branch.
 - Each callout and detail quotes the very word that grew the branch under its dot.
 - The section letters each typed word under what it came out as, clear of all other lettering. A word that came out as several has a bracket under just their percentages.
@@ -94,12 +98,13 @@ The scripts in test/ read finished sheets with geometry of their own:
 | drawings.py | No twigs cross or run into each other's ink, each callout's dot is on a twig of its sound, and each detail shows all that's in its ring. |
 | melt.py | The rescue has sheet 1's frost, melted just where the channel is drawn. The channel runs unbroken from the jug's lip to the ground, and under the stuck tongue. |
 | figures.py | The metres, the twig counts, the breaths' radii, the scale of each gate and detail, the annex's findings and the tally's bars. The legend's rules, copied off the sheet, grow the same frost, and each sound that grew has a specimen that fits its cell and is large enough to make out. |
+| specimens.py | With rules that grow on and on, each specimen is in one piece, and is neither a blot nor a speck. A rule that fills the gate leaves sheet 1 quick, and under 5 MB. |
 | losses.py | The rescue's metres, its percentages, its heaviest loss and where each typed word stands in the section. |
 | lettering.py | No two lines of lettering overlap. No leader runs through another callout, a quoted word or a detail's letter. The section's typed words are below its percentages and inside its box. Its brackets are inside the box too, and clear of each other and the lettering. |
 | footnotes.py | A sheet with arcs explains them, and that line and the gates' captions cover no stroke. |
 | tongue.py | Each dimension of the tongue, against its outline. |
 | quotes.py | Everything in quotation marks was really typed or really heard, and is never a respelling. |
 
-The first five try random sentences, seeds and rules, which are the same on every run. test/cases.py says how to try others. Lettering is measured as DejaVu Sans Mono, so a letter that the browser takes from another font may be wider.
+The first six try random sentences, seeds and rules, which are the same on every run. test/cases.py says how to try others. Lettering is measured as DejaVu Sans Mono, so a letter that the browser takes from another font may be wider.
 
 Indexes and number ranges that aren't proved are checked at run time.

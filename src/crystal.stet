@@ -1,5 +1,6 @@
 // Grows one crystal, by following the rules of the sounds that were spoken.
 import random { Rng }
+import system
 import ./gate
 import ./grammar { Grammar, Step }
 import ./plane { Spot, point_of, spot_of, toward }
@@ -8,7 +9,8 @@ import ./thicket { Thicket }
 import ./twigs { Point, Twig, comes_within, extent, max_span, units_per_mm }
 
 // A growing tip, which has got to `position` in the rule of the sound at `spoken` in the speech.
-// `step` is in millimetres, and `hand` is -1 while left and right are swapped.
+// `step` is in millimetres, and `hand` is -1 while left and right are swapped. `rounds`, if there's
+// a limit, is how many more times its branch may start a rule. A `next` starts the last of them.
 pub data Bud {
   at: Point,
   heading: F64,
@@ -16,6 +18,7 @@ pub data Bud {
   spoken: Size,
   position: Size = 0,
   hand: F64 = 1.0,
+  rounds: Size? = none,
 }
 
 // A step that's any shorter ends its branch.
@@ -33,7 +36,9 @@ pub type Grower {
   grammar: read Grammar,
   pub readonly thicket: Thicket,
   rng: Rng,
+  pub readonly max_twigs: Size,
 }
+  claim @thicket.twigs.size <= @max_twigs
   claim every twig in @thicket.twigs { could_grow(@speech, @grammar, twig.spoken) }
 
 // The rule of the sound at `spoken`, which has no steps if nothing was spoken there.
@@ -56,8 +61,13 @@ spec fn only_adds(before: [Twig], after: [Twig], spoken: Size, seeds: [Bud]) -> 
     }
 }
 
-pub fn Grower.new(speech: Speech, grammar: Grammar, take rng: Rng) -> Grower {
-  Grower { speech, grammar, thicket: Thicket(), rng }
+pub fn Grower.new(
+  speech: Speech,
+  grammar: Grammar,
+  take rng: Rng,
+  max_twigs: Size = system.no_limit,
+) -> Grower {
+  Grower { speech, grammar, thicket: Thicket(), rng, max_twigs }
 }
 
 pub fn Grower.grow(edit self, seeds: [Bud]) {
@@ -103,9 +113,12 @@ fn Grower.follow_rule(edit self, start: Bud, seeds: [Bud], edit buds: Heap<Bud>)
         bud.position = after_close
       }
       :close => return
-      :repeat => buds.push(Bud { ..bud, position: 0 }, goes_before)
+      :repeat | :hand_over if bud.rounds == 0 => {}
+      :repeat =>
+        buds.push(Bud { ..bud, position: 0, rounds: bud.rounds.map(left => left - 1) }, goes_before)
       :hand_over => {
-        buds.push(Bud { ..bud, position: 0, spoken: @speech.after(bud.spoken) }, goes_before)
+        spoken = @speech.after(bud.spoken)
+        buds.push(Bud { ..bud, position: 0, spoken, rounds: bud.rounds.map(_ => 0) }, goes_before)
       }
     }
   }
@@ -126,7 +139,7 @@ fn Grower.advance(edit self, bud: Bud, sound: Sound, seeds: [Bud]) -> Point? {
   while done < pieces {
     end = spot_of(root) + stride
     tip = try point_of(end)
-    if not @can_reach(end, sound) { return none }
+    if @thicket.twigs.size >= @max_twigs or not @can_reach(end, sound) { return none }
     twig = Twig { root, tip, spoken: bud.spoken, step }
     if runs_over(twig, seeds) or not @thicket.add(twig) { return none }
     root = tip

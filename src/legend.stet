@@ -68,7 +68,9 @@ fn specimen(frost: Frost, position: Size, side: F64) -> Html {
     high = high.max(spot_of(twig.tip))
   }
 
-  scale = min(side / max(high.x - low.x, high.y - low.y), 3.0)
-  drawn = elevation.featuring(sample, sample.twigs(), sound, 0.85 / scale.sqrt())
+  // A branch's beginning may be tiny, so it's magnified until it fills the square.
+  filling = side / max(high.x - low.x, high.y - low.y)
+  scale = if sample.is_whole { min(filling, 3.0) } else { filling }
+  drawn = elevation.featuring(sample.frost, sample.twigs(), sound, 0.85 / scale.sqrt())
   pen.placed(drawn, low.mix(high, 0.5) * -scale, scale)
 }

@@ -48,7 +48,8 @@ fn written(moves: [Move]) -> Text {
   words.join(" ")
 }
 
-data Turtle { at: Point, heading: F64, step: F64, hand: F64, spoken: Size }
+// `rounds` is how many more rules it may start, if there's a limit.
+data Turtle { at: Point, heading: F64, step: F64, hand: F64, spoken: Size, rounds: Size? }
 
 // `traced` counts the walks over each twig, and `missed` has those that a rule asked for in vain.
 type Replay {
@@ -79,7 +80,17 @@ fn Replay.walk(edit self, take turtle: Turtle, moves: [Move]) {
       :call_self | :call_next => {
         turtle.step = turtle.step * 60.0 / 100.0
         spoken = if move is :call_next { @next_in_breath(turtle.spoken) } else { turtle.spoken }
-        @start_rule(Turtle { ..turtle, spoken })
+        match turtle.rounds {
+          none => @start_rule(Turtle { ..turtle, spoken })
+          some(0) => {}
+          some(left) => {
+            @start_rule(Turtle {
+              ..turtle,
+              spoken,
+              rounds: if move is :call_next { 0 } else { left - 1 },
+            })
+          }
+        }
       }
     }
   }
@@ -135,8 +146,8 @@ fn grammar_of(rules: Map<Sound, List<Move>>) -> Grammar {
 
 fn expect_retraced(speech: Speech, rules: Map<Sound, List<Move>>, seeds: [Bud], grown: [Twig]) {
   var replay = Replay { speech, rules, traced: Map.of(grown, twig => (twig, 0)) }
-  for Bud { at, heading, step, hand, spoken, .. } in seeds {
-    replay.start_rule(Turtle { at, heading, step, hand, spoken })
+  for Bud { at, heading, step, hand, spoken, rounds, .. } in seeds {
+    replay.start_rule(Turtle { at, heading, step, hand, spoken, rounds })
   }
 
   // Each twig was laid by the rule of the sound that it's recorded under, at that place in the
@@ -147,7 +158,10 @@ fn expect_retraced(speech: Speech, rules: Map<Sound, List<Move>>, seeds: [Bud], 
   // which.
   if replay.traced.any((_, walks) => walks > 1) { return }
 
-  // A rule is only cut short by something that's in the way.
+  // A specimen's beginning stops at 300 twigs.
+  if seeds[0].rounds is not none and grown.size == 300 { return }
+
+  // Otherwise, a rule is only cut short by something that's in the way.
   var thicket = Thicket()
   for twig in grown { expect thicket.add(twig) }
   for twig in replay.missed {
@@ -197,12 +211,28 @@ test "each specimen in the legend is its rule, followed upward from its foot" (
   seed: u64,
 ) {
   speech = Speech(words.map(word => Word(word.map(voice => voice.sound))))
-  grown = frost.grow(speech, grammar_of(by_sound(rules)), seed)
+  expect_specimens_retraced(frost.grow(speech, grammar_of(by_sound(rules)), seed), by_sound(rules))
+}
+
+// The resizings all but make up for the 60% of a call.
+test "a specimen that goes on and on is the first seven rounds of its rule" {
+  onward: List<Move> = [:resize(120), :resize(120), :resize(115), :call_self]
+  rules = Map.of_pairs([
+    (Sound.oh, whole_rule([:side_branch(300, [:forward])], 60, onward)),
+    (Sound.ee, whole_rule([], each(30, 90), [:flip] + onward)),
+  ])
+  grown = frost.grow(Speech([[:oh, :ee]]), grammar_of(rules), 1)
+  expect not grown.specimen(0).is_whole and not grown.specimen(1).is_whole
+  expect_specimens_retraced(grown, rules)
+}
+
+fn expect_specimens_retraced(grown: frost.Frost, rules: Map<Sound, List<Move>>) {
   reading.expect_specimens_drawn(legend.draw(grown).into_text(), grown)
-  for spoken in speech.first_uses() {
+  for spoken in grown.speech.first_uses() {
     specimen = grown.specimen(spoken)
-    foot = Bud { at: specimen.twigs()[0].root, heading: 90.0, step: 11.0, spoken }
-    expect_retraced(speech, by_sound(rules), [foot], specimen.twigs())
+    rounds: Size? = if specimen.is_whole { none } else { 6 }
+    foot = Bud { at: specimen.twigs()[0].root, heading: 90.0, step: 11.0, spoken, rounds }
+    expect_retraced(grown.speech, rules, [foot], specimen.twigs())
 
     // It has the post to itself, with room for 6 steps in any direction.
     expect [0.0, 90.0, 180.0, 270.0].all(heading => {
