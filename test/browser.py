@@ -4,10 +4,12 @@ import html
 import itertools
 import json
 import os
+import random
 import re
 import shutil
 import subprocess
 import sys
+import unicodedata
 import xml.etree.ElementTree as xml
 
 from paper import SVG, box_of, on_sheet, placements, run
@@ -56,6 +58,17 @@ def check_sheet(command, svg, widths):
 
 
 commands = [["rescue", "𝐇𝐄𝐋𝐏 𝐌𝐄 𝐌𝐔𝐌𝐌𝐘 𝐒𝐎𝐌𝐄𝐁𝐎𝐃𝐘 𝐂𝐎𝐌𝐄 𝐍𝐎𝐖 " * 4]]
+
+# Each remark is typed from one run of characters: bold, script and full-width letters, Inuktitut,
+# Hebrew, Arabic, Hindi, Korean, Vietnamese, Georgian, arrows, emoji, and then any from anywhere.
+RUNS = [(0x1D400, 0x1D433), (0x1D4D0, 0x1D503), (0xFF21, 0xFF5A), (0x1401, 0x166C), (0x5D0, 0x5EA),
+        (0x621, 0x652), (0x905, 0x94D), (0xAC00, 0xD7A3), (0x1EA0, 0x1EF9), (0x10A0, 0x10C5),
+        (0x27F0, 0x27FF), (0x1F600, 0x1F64F), (0xA1, 0x2FFF), (0xA1, 0x1FAFF)]
+dice = random.Random(os.environ.get("DICE", 6))
+for first, last in RUNS:
+    keys = [chr(code) for code in range(first, last + 1) if unicodedata.category(chr(code))[0] != "C"]
+    remark = " ".join("".join(dice.choices(keys, k=dice.randint(1, 26))) for _ in range(25))
+    commands += [["draw", remark], ["rescue", remark], ["compare", remark, "I did it for science"]]
 
 sheets = [run(*command) for command in commands]
 for command, svg, widths in zip(commands, sheets, measured(sheets), strict=True):
