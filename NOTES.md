@@ -15,7 +15,7 @@ None.
 9. Every rule in my file is used, or the file is refused and I'm told which line is wrong.
 10. Every entry in my word list is obeyed, or I'm told which line is wrong.
 11. A remark grows exactly the frost that it would with no list, and its numbers and listed words written out.
-12. No lettering in the section overlaps other lettering.
+12. No lettering in the section overlaps other lettering or a bracket, and what I typed keeps to its own room on every sheet, within the limit that README.md gives.
 13. No file that I give as rules or as a word list is ever ignored or overwritten.
 14. The section shows which percentages belong to each word that it quotes.
 15. With the standard rules, every specimen is whole.

@@ -17,6 +17,8 @@ The endings 'll, 'd, 've and 's leave no sound, so "he'll" muffles as "he" and "
 
 A sheet quotes the words and numbers that you meant as you typed them: “He'll”, “Zoë”, “1,200”, “4th”. A long one is cut short. The rescue names its heaviest loss that way, and its section has each of your words under what it came out as. If a word came out as several, as “125” does, a bracket takes in their percentages. It's open on the right if there's only room for some of them.
 
+The lettering is monospaced. A line with anything but Latin-1 characters, curly quotation marks, dashes and ellipses is squeezed or stretched to the width that it would have in that font, where a wide letter counts as two. So pasted “𝐁𝐎𝐋𝐃” letters keep to their room, whichever font they come from. **Only the width is held,** and only by a viewer that obeys SVG's `textLength`, as browsers do. A very tall letter or a pile of accents can still reach the line above or below.
+
 ## Numbers
 A run of digits, in any script, is one word. Commas between digits belong to it only if they all mark thousands: "1,200" is one number, and "1,200,5" is three. Other punctuation parts numbers, so "7:45" is "seven forty five" and "3.5" is "three five".
 
@@ -101,10 +103,11 @@ The scripts in test/ read finished sheets with geometry of their own:
 | specimens.py | With rules that grow on and on, each specimen is in one piece, and is neither a blot nor a speck. A rule that fills the gate leaves sheet 1 quick, and under 5 MB. |
 | losses.py | The rescue's metres, its percentages, its heaviest loss and where each typed word stands in the section. |
 | lettering.py | No two lines of lettering overlap. No leader runs through another callout, a quoted word or a detail's letter. The section's typed words are below its percentages and inside its box. Its brackets are inside the box too, and clear of each other and the lettering. |
+| browser.py | As Chromium measures it, lettering in many scripts is no wider than its room, and no two lines overlap. It's skipped if there's no Chromium. |
 | footnotes.py | A sheet with arcs explains them, and that line and the gates' captions cover no stroke. |
 | tongue.py | Each dimension of the tongue, against its outline. |
 | quotes.py | Everything in quotation marks was really typed or really heard, and is never a respelling. |
 
-The first six try random sentences, seeds and rules, which are the same on every run. test/cases.py says how to try others. Lettering is measured as DejaVu Sans Mono, so a letter that the browser takes from another font may be wider.
+The first seven try random sentences, seeds or rules, which are the same on every run. test/cases.py says how to try others. All but browser.py measure lettering as DejaVu Sans Mono.
 
 Indexes and number ranges that aren't proved are checked at run time.

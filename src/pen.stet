@@ -46,9 +46,19 @@ pub fn circle(ink: Ink, centre: Spot, radius: F64) -> Html {
   "<circle class=\"{ink.name}\" cx=\"{number(centre.x)}\" cy=\"{number(centre.y)}\" r=\"{number(radius)}\"/>\n"
 }
 
-// `at` is on the baseline.
+// Any monospaced font has these. Others may be taken from another font, and be of any width.
+fn is_in_font(char: Char) -> Bool {
+  char is ' '..='~' | '\u{a0}'..='ÿ' | '‘' | '’' | '“' | '”' | '–' | '—' | '…'
+}
+
+// `at` is on the baseline. Whatever its letters, the line takes no more room than `width_of` says.
 pub fn label(text: Str, at: Spot, size: F64, face: Face = :plain, anchor: Anchor = :start) -> Html {
-  "<text class=\"{face.name}\" x=\"{number(at.x)}\" y=\"{number(at.y)}\" font-size=\"{number(size)}\" text-anchor=\"{anchor.name}\">{text}</text>\n"
+  (x, y) = (number(at.x), number(at.y))
+  if text.chars.all(is_in_font) {
+    "<text class=\"{face.name}\" x=\"{x}\" y=\"{y}\" font-size=\"{number(size)}\" text-anchor=\"{anchor.name}\">{text}</text>\n"
+  } else {
+    "<text class=\"{face.name}\" x=\"{x}\" y=\"{y}\" font-size=\"{number(size)}\" text-anchor=\"{anchor.name}\" textLength=\"{number(width_of(text, size))}\" lengthAdjust=\"spacingAndGlyphs\">{text}</text>\n"
+  }
 }
 
 pub fn width_of(text: Str, size: F64) -> F64 {
@@ -127,3 +137,5 @@ pub fn caption(title: Str, note: Str, at: Spot) -> Html {
 expect label("<b> & co", spot(1.0, 2.26), 9.0).text().contains("y=\"2.3\"")
 expect label("<b> & co", spot(1.0, 2.0), 9.0).text().contains(">&lt;b&gt; &amp; co<")
 expect fitted("a".repeat(500), spot(0.0, 0.0), 20.0, 61.0).text().contains(">aaaaaaaaa…<")
+expect label("“𝐌𝐄”", spot(0.0, 0.0), 10.0).text().contains(" textLength=\"24.1\" ")
+expect not label("“Zoë’s £5 – no…”", spot(0.0, 0.0), 10.0).text().contains("textLength")
