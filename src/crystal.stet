@@ -11,14 +11,15 @@ import ./twigs { Point, Twig, comes_within, extent, max_span, units_per_mm }
 // A growing tip, which has got to `position` in the rule of the sound at `spoken` in the speech.
 // `step` is in millimetres, and `hand` is -1 while left and right are swapped. `rounds`, if there's
 // a limit, is how many more times its branch may start a rule. A `next` starts the last of them.
+// Millions of buds may be waiting, so the two counts are bytes.
 pub data Bud {
   at: Point,
   heading: F64,
   step: F64,
   spoken: Size,
-  position: Size = 0,
+  position: u8 = 0,
   hand: F64 = 1.0,
-  rounds: Size? = none,
+  rounds: u8? = none,
 }
 
 // A step that's any shorter ends its branch.
@@ -110,7 +111,7 @@ fn Grower.follow_rule(edit self, start: Bud, seeds: [Bud], edit buds: Heap<Bud>)
       }
       :open(after_close) => {
         buds.push(bud, goes_before)
-        bud.position = after_close
+        bud.position = u8(after_close)
       }
       :close => return
       :repeat | :hand_over if bud.rounds == 0 => {}

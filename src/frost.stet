@@ -121,7 +121,7 @@ pub fn Frost.specimen(self, position: Size) -> Specimen {
   Specimen { frost: @branch(position, opening_twigs, opening_rounds - 1), is_whole: false }
 }
 
-fn Frost.branch(self, position: Size, max_twigs: Size, rounds: Size?) -> Frost {
+fn Frost.branch(self, position: Size, max_twigs: Size, rounds: u8?) -> Frost {
   var grower = Grower(@speech, @grammar, random.new(@seed), max_twigs), step = 11.0
   loop {
     grower.grow([Bud { at: specimen_foot, heading: 90.0, step, spoken: position, rounds }])

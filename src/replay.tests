@@ -49,7 +49,7 @@ fn written(moves: [Move]) -> Text {
 }
 
 // `rounds` is how many more rules it may start, if there's a limit.
-data Turtle { at: Point, heading: F64, step: F64, hand: F64, spoken: Size, rounds: Size? }
+data Turtle { at: Point, heading: F64, step: F64, hand: F64, spoken: Size, rounds: u8? }
 
 // `traced` counts the walks over each twig, and `missed` has those that a rule asked for in vain.
 type Replay {
@@ -230,7 +230,7 @@ fn expect_specimens_retraced(grown: frost.Frost, rules: Map<Sound, List<Move>>) 
   reading.expect_specimens_drawn(legend.draw(grown).into_text(), grown)
   for spoken in grown.speech.first_uses() {
     specimen = grown.specimen(spoken)
-    rounds: Size? = if specimen.is_whole { none } else { 6 }
+    rounds: u8? = if specimen.is_whole { none } else { 6 }
     foot = Bud { at: specimen.twigs()[0].root, heading: 90.0, step: 11.0, spoken, rounds }
     expect_retraced(grown.speech, rules, [foot], specimen.twigs())
 
