@@ -1,11 +1,11 @@
 // Balloons that name the sound that grew a branch.
 import markup
-import unicode
 import ./frost { Frost }
 import ./gate
 import ./muffle { Remark }
 import ./pen { circle, label, line }
 import ./plane { Patch, Spot, disc, distance, spot, spot_of }
+import ./quoting { word_letters, word_size }
 import ./sounds { Sound }
 import ./twigs { Twig }
 
@@ -14,8 +14,6 @@ pub data Callout { twig: Twig, balloon: Spot }
 
 const balloon_radius = 17.0
 const dot_radius = 4.5
-pub const word_size = 12.0
-const word_letters = 10
 
 // Places in the open air around the gate. There are at least as many as there are sounds.
 const balloon_spots: List<Spot> = [
@@ -171,13 +169,10 @@ fn word_spot(target: Spot, centre: Spot) -> Spot {
     + spot(0.0, if target.y > centre.y { -balloon_radius - 7.0 } else { balloon_radius + 15.0 })
 }
 
-// A typed word, as a callout quotes it.
-pub fn quoted(word: Str) -> Text { "“{unicode.truncate(word, word_letters)}”" }
-
 // `target` is where the middle of the twig is drawn, which a magnified detail moves.
 pub fn balloon(remark: Remark, twig: Twig, target: Spot, centre: Spot) -> Html {
   spoken = remark.speech.spoken[twig.spoken]
-  word = quoted(remark.word_behind(twig.spoken))
+  word = quoting.word(remark.word_behind(twig.spoken))
   leader = Html.join([line(:halo, [centre, target]), line(:medium, [centre, target])])
   marks = [
     leader,

@@ -1,12 +1,12 @@
 // The inspector's marginal notes. Every figure in them is counted from the frost that's drawn.
 import markup
 import random
-import unicode
 import ./frost { Frost }
 import ./gate
 import ./muffle { Remark }
 import ./pen { label }
 import ./plane { distance, spot, spot_of }
+import ./quoting
 import ./sounds { Family, Sound, spell }
 import ./twigs { Twig }
 import ./wording
@@ -60,8 +60,8 @@ fn ambiguity(remark: Remark) -> Text? {
   for source, outcome in outcomes(remark) {
     earlier = first_sources.get_or_insert(outcome, source)
     if keys[earlier] != keys[source] {
-      return "{quoted(outcome.join(" "))} is made to serve for both "
-        + "{quoted(remark.meant[earlier])} and {quoted(remark.meant[source])}. "
+      return "{quoting.phrase(outcome.join(" "))} is made to serve for both "
+        + "{quoting.phrase(remark.meant[earlier])} and {quoting.phrase(remark.meant[source])}. "
         + "The inspector has given the benefit of the doubt."
     }
   }
@@ -76,12 +76,6 @@ fn outcomes(remark: Remark) -> List<List<Text>> {
   found
 }
 
-// There's room for the longest number that's read in words.
-fn quoted(text: Str) -> Text {
-  words = text.words().map(word => unicode.truncate(word, 24))
-  "“{unicode.truncate(words.join(" "), 120)}”"
-}
-
 fn growth_notes(frost: Frost) -> List<Text> {
   all = frost.twigs()
   if all.is_empty() { return ["Nothing grew. The inspector suspects the grammar."] }
@@ -90,7 +84,7 @@ fn growth_notes(frost: Frost) -> List<Text> {
   var notes: List<Text> = [
     "The frost runs to {metres(all)} m, in {all.size.with_noun("twig", "twigs")}. "
       + "None crosses another, which is more than can be said for the subject's eyes.",
-    "The most prolific sound is {quoted(chief.spelling)}. {opinion_of(chief.family)}",
+    "The most prolific sound is {quoting.phrase(chief.spelling)}. {opinion_of(chief.family)}",
     "The hinges carry {metres(on_hinges)} m of the remark, for which they are not rated.",
   ]
 

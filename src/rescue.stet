@@ -1,6 +1,5 @@
 // Sheet 2, on which lukewarm water melts a channel through the sentence.
 import markup
-import ./callouts
 import ./elevation
 import ./frost { Frost }
 import ./inspector { metres }
@@ -8,6 +7,7 @@ import ./lens
 import ./muffle { Remark }
 import ./pen { label, path }
 import ./plane { spot, spot_of }
+import ./quoting
 import ./section { Loss }
 import ./sheet { TitleBlock }
 import ./tongue
@@ -139,7 +139,7 @@ fn method(thaw: Thaw, losses: [Loss]) -> List<Text> {
   ]
   if section.heaviest(losses) is some(worst) {
     steps.push(
-      "The heaviest loss is {callouts.quoted(worst.text)}, at {worst.melted.with_commas()} "
+      "The heaviest loss is {quoting.word(worst.text)}, at {worst.melted.with_commas()} "
         + "of its {worst.grown.with_noun("twig", "twigs")}. It is not expected to be missed."
     )
   }

@@ -1,11 +1,11 @@
 // The sentence written out, with the water's channel cut through it.
 import markup
 import unicode
-import ./callouts { word_size }
 import ./frost { Frost }
 import ./muffle { Remark }
 import ./pen { label }
 import ./plane { Spot, spot }
+import ./quoting { word_size }
 import ./sounds { spell }
 import ./twigs { Twig }
 
@@ -171,7 +171,7 @@ pub fn typed_words(remark: Remark, words: [Loss], room: Spot) -> Html {
       if quotes.get(at + 1) is some(next) { width = min(width, room_beside(next, middle)) }
       kept = pen.shortened(typed, word_size, width - quote_gap - pen.width_of("“”", word_size))
       baseline = spot(middle, layout.percent_level + 20.0)
-      label(callouts.quoted(kept), baseline, word_size, :quiet, :middle)
+      label(quoting.word(kept), baseline, word_size, :quiet, :middle)
     })
   )
 }
@@ -209,6 +209,6 @@ fn Quote.bracket(self, percent_level: F64) -> Html {
 // neighbour, or further if the neighbour doesn't need its own half.
 fn room_beside(neighbour: Quote, middle: F64) -> F64 {
   apart = (neighbour.middle - middle).abs()
-  needed = pen.width_of(callouts.quoted(neighbour.typed), word_size) + quote_gap
+  needed = pen.width_of(quoting.word(neighbour.typed), word_size) + quote_gap
   2.0 * apart - min(needed, apart)
 }
