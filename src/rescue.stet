@@ -4,11 +4,12 @@ import ./elevation
 import ./frost { Frost }
 import ./inspector { metres }
 import ./lens
+import ./losses { MeantWord, MuffledWord }
 import ./muffle { Remark }
 import ./pen { label, path }
 import ./plane { spot, spot_of }
 import ./quoting
-import ./section { Loss }
+import ./section
 import ./sheet { TitleBlock }
 import ./tongue
 import ./twigs { Point, Twig, units_per_mm }
@@ -25,8 +26,8 @@ pub fn draw(remark: Remark, frost: Frost) -> Text {
   }
 
   drawn = body(frost)
-  typed_words = section.typed_words(remark, drawn.losses, section_room)
-  steps = method(drawn.thaw, section.typed_losses(remark, frost, drawn.thaw.melted))
+  typed_words = section.typed_words(remark, drawn.words, section_room)
+  steps = method(drawn.thaw, losses.by_meant_word(remark, frost, drawn.thaw.melted))
   margin = inspector.margin("METHOD OF RESCUE", steps, "RELEASED", 566.0, 440.0)
   sheet.document(block, [
     sheet.heading(remark, 70.0, 1030.0),
@@ -36,14 +37,14 @@ pub fn draw(remark: Remark, frost: Frost) -> Text {
   ])
 }
 
-pub data Body { views: Html, section: Html, thaw: Thaw, losses: List<Loss> }
+pub data Body { views: Html, section: Html, thaw: Thaw, words: List<MuffledWord> }
 
 // All the views, and what melted. They're given nothing of what was typed, so they can't depend on
 // it.
 pub fn body(frost: Frost) -> Body {
   channel = water.run(frost.seed)
   thaw = channel.melt(frost.twigs())
-  losses = section.losses(frost, thaw.melted)
+  words = losses.by_muffled_word(frost, thaw.melted)
 
   // One detail looks at the bank above the tongue, and one at the bank below it.
   watched = [("E", bank_near(channel, 345.0)), ("F", bank_near(channel, 680.0))]
@@ -65,7 +66,7 @@ pub fn body(frost: Frost) -> Body {
       pen.placed(pair, spot(1475.0, 200.0 + 345.0 * F64(row)))
     })),
   ])
-  Body { views, section: section.draw(losses, section_room), thaw, losses }
+  Body { views, section: section.draw(words, section_room), thaw, words }
 }
 
 fn bank_near(channel: Channel, level: F64) -> Point {
@@ -129,7 +130,7 @@ fn jug() -> Html {
   ])
 }
 
-fn method(thaw: Thaw, losses: [Loss]) -> List<Text> {
+fn method(thaw: Thaw, words: [MeantWord]) -> List<Text> {
   var steps: List<Text> = [
     "Tell the subject not to pull. The subject has already pulled.",
     "Pour lukewarm water on the far end of the top bar, so that the remark is taken back "
@@ -137,10 +138,10 @@ fn method(thaw: Thaw, losses: [Loss]) -> List<Text> {
     "The channel melts {metres(thaw.melted)} m of frost, and leaves {metres(thaw.standing)} m "
       + "standing as a warning to others.",
   ]
-  if section.heaviest(losses) is some(worst) {
+  if losses.heaviest(words) is some(worst) {
     steps.push(
-      "The heaviest loss is {quoting.word(worst.text)}, at {worst.melted.with_commas()} "
-        + "of its {worst.grown.with_noun("twig", "twigs")}. It is not expected to be missed."
+      "The heaviest loss is {quoting.word(worst.typed)}, at {worst.loss.melted.with_commas()} "
+        + "of its {worst.loss.grown.with_noun("twig", "twigs")}. It is not expected to be missed."
     )
   }
 

@@ -1,101 +1,60 @@
 // The sentence written out, with the water's channel cut through it.
 import markup
-import unicode
-import ./frost { Frost }
+import ./losses { Loss, MuffledWord }
 import ./muffle { Remark }
 import ./pen { label }
 import ./plane { Spot, spot }
 import ./quoting { word_size }
-import ./sounds { spell }
-import ./twigs { Twig }
-
-// A word, with how many twigs it grew and how many of those melted.
-pub data Loss { text: Text, grown: Int = 0, melted: Int = 0 }
-
-fn Loss.share(self) -> F64 {
-  if @grown == 0 { 0.0 } else { F64(@melted) / F64(@grown) }
-}
-
-fn word_of(frost: Frost, twig: Twig) -> Size { frost.speech.spoken[twig.spoken].word }
-
-// Returns the loss of each word of the speech.
-pub fn losses(frost: Frost, melted: [Twig]) -> List<Loss> {
-  // Each word is charged with all of its own twigs, and with no other word's.
-  claim result.size == frost.speech.words.size
-  claim every word, loss in result {
-    loss.text == unicode.truncate(spell(frost.speech.words[word]), 20)
-      and loss.grown == frost.twigs().count(twig => word_of(frost, twig) == word)
-      and loss.melted == melted.count(twig => word_of(frost, twig) == word)
-  }
-
-  var found = frost.speech.words.map(word => Loss { text: unicode.truncate(spell(word), 20) })
-  for twig in frost.twigs() { found[word_of(frost, twig)].grown += 1 }
-  for twig in melted { found[word_of(frost, twig)].melted += 1 }
-  found
-}
-
-// Returns the loss of each typed word, which may have come out as several.
-pub fn typed_losses(remark: Remark, frost: Frost, melted: [Twig]) -> List<Loss> {
-  // Each is named as it was typed, and charged with all of its own twigs and no other word's.
-  claim result.size == remark.meant.size
-  claim every source, loss in result {
-    loss.text == remark.meant[source]
-      and loss.grown == frost.twigs().count(twig => remark.sources[word_of(frost, twig)] == source)
-      and loss.melted == melted.count(twig => remark.sources[word_of(frost, twig)] == source)
-  }
-
-  var found = remark.meant.map(typed => Loss { text: typed })
-  for twig in frost.twigs() { found[remark.sources[word_of(frost, twig)]].grown += 1 }
-  for twig in melted { found[remark.sources[word_of(frost, twig)]].melted += 1 }
-  found
-}
-
-// The word that lost the most twigs, if any did.
-pub fn heaviest(words: [Loss]) -> Loss? {
-  claim (result is none) == words.all(word => word.melted <= 0)
-  claim if result is some(worst) {
-    words.has(worst) and every word in words { word.melted <= worst.melted }
-  }
-
-  worst = try words.max_by(word => word.melted)
-  if worst.melted > 0 { worst } else { none }
-}
 
 const letters_across = 64.0
-const ellipsis = "…"
 
-// Words that don't fit across the section are counted together, under an ellipsis.
-fn columns_of(words: [Loss]) -> List<Loss> {
-  var letters = 0.0
-  for at, word in words {
-    letters += word.letters()
-    if letters > letters_across {
-      rest = words[at..]
-      grown = rest.sum(loss => loss.grown)
-      return words[..at] + [Loss { text: ellipsis, grown, melted: rest.sum(loss => loss.melted) }]
-    }
-  }
+// A column is for one muffled word, or else for all the rest of a remark that doesn't fit across.
+type Subject = word(MuffledWord) | rest(Loss)
 
-  copy words
+table Subject.text(self) -> Str {
+  :word(word) => word.spelling
+  :rest(_)    => "…"
 }
 
-fn Loss.letters(self) -> F64 { F64(max(@text.char_count(), 2) + 1) }
+table Subject.loss(self) -> Loss {
+  :word(word) => word.loss
+  :rest(loss) => loss
+}
 
-data Column { loss: Loss, left: F64, width: F64 }
+fn Subject.letters(self) -> F64 { F64(max(@text().char_count(), 2) + 1) }
+
+fn subjects_of(words: [MuffledWord]) -> List<Subject> {
+  var subjects = List<Subject>(), letters = 0.0
+  for at, word in words {
+    subject = Subject.word(word)
+    letters += subject.letters()
+    if letters > letters_across {
+      grown = words[at..].sum(later => later.loss.grown)
+      melted = words[at..].sum(later => later.loss.melted)
+      return subjects + [:rest(Loss { grown, melted })]
+    }
+
+    subjects.push(subject)
+  }
+
+  subjects
+}
+
+data Column { subject: Subject, left: F64, width: F64 }
 
 // `size` is that of the muffled lettering. The channel runs along `level`, and the percentages
 // stand on `percent_level`.
 data Layout { columns: List<Column>, size: F64, level: F64, percent_level: F64 }
 
-fn Layout.new(words: [Loss], room: Spot) -> Layout {
-  shown = columns_of(words)
-  letters = shown.sum(loss => loss.letters())
+fn Layout.new(words: [MuffledWord], room: Spot) -> Layout {
+  shown = subjects_of(words)
+  letters = shown.sum(subject => subject.letters())
   size = min((room.x - 80.0) / letters / pen.letter_width, 150.0)
   pitch = size * pen.letter_width
   var columns = List<Column>(), left = (room.x - letters * pitch) / 2.0
-  for loss in shown {
-    columns.push(Column { loss, left, width: loss.letters() * pitch })
-    left += loss.letters() * pitch
+  for subject in shown {
+    columns.push(Column { subject, left, width: subject.letters() * pitch })
+    left += subject.letters() * pitch
   }
 
   level = room.y * 0.5
@@ -103,7 +62,7 @@ fn Layout.new(words: [Loss], room: Spot) -> Layout {
 }
 
 // Draws the section in a box of this size, with its top left corner at the origin.
-pub fn draw(words: [Loss], room: Spot) -> Html {
+pub fn draw(words: [MuffledWord], room: Spot) -> Html {
   Layout { columns, size, level, percent_level } = Layout(words, room)
   var marks: List<Html> = [
     pen.box(:blank, spot(0.0, 0.0), room),
@@ -121,10 +80,10 @@ pub fn draw(words: [Loss], room: Spot) -> Html {
   var knots: List<Spot> = [spot(0.0, 3.0)]
   for column in columns {
     middle = column.left + column.width / 2.0
-    percent = "{(100.0 * column.loss.share()).to_fixed(0)}%"
-    marks.push(label(column.loss.text, spot(middle, level + size * 0.3), size, :bold, :middle))
+    percent = "{(100.0 * column.subject.loss().share()).to_fixed(0)}%"
+    marks.push(label(column.subject.text(), spot(middle, level + size * 0.3), size, :bold, :middle))
     marks.push(label(percent, spot(middle, percent_level), 16.0, :plain, :middle))
-    knots.push(spot(middle, 3.0 + size * 0.8 * column.loss.share()))
+    knots.push(spot(middle, 3.0 + size * 0.8 * column.subject.loss().share()))
   }
 
   knots.push(spot(room.x, 3.0))
@@ -158,7 +117,7 @@ const quote_gap = 4.0
 
 // Letters each typed word under what it came out as, with a bracket if that's several words, in the
 // box that `draw` fills.
-pub fn typed_words(remark: Remark, words: [Loss], room: Spot) -> Html {
+pub fn typed_words(remark: Remark, words: [MuffledWord], room: Spot) -> Html {
   layout = Layout(words, room)
   quotes = quotes_under(layout.columns, remark)
   brackets =
@@ -177,7 +136,7 @@ pub fn typed_words(remark: Remark, words: [Loss], room: Spot) -> Html {
 }
 
 fn quotes_under(columns: [Column], remark: Remark) -> List<Quote> {
-  shown = columns.count(column => column.loss.text != ellipsis)
+  shown = columns.count(column => column.subject is :word(_))
   var quotes = List<Quote>(), first = 0
   for run in remark.sources[..shown].chunks_by(source => source) {
     span = columns[first..first + run.size].sum(column => column.width)

@@ -2,47 +2,20 @@ import ./frost { grow }
 import ./grammar { Grammar }
 import ./muffle
 import ./reading { takes_in }
+import ./sounds { spell }
 import ./word_list { WordList }
-
-test "each word is charged with its own melted twigs" {
-  frost = grow(muffle.hear("oh see").speech, Grammar.standard(), 1)
-  ferns = frost.twigs().filter(twig => frost.sound_of(twig) == :oh)
-  expect losses(frost, ferns) == [
-    Loss { text: "oh", grown: ferns.size, melted: ferns.size },
-    Loss { text: "hee", grown: frost.twigs().size - ferns.size, melted: 0 },
-  ]
-}
 
 test "the end of a long speech is counted under an ellipsis" {
   frost = grow(muffle.hear("oh no ".repeat(40)).speech, Grammar.standard(), 1)
-  columns = columns_of(losses(frost, frost.twigs()))
-  expect columns.size == 22 and columns[21].text == "…"
-  expect columns.sum(column => column.melted) == frost.twigs().size
-}
-
-test "the heaviest loss may be a word under the ellipsis" {
-  frost = grow(muffle.hear("oh no ".repeat(40) + "see").speech, Grammar.standard(), 1)
-  last_word = frost.twigs().filter(twig => frost.sound_of(twig) != :oh)
-  expect heaviest(losses(frost, last_word))
-    == Loss { text: "hee", grown: last_word.size, melted: last_word.size }
-}
-
-test "a typed word is charged with the twigs of all that it came out as, at one place" {
-  remark = muffle.hear("PC, Oh! oh", WordList.parse("PC = pee sigh"))
-  frost = grow(remark.speech, Grammar.standard(), 1)
-  melted = frost.twigs().filter(twig => frost.sound_of(twig) != :m)
-  [pee, sigh, first, second] = losses(frost, melted) else panic("four words are heard")
-  expect typed_losses(remark, frost, melted) == [
-    Loss { text: "PC", grown: pee.grown + sigh.grown, melted: pee.melted + sigh.melted },
-    Loss { ..first, text: "Oh" },
-    Loss { ..second, text: "oh" },
-  ]
+  subjects = subjects_of(losses.by_muffled_word(frost, frost.twigs()))
+  expect subjects.size == 22 and subjects[21].text() == "…"
+  expect subjects.sum(subject => subject.loss().melted) == frost.twigs().size
 }
 
 // The typed words of a sentence's section, with a space between them.
 fn quoted_in(sentence: Str) -> Text {
   remark = muffle.hear(sentence)
-  words = remark.speech.words.map(word => Loss { text: spell(word) })
+  words = remark.speech.words.map(word => MuffledWord { spelling: spell(word) })
   lines = typed_words(remark, words, spot(1310.0, 294.0)).text().split_text("</text>").list()
   lines.filter_map(line => line.cut_last('>').1.map(word => copy word)).join(" ")
 }
@@ -81,7 +54,7 @@ type Saying = List<Said> where it.size > 0
 fn expect_percentages_attributed(said: [Said]) {
   remark = muffle.hear(said.map(word => word.typed).join(" "), WordList.parse("PC = pee see"))
   expect remark.speech.words.size == said.sum(word => word.count)
-  words = remark.speech.words.map(word => Loss { text: spell(word) })
+  words = remark.speech.words.map(word => MuffledWord { spelling: spell(word) })
   room = spot(1310.0, 294.0)
   svg = Html.join([draw(words, room), typed_words(remark, words, room)]).into_text()
   section = reading.section_in(svg)
