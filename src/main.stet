@@ -7,7 +7,7 @@ import ./comparison { Exhibit }
 import ./frost
 import ./grammar { Grammar }
 import ./muffle
-import ./rescue
+import ./rescue { Rescue }
 import ./word_list { WordList }
 
 // Draws the frost that a remark would grow, if you made it with your tongue stuck to a gatepost.
@@ -85,6 +85,13 @@ fn examine(sentence: Str, rules: Grammar, list: WordList, seed: u64) -> Exhibit 
   Exhibit { remark, frost: frost.grow(remark.speech, rules, seed) }
 }
 
+spec fn look_alike(one: Rescue, other: Rescue) -> Bool {
+  identical(one.thaw, other.thaw)
+    and identical(one.muffled_words(), other.muffled_words())
+    and identical(one.views(), other.views())
+    and identical(one.section().as_heard(), other.section().as_heard())
+}
+
 // Sentences that muffle alike give every command the same frost, and the water melts the same.
 pub proof fn alike_sentences_are_drawn_alike(
   one: Str,
@@ -96,8 +103,7 @@ pub proof fn alike_sentences_are_drawn_alike(
   claim if examine(one, rules, lists[0], seed) returns first
       and examine(other, rules, lists[1], seed) returns second {
     if first.remark.speech.words == second.remark.speech.words {
-      identical(first.frost, second.frost)
-        and identical(rescue.body(first.frost), rescue.body(second.frost))
+      identical(first.frost, second.frost) and look_alike(Rescue(first.frost), Rescue(second.frost))
     }
   }
 }

@@ -9,13 +9,29 @@ import ./muffle { Remark }
 import ./pen { label, path }
 import ./plane { spot, spot_of }
 import ./quoting
-import ./section
+import ./section { Section }
 import ./sheet { TitleBlock }
 import ./tongue
 import ./twigs { Point, Twig, units_per_mm }
 import ./water { Channel, Thaw }
 
 const section_room = spot(1310.0, 294.0)
+
+// What the water does to a frost. It holds nothing of what was typed, so remarks that muffle alike
+// are rescued alike. Only `draw` adds the typed words.
+pub data Rescue { frost: read Frost, channel: Channel, thaw: Thaw }
+
+pub fn Rescue.new(frost: Frost) -> Rescue {
+  channel = water.run(frost.seed)
+  thaw = channel.melt(frost.twigs())
+  Rescue { frost, channel, thaw }
+}
+
+pub fn Rescue.muffled_words(self) -> List<MuffledWord> {
+  losses.by_muffled_word(@frost, @thaw.melted)
+}
+
+pub fn Rescue.section(self) -> Section { Section(@muffled_words(), section_room) }
 
 pub fn draw(remark: Remark, frost: Frost) -> Text {
   block = TitleBlock {
@@ -25,26 +41,20 @@ pub fn draw(remark: Remark, frost: Frost) -> Text {
     seed: frost.seed,
   }
 
-  drawn = body(frost)
-  typed_words = section.typed_words(remark, drawn.words, section_room)
-  steps = method(drawn.thaw, losses.by_meant_word(remark, frost, drawn.thaw.melted))
+  rescue = Rescue(frost)
+  steps = method(rescue.thaw, losses.by_meant_word(remark, frost, rescue.thaw.melted))
   margin = inspector.margin("METHOD OF RESCUE", steps, "RELEASED", 566.0, 440.0)
   sheet.document(block, [
     sheet.heading(remark, 70.0, 1030.0),
-    drawn.views,
-    pen.placed(Html.join([drawn.section, typed_words]), spot(40.0, 1080.0)),
+    rescue.views(),
+    pen.placed(rescue.section().draw(remark), spot(40.0, 1080.0)),
     pen.placed(margin, spot(sheet.column_left + 20.0, 760.0)),
   ])
 }
 
-pub data Body { views: Html, section: Html, thaw: Thaw, words: List<MuffledWord> }
-
-// All the views, and what melted. They're given nothing of what was typed, so they can't depend on
-// it.
-pub fn body(frost: Frost) -> Body {
-  channel = water.run(frost.seed)
-  thaw = channel.melt(frost.twigs())
-  words = losses.by_muffled_word(frost, thaw.melted)
+// The gate with the water running over it, and the details of the channel's banks.
+pub fn Rescue.views(self) -> Html {
+  Rescue { frost, channel, thaw } = self
 
   // One detail looks at the bank above the tongue, and one at the bank below it.
   watched = [("E", bank_near(channel, 345.0)), ("F", bank_near(channel, 680.0))]
@@ -57,7 +67,7 @@ pub fn body(frost: Frost) -> Body {
     tongue.owner(),
     Html.join(watched.map(((letter, centre)) => lens.ring(letter, spot_of(centre)))),
   ])
-  views = Html.join([
+  Html.join([
     pen.placed(view, spot(50.0, 140.0)),
     pen.caption("ELEVATION, DURING RESCUE", "melted frost is shown faintly", spot(720.0, 1040.0)),
     Html.join(List.filled_by(watched.size, row => {
@@ -66,7 +76,6 @@ pub fn body(frost: Frost) -> Body {
       pen.placed(pair, spot(1475.0, 200.0 + 345.0 * F64(row)))
     })),
   ])
-  Body { views, section: section.draw(words, section_room), thaw, words }
 }
 
 fn bank_near(channel: Channel, level: F64) -> Point {

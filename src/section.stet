@@ -1,10 +1,11 @@
 // The sentence written out, with the water's channel cut through it.
+part section_quotes
+
 import markup
 import ./losses { Loss, MuffledWord }
 import ./muffle { Remark }
 import ./pen { label }
 import ./plane { Spot, spot }
-import ./quoting { word_size }
 
 const letters_across = 64.0
 
@@ -42,11 +43,12 @@ fn subjects_of(words: [MuffledWord]) -> List<Subject> {
 
 data Column { subject: Subject, left: F64, width: F64 }
 
-// `size` is that of the muffled lettering. The channel runs along `level`, and the percentages
-// stand on `percent_level`.
-data Layout { columns: List<Column>, size: F64, level: F64, percent_level: F64 }
+// A section is laid out from the muffled words alone, so what was typed can't move anything in it.
+// `room` is the size of its box, and `size` is that of the muffled lettering. The channel runs
+// along `level`, and the percentages stand on `percent_level`.
+pub type Section { room: Spot, columns: List<Column>, size: F64, level: F64, percent_level: F64 }
 
-fn Layout.new(words: [MuffledWord], room: Spot) -> Layout {
+pub fn Section.new(words: [MuffledWord], room: Spot) -> Section {
   shown = subjects_of(words)
   letters = shown.sum(subject => subject.letters())
   size = min((room.x - 80.0) / letters / pen.letter_width, 150.0)
@@ -58,12 +60,16 @@ fn Layout.new(words: [MuffledWord], room: Spot) -> Layout {
   }
 
   level = room.y * 0.5
-  Layout { columns, size, level, percent_level: level + size * 0.55 + 34.0 }
+  Section { room, columns, size, level, percent_level: level + size * 0.55 + 34.0 }
 }
 
-// Draws the section in a box of this size, with its top left corner at the origin.
-pub fn draw(words: [MuffledWord], room: Spot) -> Html {
-  Layout { columns, size, level, percent_level } = Layout(words, room)
+// Draws the section with its top left corner at the origin. Its words have to be `remark`'s.
+pub fn Section.draw(self, remark: Remark) -> Html { Html.join([@as_heard(), @as_meant(remark)]) }
+
+// The box, the muffled words, their percentages and the channel. Remarks that muffle alike share
+// all of this.
+pub fn Section.as_heard(self) -> Html {
+  Section { room, columns, size, level, percent_level } = self
   var marks: List<Html> = [
     pen.box(:blank, spot(0.0, 0.0), room),
     label("SECTION THROUGH THE SENTENCE", spot(16.0, 24.0), 15.0, :bold),
@@ -106,68 +112,4 @@ fn banks(knots: [Spot], level: F64, size: F64) -> List<Spot> {
   }
 
   upper + lower.reversed()
-}
-
-// A typed word, with the middle and the width of its columns. It came out as `heard` words, and
-// `shown` of them have a column.
-data Quote { typed: Text, middle: F64, span: F64, heard: Int, shown: Int }
-
-// The least space between two quoted words.
-const quote_gap = 4.0
-
-// Letters each typed word under what it came out as, with a bracket if that's several words, in the
-// box that `draw` fills.
-pub fn typed_words(remark: Remark, words: [MuffledWord], room: Spot) -> Html {
-  layout = Layout(words, room)
-  quotes = quotes_under(layout.columns, remark)
-  brackets =
-    quotes.filter(quote => quote.heard > 1).map(quote => quote.bracket(layout.percent_level))
-  Html.join(
-    brackets + List.filled_by(quotes.size, at => {
-      Quote { typed, middle, .. } = quotes[at]
-      var width = 2.0 * min(middle, room.x - middle)
-      if at > 0 { width = min(width, room_beside(quotes[at - 1], middle)) }
-      if quotes.get(at + 1) is some(next) { width = min(width, room_beside(next, middle)) }
-      kept = pen.shortened(typed, word_size, width - quote_gap - pen.width_of("“”", word_size))
-      baseline = spot(middle, layout.percent_level + 20.0)
-      label(quoting.word(kept), baseline, word_size, :quiet, :middle)
-    })
-  )
-}
-
-fn quotes_under(columns: [Column], remark: Remark) -> List<Quote> {
-  shown = columns.count(column => column.subject is :word(_))
-  var quotes = List<Quote>(), first = 0
-  for run in remark.sources[..shown].chunks_by(source => source) {
-    span = columns[first..first + run.size].sum(column => column.width)
-    quotes.push(Quote {
-      typed: remark.meant[run[0]],
-      middle: columns[first].left + span / 2.0,
-      span,
-      heard: remark.sources.count(source => source == run[0]),
-      shown: run.size,
-    })
-
-    first += run.size
-  }
-
-  quotes
-}
-
-// It runs between the percentages and the words, and stops just short of its columns' edges. It's
-// open on the right if the rest of the word is under the ellipsis.
-fn Quote.bracket(self, percent_level: F64) -> Html {
-  (reach, level, upturn) = (@span / 2.0 - 4.0, percent_level + 5.5, spot(0.0, -7.0))
-  (left, right) = (spot(@middle - reach, level), spot(@middle + reach, level))
-  var corners: List<Spot> = [left + upturn, left, right]
-  if @shown == @heard { corners.push(right + upturn) }
-  pen.line(:medium, corners)
-}
-
-// How wide a word that's centred on `middle` may be, with its gap. It can reach halfway to its
-// neighbour, or further if the neighbour doesn't need its own half.
-fn room_beside(neighbour: Quote, middle: F64) -> F64 {
-  apart = (neighbour.middle - middle).abs()
-  needed = pen.width_of(quoting.word(neighbour.typed), word_size) + quote_gap
-  2.0 * apart - min(needed, apart)
 }

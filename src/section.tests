@@ -12,11 +12,16 @@ test "the end of a long speech is counted under an ellipsis" {
   expect subjects.sum(subject => subject.loss().melted) == frost.twigs().size
 }
 
+// The layout doesn't depend on what melted, so this grows no frost.
+fn section_of(remark: Remark) -> Section {
+  words = remark.speech.words.map(word => MuffledWord { spelling: spell(word) })
+  Section(words, spot(1310.0, 294.0))
+}
+
 // The typed words of a sentence's section, with a space between them.
 fn quoted_in(sentence: Str) -> Text {
   remark = muffle.hear(sentence)
-  words = remark.speech.words.map(word => MuffledWord { spelling: spell(word) })
-  lines = typed_words(remark, words, spot(1310.0, 294.0)).text().split_text("</text>").list()
+  lines = section_of(remark).as_meant(remark).text().split_text("</text>").list()
   lines.filter_map(line => line.cut_last('>').1.map(word => copy word)).join(" ")
 }
 
@@ -54,9 +59,7 @@ type Saying = List<Said> where it.size > 0
 fn expect_percentages_attributed(said: [Said]) {
   remark = muffle.hear(said.map(word => word.typed).join(" "), WordList.parse("PC = pee see"))
   expect remark.speech.words.size == said.sum(word => word.count)
-  words = remark.speech.words.map(word => MuffledWord { spelling: spell(word) })
-  room = spot(1310.0, 294.0)
-  svg = Html.join([draw(words, room), typed_words(remark, words, room)]).into_text()
+  svg = section_of(remark).draw(remark).into_text()
   section = reading.section_in(svg)
   shown = section.percentages[..section.percentages.size - svg.count(">…<")]
 
