@@ -43,7 +43,7 @@ pub fn draw(remark: Remark, frost: Frost) -> Text {
 pub fn annotated_elevation(remark: Remark, frost: Frost, magnified: [Detail]) -> Html {
   Html.join([
     elevation.ironwork(),
-    elevation.branches(frost, frost.twigs(), "frost"),
+    elevation.branches(frost.speech, frost.twigs(), "frost"),
     elevation.fronts(frost),
     tongue.outline(),
     tongue.owner(),

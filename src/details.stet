@@ -55,7 +55,7 @@ pub fn Detail.tag(self) -> Patch { lens.tag_of(middle_of(@twig)) }
 pub fn Detail.view(self, remark: Remark, frost: Frost) -> Html {
   sound = frost.sound_of(@twig)
   seen = lens.in_field(frost.twigs(), @twig.tip)
-  scene = Html.join([elevation.featuring(frost, seen, sound, 0.7), tongue.outline()])
+  scene = Html.join([elevation.featuring(frost.speech, seen, sound, 0.7), tongue.outline()])
   Html.join([
     lens.view(scene, middle_of(@twig), @letter, sound.family.title),
     callouts.balloon(remark, @twig, spot(0.0, 0.0), toward(-42.0) * (lens.radius + 26.0)),

@@ -4,7 +4,7 @@ import ./frost { Frost }
 import ./gate
 import ./pen { circle, label, line }
 import ./plane { Spot, spot, toward }
-import ./sounds { Sound }
+import ./sounds { Sound, Speech }
 import ./twigs { Point, Twig, Weight, units_per_mm }
 
 pub fn ironwork() -> Html {
@@ -23,11 +23,11 @@ pub fn ironwork() -> Html {
   Html.join(marks)
 }
 
-// Draws `shown`, which are some of the frost's twigs, in a group for each sound.
-pub fn branches(frost: Frost, shown: [Twig], role: Str, stroke_scale: F64 = 1.0) -> Html {
+// Draws `shown`, which are twigs that grew from `speech`, in a group for each sound.
+pub fn branches(speech: Speech, shown: [Twig], role: Str, stroke_scale: F64 = 1.0) -> Html {
   var groups = List<Html>()
   for sound in Sound.all {
-    own = shown.filter(twig => frost.sound_of(twig) == sound)
+    own = shown.filter(twig => speech.spoken[twig.spoken].sound == sound)
     if own.is_empty() { continue }
     strokes: List<Html> = Weight.all.map(weight => {
       commands = path_commands(own.filter(twig => twig.weight() == weight))
@@ -41,10 +41,12 @@ pub fn branches(frost: Frost, shown: [Twig], role: Str, stroke_scale: F64 = 1.0)
 }
 
 // Like `branches`, with the twigs of every sound but `featured` dimmed.
-pub fn featuring(frost: Frost, shown: [Twig], featured: Sound, stroke_scale: F64) -> Html {
+pub fn featuring(speech: Speech, shown: [Twig], featured: Sound, stroke_scale: F64) -> Html {
+  dim = shown.filter(twig => speech.spoken[twig.spoken].sound != featured)
+  own = shown.filter(twig => speech.spoken[twig.spoken].sound == featured)
   Html.join([
-    branches(frost, shown.filter(twig => frost.sound_of(twig) != featured), "dim", stroke_scale),
-    branches(frost, shown.filter(twig => frost.sound_of(twig) == featured), "own", stroke_scale),
+    branches(speech, dim, "dim", stroke_scale),
+    branches(speech, own, "own", stroke_scale),
   ])
 }
 

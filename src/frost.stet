@@ -5,11 +5,11 @@ import ./crystal { Bud, Grower, could_grow }
 import ./gate
 import ./grammar { Grammar }
 import ./muffle { hear }
-import ./plane { distance, heading_of, point_of, spot_of, toward }
+import ./plane { heading_of, point_of, spot_of, toward }
 import ./sites { Site, share_start }
 import ./sounds { Breath, Sound, Speech }
 import ./thicket { Thicket }
-import ./twigs { Coordinate, Point, Twig, is_inked_apart, stays_off }
+import ./twigs { Coordinate, Twig, is_inked_apart, stays_off }
 import ./word_list { WordList }
 
 // `fronts` has how far from the tongue each breath got, in millimetres.
@@ -88,52 +88,6 @@ pub proof fn alike_sentences_grow_alike(
       identical(grow(first.speech, grammar, seed), grow(second.speech, grammar, seed))
     }
   }
-}
-
-// A single branch of one sound, grown on a bare post, or else just its beginning.
-pub data Specimen { frost: Frost, is_whole: Bool }
-
-pub fn Specimen.twigs(self) -> [Twig] { @frost.twigs() }
-
-const specimen_foot = Point { x: 3200, y: 3400 }
-
-// Growth goes on and on if it gets to this many twigs, or strays. The standard rules do neither.
-const endless_twigs = 3500
-
-fn strays(twig: Twig) -> Bool {
-  tip = spot_of(twig.tip)
-  tip.x < gate.post_left or tip.x > gate.post_right or distance(tip, spot_of(specimen_foot)) > 200.0
-}
-
-// The beginning of such growth is this many rounds of its rule, as far as this many twigs go.
-const opening_rounds = 7
-const opening_twigs = 300
-
-pub fn Frost.specimen(self, position: Size) -> Specimen {
-  // No rule can make the legend large.
-  claim result.twigs().size <= 3500
-
-  grown = @branch(position, endless_twigs, none)
-  if grown.twigs().size < endless_twigs and not grown.twigs().any(strays) {
-    return Specimen { frost: grown, is_whole: true }
-  }
-
-  Specimen { frost: @branch(position, opening_twigs, opening_rounds - 1), is_whole: false }
-}
-
-fn Frost.branch(self, position: Size, max_twigs: Size, rounds: u8?) -> Frost {
-  var grower = Grower(@speech, @grammar, random.new(@seed), max_twigs), step = 11.0
-  loop {
-    grower.grow([Bud { at: specimen_foot, heading: 90.0, step, spoken: position, rounds }])
-    if not grower.thicket.twigs.is_empty() or @twig_count(@speech.spoken[position].sound) == 0 {
-      break
-    }
-
-    // The rule shrinks this step to nothing, so its twigs on the gate came from a longer one.
-    step *= 2.0
-  }
-
-  Frost { speech: @speech, grammar: @grammar, seed: @seed, fronts: [], thicket: grower.thicket }
 }
 
 type Sower { speech: read Speech, sites: [Site], grower: Grower, rng: Rng }

@@ -1,4 +1,5 @@
 import ./sounds { Word }
+import ./twigs { Point }
 
 fn frost_of(sentence: Str, seed: u64 = 1) -> Frost {
   grow(muffle.hear(sentence).speech, Grammar.standard(), seed)
@@ -19,12 +20,6 @@ test "a contraction grows the frost of the word that it muffles as" {
 test "another seed or another sound grows other frost" {
   expect frost_of("oh", 1).twigs() != frost_of("oh", 2).twigs()
   expect frost_of("oh").twigs() != frost_of("ow").twigs()
-}
-
-test "any lone sound frosts the post, the hinges and the bars" {
-  frost = grow(Speech([[each(Sound.all)]]), Grammar.standard(), 1)
-  expect frost.count_on(:post) > 3000
-  expect frost.count_on(:hinge) > 500 and frost.count_on(:bar) > 2000
 }
 
 test "a sound that's spoken once in a long speech still grows a branch" {
@@ -87,6 +82,10 @@ test "any speech, from any seed, frosts the post, the hinges and the bars with e
   expect_all_the_iron_frosted(Speech(words), seed)
 }
 
+test "any lone sound frosts the post, the hinges and the bars" {
+  expect_all_the_iron_frosted(Speech([[each(Sound.all)]]), 1)
+}
+
 test "a lone sound frosts all three from any seed" (sound: Sound, seed: u64) {
   expect_all_the_iron_frosted(Speech([[sound]]), seed)
 }
@@ -133,70 +132,5 @@ test "a twig starts at a joint, or else on bare iron" {
     expect joints.has(twig.root) or older.is_bare(twig.root, 10)
     expect older.add(twig)
     joints.extend([twig.root, twig.tip])
-  }
-}
-
-// A specimen doesn't need the gate's frost, unless its rule shrinks the first step to nothing.
-fn specimen_of(breath: Word, grammar: Grammar, seed: u64 = 1) -> Specimen {
-  Frost { speech: Speech([breath]), grammar, seed, fronts: [], thicket: Thicket() }.specimen(0)
-}
-
-test "a specimen is whole, unless it has 3,500 twigs, leaves the post or gets 200 mm away" {
-  (rules, is_whole) = each(
-    ("oh = F +12 self", true),
-    ("oh = F [+60 80% self] [-60 80% self] 80% self", true),
-    ("oh = F [+60 90% self] [-60 90% self] 90% self", false),
-    ("oh = {"F ".repeat(18)}", true),
-    ("oh = {"F ".repeat(19)}", false),
-    ("oh = +90 {"F ".repeat(10)}", true),
-    ("oh = +90 {"F ".repeat(11)}", false),
-    ("oh = F -90 next\nee = F self", false),
-  )
-  specimen = specimen_of([:oh, :ee], Grammar.rewritten(rules))
-  expect specimen.is_whole == is_whole and (is_whole or specimen.twigs().size <= 300)
-}
-
-test "a standard specimen is whole, whatever follows it in the breath" (breath: Word, seed: u64) {
-  expect specimen_of(breath, Grammar.standard(), seed).is_whole
-}
-
-// The most twigs that a rule could grow from a step of so many microns, if nothing were in the way
-// and each `next` went to the most prolific sound.
-fn most_twigs(
-  grammar: Grammar,
-  sound: Sound,
-  first_step: Int,
-  edit known: Map<(Sound, Int), Int>,
-) -> Int {
-  if first_step < 900 { return 0 }
-  if known.get((sound, first_step)) is some(count) { return count }
-  var count = 0, step = first_step, outer = List<Int>()
-  for move in grammar.rule(sound).steps {
-    match move {
-      :forward => if step >= 900 { count += step.ceil_div(6300) }
-      :scale(percent) => step = (step * percent).ceil_div(100)
-      :open(_) => outer.push(step)
-      :close => step = outer.pop() else panic("the brackets match")
-      :repeat => count += most_twigs(grammar, sound, step, edit known)
-      :hand_over => {
-        var most = 0
-        for next in Sound.all {
-          most = max(most, most_twigs(grammar, next, step, edit known))
-        }
-
-        count += most
-      }
-      :left(_) | :right(_) | :wobble(_) | :flip => {}
-    }
-  }
-
-  known[(sound, first_step)] = count
-  count
-}
-
-test "no speech or seed can give a standard specimen too many twigs to be whole" {
-  var known = Map<(Sound, Int), Int>()
-  for sound in Sound.all {
-    expect most_twigs(Grammar.standard(), sound, 11_000, edit known) < endless_twigs
   }
 }

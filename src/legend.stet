@@ -4,6 +4,7 @@ import ./elevation
 import ./frost { Frost }
 import ./pen { label }
 import ./plane { Spot, spot, spot_of }
+import ./specimen { Specimen }
 
 const width = 1310.0
 const key_height = 36.0
@@ -40,7 +41,7 @@ fn entry(frost: Frost, position: Size, cell: Spot) -> Html {
   left = side + 6.0
   Html.join([
     pen.box(:faint, spot(0.0, 0.0), cell),
-    pen.placed(specimen(frost, position, side * 0.86), spot(side, cell.y) / 2.0),
+    pen.placed(thumbnail(frost, position, side * 0.86), spot(side, cell.y) / 2.0),
     label(sound.spelling, spot(left, top + 1.4 * size), 1.45 * size, :bold),
     label(
       "{sound.family.title}, {count.with_noun("twig", "twigs")}",
@@ -57,20 +58,20 @@ fn entry(frost: Frost, position: Size, cell: Spot) -> Html {
   ])
 }
 
-// One branch of the sound, fitted into a square around the origin. What it hands over is dimmed.
-fn specimen(frost: Frost, position: Size, side: F64) -> Html {
-  sample = frost.specimen(position)
+// The sound's specimen, fitted into a square around the origin. What it hands over is dimmed.
+fn thumbnail(frost: Frost, position: Size, side: F64) -> Html {
+  specimen = Specimen.of(frost, position)
   sound = frost.speech.spoken[position].sound
-  first = sample.twigs().first() else return label("nil", spot(0.0, 4.0), 11.0, :quiet, :middle)
+  first = specimen.twigs().first() else return label("nil", spot(0.0, 4.0), 11.0, :quiet, :middle)
   var low = spot_of(first.root), high = spot_of(first.root)
-  for twig in sample.twigs() {
+  for twig in specimen.twigs() {
     low = low.min(spot_of(twig.tip))
     high = high.max(spot_of(twig.tip))
   }
 
   // A branch's beginning may be tiny, so it's magnified until it fills the square.
   filling = side / max(high.x - low.x, high.y - low.y)
-  scale = if sample.is_whole { min(filling, 3.0) } else { filling }
-  drawn = elevation.featuring(sample.frost, sample.twigs(), sound, 0.85 / scale.sqrt())
+  scale = if specimen.is_whole { min(filling, 3.0) } else { filling }
+  drawn = elevation.featuring(frost.speech, specimen.twigs(), sound, 0.85 / scale.sqrt())
   pen.placed(drawn, low.mix(high, 0.5) * -scale, scale)
 }

@@ -34,7 +34,7 @@ test "a sound that grew has a specimen, which has its rule's shape" (swellings: 
   if frost.twig_count(:ee) == 0 { return }
 
   // It goes up, and then as far to the left.
-  [up, left] = frost.specimen(1).twigs() else panic("the specimen isn't two twigs")
+  [up, left] = Specimen.of(frost, 1).twigs() else panic("the specimen isn't two twigs")
   expect up.tip.x == up.root.x and up.tip.y < up.root.y and left.root == up.tip
   expect left.tip.y == left.root.y and left.root.x - left.tip.x == up.root.y - up.tip.y
 }

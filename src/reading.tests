@@ -2,6 +2,7 @@
 import ./frost { Frost }
 import ./plane { Spot, spot }
 import ./sounds { Sound }
+import ./specimen { Specimen }
 import ./twigs { Point }
 
 // A twig as it's drawn, in tenths of a millimetre. `sound` is the spelling that it's filed under.
@@ -76,7 +77,7 @@ fn strokes_of(path: Str, sound: Str, is_dim: Bool) -> List<Stroke> {
 pub fn expect_specimens_drawn(svg: Str, frost: Frost) {
   for position in frost.speech.first_uses() {
     own = frost.speech.spoken[position].sound
-    grown = frost.specimen(position).twigs().map(twig => {
+    grown = Specimen.of(frost, position).twigs().map(twig => {
       sound = frost.speech.spoken[twig.spoken].sound
       Stroke { root: twig.root, tip: twig.tip, sound: sound.spelling, is_dim: sound != own }
     })

@@ -9,6 +9,7 @@ import ./legend
 import ./plane { point_of, spot_of, toward }
 import ./reading
 import ./sounds { Sound, Speech, Word }
+import ./specimen { Specimen }
 import ./thicket { Thicket }
 import ./twigs { Point, Twig }
 
@@ -222,14 +223,14 @@ test "a specimen that goes on and on is the first seven rounds of its rule" {
     (Sound.ee, whole_rule([], each(30, 90), [:flip] + onward)),
   ])
   grown = frost.grow(Speech([[:oh, :ee]]), grammar_of(rules), 1)
-  expect not grown.specimen(0).is_whole and not grown.specimen(1).is_whole
+  expect not Specimen.of(grown, 0).is_whole and not Specimen.of(grown, 1).is_whole
   expect_specimens_retraced(grown, rules)
 }
 
 fn expect_specimens_retraced(grown: frost.Frost, rules: Map<Sound, List<Move>>) {
   reading.expect_specimens_drawn(legend.draw(grown).into_text(), grown)
   for spoken in grown.speech.first_uses() {
-    specimen = grown.specimen(spoken)
+    specimen = Specimen.of(grown, spoken)
     rounds: u8? = if specimen.is_whole { none } else { 6 }
     foot = Bud { at: specimen.twigs()[0].root, heading: 90.0, step: 11.0, spoken, rounds }
     expect_retraced(grown.speech, rules, [foot], specimen.twigs())

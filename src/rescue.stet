@@ -86,7 +86,7 @@ fn bank_near(channel: Channel, level: F64) -> Point {
 
 fn before_and_after(frost: Frost, channel: Channel, letter: Str, centre: Point) -> Html {
   seen = lens.in_field(frost.twigs(), centre)
-  before = elevation.branches(frost, seen, "own", 0.7)
+  before = elevation.branches(frost.speech, seen, "own", 0.7)
   after = thawed(frost, channel, channel.melt(seen), 0.7)
   Html.join([
     lens.view(before, spot_of(centre), letter, "before"),
@@ -108,8 +108,8 @@ fn thawed(frost: Frost, channel: Channel, thaw: Thaw, stroke_scale: F64) -> Html
   Html.join([
     path(:medium, pools),
     path(:pool, pools),
-    elevation.branches(frost, thaw.melted, "melted", stroke_scale),
-    elevation.branches(frost, thaw.standing, "standing", stroke_scale),
+    elevation.branches(frost.speech, thaw.melted, "melted", stroke_scale),
+    elevation.branches(frost.speech, thaw.standing, "standing", stroke_scale),
   ])
 }
 
