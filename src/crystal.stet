@@ -8,10 +8,25 @@ import ./sounds { Sound, Speech }
 import ./thicket { Thicket }
 import ./twigs { Point, Twig, comes_within, extent, max_span, units_per_mm }
 
+// How many rounds of a rule a branch has left, counting the one that it's in. Only the beginning of
+// a specimen has a limit. The frost on the gate never does.
+pub type Rounds = unlimited | at_most(u8)
+
+const last_round = Rounds.at_most(1)
+
+// Each `self` starts another round.
+fn Rounds.after_self(self) -> Rounds {
+  if self is :at_most(count) { :at_most(count - 1) } else { :unlimited }
+}
+
+// A `next` starts the last round, so that other sounds can't dwarf the one that a specimen is of.
+fn Rounds.after_next(self) -> Rounds {
+  if self is :at_most(_) { last_round } else { :unlimited }
+}
+
 // A growing tip, which has got to `position` in the rule of the sound at `spoken` in the speech.
-// `step` is in millimetres, and `hand` is -1 while left and right are swapped. `rounds`, if there's
-// a limit, is how many more times its branch may start a rule. A `next` starts the last of them.
-// Millions of buds may be waiting, so the two counts are bytes.
+// `step` is in millimetres, and `hand` is -1 while left and right are swapped. Millions of buds may
+// be waiting, so `position` and the count of `rounds` are bytes.
 pub data Bud {
   at: Point,
   heading: F64,
@@ -19,7 +34,7 @@ pub data Bud {
   spoken: Size,
   position: u8 = 0,
   hand: F64 = 1.0,
-  rounds: u8? = none,
+  rounds: Rounds = :unlimited,
 }
 
 // A step that's any shorter ends its branch.
@@ -32,6 +47,7 @@ const longest_twig = F64(max_span - 1) / F64(units_per_mm)
 // The longest steps go first, so that stems claim their room before side branches do.
 fn goes_before(a: Bud, b: Bud) -> Bool { a.step > b.step }
 
+// Nothing more grows once there are `max_twigs`. Only a specimen sets that limit.
 pub type Grower {
   speech: read Speech,
   grammar: read Grammar,
@@ -114,12 +130,11 @@ fn Grower.follow_rule(edit self, start: Bud, seeds: [Bud], edit buds: Heap<Bud>)
         bud.position = u8(after_close)
       }
       :close => return
-      :repeat | :hand_over if bud.rounds == 0 => {}
-      :repeat =>
-        buds.push(Bud { ..bud, position: 0, rounds: bud.rounds.map(left => left - 1) }, goes_before)
+      :repeat | :hand_over if bud.rounds == last_round => {}
+      :repeat => buds.push(Bud { ..bud, position: 0, rounds: bud.rounds.after_self() }, goes_before)
       :hand_over => {
         spoken = @speech.after(bud.spoken)
-        buds.push(Bud { ..bud, position: 0, spoken, rounds: bud.rounds.map(_ => 0) }, goes_before)
+        buds.push(Bud { ..bud, position: 0, spoken, rounds: bud.rounds.after_next() }, goes_before)
       }
     }
   }

@@ -145,9 +145,15 @@ fn grammar_of(rules: Map<Sound, List<Move>>) -> Grammar {
   Grammar.rewritten(rules.map((sound, moves) => "{sound.spelling} = {written(moves)}").join("\n"))
 }
 
-fn expect_retraced(speech: Speech, rules: Map<Sound, List<Move>>, seeds: [Bud], grown: [Twig]) {
+fn expect_retraced(
+  speech: Speech,
+  rules: Map<Sound, List<Move>>,
+  seeds: [Bud],
+  grown: [Twig],
+  rounds: u8? = none,
+) {
   var replay = Replay { speech, rules, traced: Map.of(grown, twig => (twig, 0)) }
-  for Bud { at, heading, step, hand, spoken, rounds, .. } in seeds {
+  for Bud { at, heading, step, hand, spoken, .. } in seeds {
     replay.start_rule(Turtle { at, heading, step, hand, spoken, rounds })
   }
 
@@ -160,7 +166,7 @@ fn expect_retraced(speech: Speech, rules: Map<Sound, List<Move>>, seeds: [Bud], 
   if replay.traced.any((_, walks) => walks > 1) { return }
 
   // A specimen's beginning stops at 300 twigs.
-  if seeds[0].rounds is not none and grown.size == 300 { return }
+  if rounds is not none and grown.size == 300 { return }
 
   // Otherwise, a rule is only cut short by something that's in the way.
   var thicket = Thicket()
@@ -232,8 +238,8 @@ fn expect_specimens_retraced(grown: frost.Frost, rules: Map<Sound, List<Move>>) 
   for spoken in grown.speech.first_uses() {
     specimen = Specimen.of(grown, spoken)
     rounds: u8? = if specimen.is_whole { none } else { 6 }
-    foot = Bud { at: specimen.twigs()[0].root, heading: 90.0, step: 11.0, spoken, rounds }
-    expect_retraced(grown.speech, rules, [foot], specimen.twigs())
+    foot = Bud { at: specimen.twigs()[0].root, heading: 90.0, step: 11.0, spoken }
+    expect_retraced(grown.speech, rules, [foot], specimen.twigs(), rounds)
 
     // It has the post to itself, with room for 6 steps in any direction.
     expect [0.0, 90.0, 180.0, 270.0].all(heading => {

@@ -1,6 +1,6 @@
 // Grows the legend's specimens, each of which is a single branch of one sound on a bare post.
 import random
-import ./crystal { Bud, Grower, could_grow }
+import ./crystal { Bud, Grower, Rounds, could_grow }
 import ./frost { Frost }
 import ./gate
 import ./grammar { Grammar }
@@ -69,12 +69,12 @@ fn Origin.specimen(self) -> Specimen {
   claim result.twigs().size <= 3500
   claim every twig in result.twigs() { could_grow(@speech, @grammar, twig.spoken) }
 
-  grown = @branch(endless_twigs, none)
+  grown = @branch(endless_twigs, :unlimited)
   if grown.twigs.size < endless_twigs and not grown.twigs.any(strays) {
     return Specimen { thicket: grown, is_whole: true }
   }
 
-  Specimen { thicket: @branch(opening_twigs, opening_rounds - 1), is_whole: false }
+  Specimen { thicket: @branch(opening_twigs, :at_most(opening_rounds)), is_whole: false }
 }
 
 fn strays(twig: Twig) -> Bool {
@@ -82,7 +82,7 @@ fn strays(twig: Twig) -> Bool {
   tip.x < gate.post_left or tip.x > gate.post_right or distance(tip, spot_of(foot)) > endless_reach
 }
 
-fn Origin.branch(self, max_twigs: Size, rounds: u8?) -> Thicket {
+fn Origin.branch(self, max_twigs: Size, rounds: Rounds) -> Thicket {
   claim result.twigs.size <= max_twigs
   claim every twig in result.twigs { could_grow(@speech, @grammar, twig.spoken) }
 
