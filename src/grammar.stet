@@ -25,7 +25,6 @@ pub type Rule { pub readonly steps: List<Step> }
   claim @steps.size <= 100
 
 pub type Problem =
-  | not_utf8
   | no_equals_sign
   | unknown_sound(Text)
   | second_rule(Sound)
@@ -35,19 +34,18 @@ pub type Problem =
   | call_before_growth
   | too_many_steps
 
-pub data BadLine { number: Int, problem: Problem }
-
-pub fn Problem.message(self) -> Text {
-  match self {
-    :not_utf8 => "it isn't UTF-8 text"
-    :no_equals_sign => "expected a sound, = and its steps"
-    :unknown_sound(name) => "'{name}' isn't one of {Sound.all.map(s => s.spelling).join(" ")}"
-    :second_rule(sound) => "'{sound.spelling}' already has a rule"
-    :unknown_step(word) => "'{word}' isn't a step"
-    :out_of_range(word) => "'{word}' needs a whole number: 0 to 360 degrees, or 1% to 400%"
-    :unmatched_bracket => "the brackets don't match"
-    :call_before_growth => "a branch needs an F before self or next, or it would never finish"
-    :too_many_steps => "a rule may have {max_steps} steps at most, counting each [ and ]"
+Problem is Shown {
+  fn text(self) -> Text {
+    match self {
+      :no_equals_sign => "expected a sound, = and its steps"
+      :unknown_sound(name) => "'{name}' isn't one of {Sound.all.map(s => s.spelling).join(" ")}"
+      :second_rule(sound) => "'{sound.spelling}' already has a rule"
+      :unknown_step(word) => "'{word}' isn't a step"
+      :out_of_range(word) => "'{word}' needs a whole number: 0 to 360 degrees, or 1% to 400%"
+      :unmatched_bracket => "the brackets don't match"
+      :call_before_growth => "a branch needs an F before self or next, or it would never finish"
+      :too_many_steps => "a rule may have {max_steps} steps at most, counting each [ and ]"
+    }
   }
 }
 
@@ -144,17 +142,8 @@ pub fn Grammar.rewritten(file: [u8]) -> Grammar {
 }
 
 fn parse_lines(file: [u8]) -> Map<Sound, Rule> {
-  // A line that isn't UTF-8 is reported ahead of any other mistake.
-  decoded = lines.of(file).map(line => {
-    content = line.content else fail BadLine { number: line.number, problem: :not_utf8 }
-    (line.number, copy content)
-  })
-
   var rules = Map<Sound, Rule>()
-  for (number, content) in decoded {
-    add_line(edit rules, content) catch problem { fail BadLine { number, problem } }
-  }
-
+  lines.read_each(file, :encoding_first, line => add_line(edit rules, line))
   rules
 }
 

@@ -1,3 +1,5 @@
+import ./lines { BadLine, LineEnd, not_utf8 }
+
 test "a rewritten rule replaces that sound's and no other" {
   grammar = Grammar.rewritten("# mine\n\nee = F[+90 50% next]self  # square\r\n")
   expect grammar.rule(:ee).steps
@@ -29,22 +31,24 @@ fn problem_in(file: [u8]) -> BadLine? {
 }
 
 test "each mistake is reported with its line" {
-  expect problem_in("\nee F") == BadLine { number: 2, problem: :no_equals_sign }
-  expect problem_in("t = F")?.problem == :unknown_sound("t")
-  expect problem_in("i = F\nI = F") == BadLine { number: 2, problem: :second_rule(:eye) }
-  expect problem_in("h = F G")?.problem == :unknown_step("G")
-  expect problem_in(each("h = [F", "h = F]", "h = ]F["))?.problem == :unmatched_bracket
+  expect problem_in("\nee F") == BadLine { number: 2, message: Problem.no_equals_sign.text() }
+  expect problem_in("t = F")?.message == Problem.unknown_sound("t").text()
+  expect problem_in("i = F\nI = F")
+    == BadLine { number: 2, message: Problem.second_rule(:eye).text() }
+  expect problem_in("h = F G")?.message == Problem.unknown_step("G").text()
+  expect problem_in(each("h = [F", "h = F]", "h = ]F["))?.message
+    == Problem.unmatched_bracket.text()
 }
 
 test "numbers are checked against their ranges" {
   word = each("+361", "-", "~1.5", "0%", "401%", "+99999999999999999999999", "--1")
-  expect problem_in("h = F {word}")?.problem == :out_of_range(word)
+  expect problem_in("h = F {word}")?.message == Problem.out_of_range(word).text()
   expect problem_in("h = +0 -360 ~360 1% 400%") is none
 }
 
 test "a rule that would call itself without growing is refused" {
-  expect problem_in(each("h = self", "h = [F] next", "h = [+9 self] F"))?.problem
-    == :call_before_growth
+  expect problem_in(each("h = self", "h = [F] next", "h = [+9 self] F"))?.message
+    == Problem.call_before_growth.text()
 }
 
 test "no text makes the parser panic" (text: Text) { _ = problem_in("h = {text}") }
@@ -52,16 +56,10 @@ test "no text makes the parser panic" (text: Text) { _ = problem_in("h = {text}"
 test "a comment may hold any UTF-8, and is refused for anything else" (comment: List<u8>) {
   file = concat(["oh = F\r# ", comment.filter(byte => byte is not ('\r' | '\n')), "\nee = F"])
   expect problem_in(file)
-    == if file.utf8() is none { BadLine { number: 2, problem: :not_utf8 } } else { none }
+    == if file.utf8() is none { BadLine { number: 2, message: not_utf8 } } else { none }
 }
 
-expect problem_in(concat(["zz = F\n", [0xe9]])) == BadLine { number: 2, problem: :not_utf8 }
-
-table LineEnd | text: Str {
-  lf          | "\n"
-  cr_lf       | "\r\n"
-  cr          | "\r"
-}
+expect problem_in(concat(["zz = F\n", [0xe9]])) == BadLine { number: 2, message: not_utf8 }
 
 // A rule turns by its line's number, which shows where it came from.
 type Content = blank | rule(Sound) | mistake
@@ -145,8 +143,6 @@ test "a rule is refused just if it has over 100 steps, of whatever kinds" (
   if steps <= 100 {
     expect Grammar.rewritten(file).rule(:ee).steps.size == steps
   } else {
-    expect problem_in(file) is some(bad)
-      and bad.number == 2
-      and bad.problem.message().contains("100 steps")
+    expect problem_in(file) is some(bad) and bad.number == 2 and bad.message.contains("100 steps")
   }
 }

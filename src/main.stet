@@ -6,6 +6,7 @@ import ./blueprint
 import ./comparison { Exhibit }
 import ./frost
 import ./grammar { Grammar }
+import ./lines { BadLine }
 import ./muffle
 import ./rescue { Rescue }
 import ./word_list { WordList }
@@ -60,20 +61,20 @@ fn read_input(file: cli.File, name: Str, out: cli.File?) -> List<u8> {
   contents
 }
 
-fn wrong_line(file: cli.File, number: Int, message: Str) -> Failure {
-  :bad_input("{file.text()}, line {number}: {message}")
+fn wrong_line(file: cli.File, bad: BadLine) -> Failure {
+  :bad_input("{file.text()}, line {bad.number}: {bad.message}")
 }
 
 fn load_grammar(options: Options) -> Grammar {
   file = options.rules else return Grammar.standard()
   contents = read_input(file, "the rules", options.out)
-  Grammar.rewritten(contents) catch bad { fail wrong_line(file, bad.number, bad.problem.message()) }
+  Grammar.rewritten(contents) catch bad { fail wrong_line(file, bad) }
 }
 
 fn load_words(words: cli.File?, out: cli.File?) -> WordList {
   file = words else return word_list.empty
   contents = read_input(file, "the word list", out)
-  WordList.parse(contents) catch bad { fail wrong_line(file, bad.number, bad.problem.message()) }
+  WordList.parse(contents) catch bad { fail wrong_line(file, bad) }
 }
 
 fn deliver(text: Str, out: Path?) {

@@ -10,32 +10,22 @@ pub type WordList { entries: Map<Text, List<Text>> }
 
 pub const empty = WordList { entries: Map() }
 
-pub type Problem =
-  | not_utf8
-  | not_one_equals_sign
-  | not_one_word
-  | no_respelling
-  | second_entry(Text)
+pub type Problem = not_one_equals_sign | not_one_word | no_respelling | second_entry(Text)
 
-pub data BadLine { number: Int, problem: Problem }
-
-pub fn Problem.message(self) -> Text {
-  match self {
-    :not_utf8 => "it isn't UTF-8 text"
-    :not_one_equals_sign => "expected a word, one = and how it's said"
-    :not_one_word => "expected just one word or number before the ="
-    :no_respelling => "expected a word or number after the ="
-    :second_entry(word) => "'{word}' already has an entry"
+Problem is Shown {
+  fn text(self) -> Text {
+    match self {
+      :not_one_equals_sign => "expected a word, one = and how it's said"
+      :not_one_word => "expected just one word or number before the ="
+      :no_respelling => "expected a word or number after the ="
+      :second_entry(word) => "'{word}' already has an entry"
+    }
   }
 }
 
 pub fn WordList.parse(file: [u8]) -> WordList {
   var list = copy empty
-  for line in lines.of(file) {
-    content = line.content else fail BadLine { number: line.number, problem: :not_utf8 }
-    list.add_line(content) catch problem { fail BadLine { number: line.number, problem } }
-  }
-
+  lines.read_each(file, :in_order, line => list.add_line(line))
   list
 }
 

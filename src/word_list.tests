@@ -1,3 +1,4 @@
+import ./lines { BadLine, LineEnd, not_utf8 }
 import ./typing { Apostrophe, Ending, Keystroke }
 
 fn problem_in(file: [u8]) -> BadLine? {
@@ -61,12 +62,6 @@ table Mistake | text: Str           | problem: Problem {
   no_sound    | "laugh = !"         | :no_respelling
 }
 
-table LineEnd | text: Str {
-  lf          | "\n"
-  cr_lf       | "\r\n"
-  cr          | "\r"
-}
-
 // The two texts of a row are the same word.
 table Listed | one: Str | other: Str {
   name       | "Zoë"    | "ZOE"
@@ -108,18 +103,18 @@ test "every entry is obeyed, or the first wrong line is named" (
   file = concat([if has_mark { "\u{feff}" } else { "" }, file_of(written)])
   var numbers = Map<Listed, Int>()
   for index, line in written {
-    problem: Problem = match line.content {
+    message: Text = match line.content {
       :blank => continue
       :entry(word) if not numbers.has(word) => {
         numbers[word] = index + 1
         continue
       }
-      :entry(word) => :second_entry(word.on_line(index))
-      :mistake(mistake) => mistake.problem
-      :latin_1 => :not_utf8
+      :entry(word) => Problem.second_entry(word.on_line(index)).text()
+      :mistake(mistake) => mistake.problem.text()
+      :latin_1 => not_utf8
     }
 
-    expect problem_in(file) == BadLine { number: index + 1, problem }
+    expect problem_in(file) == BadLine { number: index + 1, message }
     return
   }
 
@@ -131,5 +126,5 @@ test "every entry is obeyed, or the first wrong line is named" (
 test "each mistake is reported, ahead of a later line that isn't UTF-8" {
   mistake = each(Mistake.all)
   expect problem_in(concat(["a = b\r{mistake.text}\n", [0xe9]]))
-    == BadLine { number: 2, problem: mistake.problem }
+    == BadLine { number: 2, message: mistake.problem.text() }
 }
