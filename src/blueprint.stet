@@ -3,10 +3,9 @@ import markup
 import ./callouts
 import ./details { Detail }
 import ./elevation
-import ./frost { Frost }
+import ./exhibit { Exhibit }
 import ./inspector
 import ./legend
-import ./muffle { Remark }
 import ./pen
 import ./plane { spot }
 import ./sheet { TitleBlock }
@@ -14,9 +13,10 @@ import ./tongue
 
 const detail_spots = [spot(1475.0, 200.0), spot(1785.0, 200.0), spot(1475.0, 545.0)]
 
-pub fn draw(remark: Remark, frost: Frost) -> Text {
+pub fn draw(exhibit: Exhibit) -> Text {
+  Exhibit { remark, frost } = exhibit
   magnified = details.choose(frost, ["A", "B", "C"])
-  view = annotated_elevation(remark, frost, magnified)
+  view = annotated_elevation(exhibit, magnified)
   notes = inspector.findings(remark, frost)
   margin = inspector.margin("INSPECTOR'S NOTES", notes, "DO NOT PULL", 566.0, 440.0)
   block = TitleBlock {
@@ -40,7 +40,8 @@ pub fn draw(remark: Remark, frost: Frost) -> Text {
   ])
 }
 
-pub fn annotated_elevation(remark: Remark, frost: Frost, magnified: [Detail]) -> Html {
+pub fn annotated_elevation(exhibit: Exhibit, magnified: [Detail]) -> Html {
+  Exhibit { remark, frost } = exhibit
   Html.join([
     elevation.ironwork(),
     elevation.branches(frost.speech, frost.twigs(), "frost"),

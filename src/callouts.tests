@@ -1,5 +1,6 @@
 import ./blueprint
-import ./comparison { Exhibit }
+import ./comparison
+import ./exhibit { Exhibit }
 import ./frost { grow }
 import ./gate
 import ./muffle
@@ -132,7 +133,7 @@ fn expect_true_to(found: [Reading], sayings: [Saying], frost: Frost) {
 
 fn expect_sheet_true_to(sayings: [Saying], rules: Grammar, seed: u64) {
   shown = exhibit_of(sayings, rules, seed)
-  found = readings(blueprint.draw(shown.remark, shown.frost))
+  found = readings(blueprint.draw(shown))
   expect found.size == shown.frost.speech.first_uses().size + 3
   expect_true_to(found, sayings, shown.frost)
 }

@@ -3,17 +3,14 @@ import markup
 import ./blueprint
 import ./details
 import ./elevation
-import ./frost { Frost }
+import ./exhibit { Exhibit }
 import ./inspector { metres }
-import ./muffle { Remark }
 import ./pen { Ink, label }
 import ./plane { Spot, spot }
 import ./sheet { TitleBlock }
 import ./sounds { Sound }
 
 const gate_scale = 0.73
-
-pub data Exhibit { remark: Remark, frost: Frost }
 
 pub fn draw(left: Exhibit, right: Exhibit) -> Text {
   stamp = if is_alike(left, right) { "IDENTICAL" } else { "DIFFERENT" }
@@ -37,7 +34,7 @@ pub fn draw(left: Exhibit, right: Exhibit) -> Text {
 
 fn half(exhibit: Exhibit, letters: [Text], left: F64, first_detail: F64) -> Html {
   magnified = details.choose(exhibit.frost, letters)
-  view = blueprint.annotated_elevation(exhibit.remark, exhibit.frost, magnified)
+  view = blueprint.annotated_elevation(exhibit, magnified)
   Html.join([
     sheet.heading(exhibit.remark, left + 30.0, 900.0),
     pen.placed(view, spot(left + 10.0, 150.0), gate_scale),
@@ -55,10 +52,6 @@ fn half(exhibit: Exhibit, letters: [Text], left: F64, first_detail: F64) -> Html
 
 fn is_alike(left: Exhibit, right: Exhibit) -> Bool {
   left.remark.speech.words == right.remark.speech.words
-}
-
-fn Exhibit.has(self, sound: Sound) -> Bool {
-  @remark.speech.spoken.any(spoken => spoken.sound == sound)
 }
 
 fn listed(wanted: fn(Sound) -> Bool) -> Text {

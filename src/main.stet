@@ -3,8 +3,8 @@ import cli
 import io
 import system
 import ./blueprint
-import ./comparison { Exhibit }
-import ./frost
+import ./comparison
+import ./exhibit { Conditions, examine }
 import ./grammar { Grammar }
 import ./lines { BadLine }
 import ./muffle
@@ -77,13 +77,14 @@ fn load_words(words: cli.File?, out: cli.File?) -> WordList {
   WordList.parse(contents) catch bad { fail wrong_line(file, bad) }
 }
 
-fn deliver(text: Str, out: Path?) {
-  io.save_or_print(out, add => add(text)) catch e { fail Failure.not_saved("{e}") }
+// If both files are wrong, it's the rules that are reported.
+fn load(options: Options) -> Conditions {
+  rules = load_grammar(options)
+  Conditions { rules, list: load_words(options.words, options.out), seed: options.seed }
 }
 
-fn examine(sentence: Str, rules: Grammar, list: WordList, seed: u64) -> Exhibit {
-  remark = muffle.hear(sentence, list)
-  Exhibit { remark, frost: frost.grow(remark.speech, rules, seed) }
+fn deliver(text: Str, out: Path?) {
+  io.save_or_print(out, add => add(text)) catch e { fail Failure.not_saved("{e}") }
 }
 
 spec fn look_alike(one: Rescue, other: Rescue) -> Bool {
@@ -101,8 +102,8 @@ pub proof fn alike_sentences_are_drawn_alike(
   lists: [WordList; 2],
   seed: u64,
 ) {
-  claim if examine(one, rules, lists[0], seed) returns first
-      and examine(other, rules, lists[1], seed) returns second {
+  claim if examine(one, Conditions { rules, list: lists[0], seed }) returns first
+      and examine(other, Conditions { rules, list: lists[1], seed }) returns second {
     if first.remark.speech.words == second.remark.speech.words {
       identical(first.frost, second.frost) and look_alike(Rescue(first.frost), Rescue(second.frost))
     }
@@ -112,19 +113,14 @@ pub proof fn alike_sentences_are_drawn_alike(
 fn run(command: Command) {
   match command {
     :draw(sentence, options) => {
-      (rules, list) = (load_grammar(options), load_words(options.words, options.out))
-      found = examine(sentence, rules, list, options.seed)
-      deliver(blueprint.draw(found.remark, found.frost), options.out?.path())
+      deliver(blueprint.draw(examine(sentence, load(options))), options.out?.path())
     }
     :rescue(sentence, options) => {
-      (rules, list) = (load_grammar(options), load_words(options.words, options.out))
-      found = examine(sentence, rules, list, options.seed)
-      deliver(rescue.draw(found.remark, found.frost), options.out?.path())
+      deliver(rescue.draw(examine(sentence, load(options))), options.out?.path())
     }
     :compare(first, second, options) => {
-      (rules, list) = (load_grammar(options), load_words(options.words, options.out))
-      left = examine(first, rules, list, options.seed)
-      right = examine(second, rules, list, options.seed)
+      conditions = load(options)
+      (left, right) = (examine(first, conditions), examine(second, conditions))
       deliver(comparison.draw(left, right), options.out?.path())
     }
     :say(sentence, options) => deliver(transcript(sentence, load_words(options.words, none)), none)

@@ -250,9 +250,10 @@ test "a specimen has what next hands over, as a flip leaves it" with scenarios {
 
 test "the sheet has every standard rule's specimen, twig for twig" {
   every_sound = "See, they buy no new far corner cow; it gets that hot, young ugly mum, wow"
-  found = examine(every_sound, Grammar.standard(), word_list.empty, 7)
+  found =
+    examine(every_sound, Conditions { rules: Grammar.standard(), list: word_list.empty, seed: 7 })
   expect found.remark.speech.first_uses().size == Sound.all.size
-  reading.expect_specimens_drawn(blueprint.draw(found.remark, found.frost), found.frost)
+  reading.expect_specimens_drawn(blueprint.draw(found), found.frost)
 }
 
 test "callouts quote He'll, and not hell" with scenarios {

@@ -1,11 +1,11 @@
 // Sheet 2, on which lukewarm water melts a channel through the sentence.
 import markup
 import ./elevation
+import ./exhibit { Exhibit }
 import ./frost { Frost }
 import ./inspector { metres }
 import ./lens
 import ./losses { MeantWord, MuffledWord }
-import ./muffle { Remark }
 import ./pen { label, path }
 import ./plane { spot, spot_of }
 import ./quoting
@@ -33,7 +33,8 @@ pub fn Rescue.muffled_words(self) -> List<MuffledWord> {
 
 pub fn Rescue.section(self) -> Section { Section(@muffled_words(), section_room) }
 
-pub fn draw(remark: Remark, frost: Frost) -> Text {
+pub fn draw(exhibit: Exhibit) -> Text {
+  Exhibit { remark, frost } = exhibit
   block = TitleBlock {
     title: "THE RESCUE",
     subject: remark.speech.text(),
