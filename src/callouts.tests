@@ -5,6 +5,7 @@ import ./frost { grow }
 import ./gate
 import ./muffle
 import ./grammar { Grammar }
+import ./reading
 import ./word_list { WordList }
 
 const every_sound = "See, they buy no new far corner cow; it gets that hot, young ugly mum, wow"
@@ -89,51 +90,20 @@ fn speakers(sayings: [Saying]) -> List<Saying> {
   sayings.flat_map(saying => List.filled(heard(saying.typed).speech.spoken.size, saying))
 }
 
-fn between(svg: Str, opening: Str, closing: Str) -> Str {
-  (svg.cut_text(opening).1 else panic("the sheet lacks {opening}")).cut_text(closing).0
-}
-
-fn number_in(text: Str) -> F64 { text.to_float() else panic("not a number") }
-
-// A callout as a reader finds it. `dot` is a place on the gate.
-data Reading { dot: Spot, sound: Text, word: Text }
-
-fn readings(svg: Str) -> List<Reading> {
-  pieces = svg.split_text("<g class=\"callout\">").list()
-  List.filled_by(pieces.size - 1, at => {
-    marks = pieces[at + 1].cut_text("</g>").0
-    solid = between(marks, "<circle class=\"solid\"", "/>")
-    var dot =
-      spot(number_in(between(solid, "cx=\"", "\"")), number_in(between(solid, "cy=\"", "\"")))
-
-    // A detail's callout follows its lens, and points into the magnified view.
-    if pieces[at].cut_text("url(#lens)").1 is some(view) {
-      (x, y) = between(view, "translate(", ")").cut(' ')
-      dot = (dot - spot(number_in(x), number_in(y else ""))) / 3.0
-    }
-
-    Reading {
-      dot,
-      sound: between(between(marks, "<text class=\"bold\"", "/text>"), ">", "<"),
-      word: between(marks, "“", "”"),
-    }
-  })
-}
-
-fn expect_true_to(found: [Reading], sayings: [Saying], frost: Frost) {
+fn expect_true_to(found: [reading.Callout], sayings: [Saying], frost: Frost) {
   said = speakers(sayings)
-  for reading in found {
-    twig = frost.twigs().min_by(twig => distance(middle_of(twig), reading.dot))
+  for callout in found {
+    twig = frost.twigs().min_by(twig => distance(middle_of(twig), callout.dot))
       else panic("there's frost")
-    expect distance(middle_of(twig), reading.dot) < 0.1
-    expect reading.sound == frost.sound_of(twig).spelling
-    expect reading.word == said[twig.spoken].quoted
+    expect distance(middle_of(twig), callout.dot) < 0.1
+    expect callout.sound == frost.sound_of(twig).spelling
+    expect callout.word == said[twig.spoken].quoted
   }
 }
 
 fn expect_sheet_true_to(sayings: [Saying], rules: Grammar, seed: u64) {
   shown = exhibit_of(sayings, rules, seed)
-  found = readings(blueprint.draw(shown))
+  found = reading.callouts_in(blueprint.draw(shown))
   expect found.size == shown.frost.speech.first_uses().size + 3
   expect_true_to(found, sayings, shown.frost)
 }
@@ -156,7 +126,7 @@ test "side by side, each callout quotes the word of its own remark that grew the
 ) {
   (left, right) =
     (exhibit_of(first, sparse_rules(), seed), exhibit_of(second, sparse_rules(), seed))
-  found = readings(comparison.draw(left, right))
+  found = reading.callouts_in(comparison.draw(left, right))
   on_left = left.frost.speech.first_uses().size + 2
   expect found.size == on_left + right.frost.speech.first_uses().size + 2
   expect_true_to(found[..on_left], first, left.frost)

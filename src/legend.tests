@@ -1,15 +1,15 @@
 import ./frost { grow }
 import ./grammar { Grammar, Percent }
 import ./muffle
+import ./reading
 
-// All the words of the legend, in order, without the markup between them.
-fn wording(sentence: Str, rules: Str) -> Text {
-  svg = draw(grow(muffle.hear(sentence).speech, Grammar.rewritten(rules), 1)).into_text()
-  svg.split_text("</text>").map(piece => copy (piece.cut_last('>').1 else "")).join(" ")
+fn legend_for(sentence: Str, rules: Str) -> Text {
+  frost = grow(muffle.hear(sentence).speech, Grammar.rewritten(rules), 1)
+  reading.wording_in(draw(frost).into_text())
 }
 
 test "the legend has the rule of each sound that was spoken, and no other" {
-  words = wording("oh shh", "h = F [+5 next]")
+  words = legend_for("oh shh", "h = F [+5 next]")
   expect words.contains("oh = {Grammar.standard().rule(:oh).text()}")
   expect words.contains("h = F [+5 next]")
   expect words.count(" = ") == 2
@@ -17,13 +17,13 @@ test "the legend has the rule of each sound that was spoken, and no other" {
 
 test "a long rule is lettered in full" {
   rule = each("F {"[+50 30% F] ".repeat(19)}flip +3 90% self", "F{" ~360".repeat(99)}")
-  expect wording("oh", "oh = {rule}").contains("oh = {rule}")
+  expect legend_for("oh", "oh = {rule}").contains("oh = {rule}")
 }
 
-expect wording("oh", "oh =").contains("nil oh long vowel, 0 twigs")
+expect legend_for("oh", "oh =").contains("nil oh long vowel, 0 twigs")
 
 test "a sound that only grows from a large crystal's step still has a specimen" {
-  words = wording("oh", "oh = 8% F")
+  words = legend_for("oh", "oh = 8% F")
   expect not words.contains(" 0 twigs") and not words.contains("nil")
 }
 

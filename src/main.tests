@@ -1,6 +1,6 @@
 // These tests run the real main on a simulated machine.
 import server/scenarios { CommandResult, read_file, run_command, write_file }
-import ./reading
+import ./reading { frost_in, linework_in, wording_in }
 import ./sounds { Sound }
 
 fn with_tool(scene: fn()) { scenarios.run(main, autostart: false, scene) }
@@ -182,12 +182,6 @@ test "rules prints a file that reads back as the standard grammar" with scenario
     expect printed.contains("\nee = F") and printed.contains("100 steps at most")
     expect grammar.Grammar.rewritten(printed) == grammar.Grammar.standard()
   })
-}
-
-// The frost on each elevation of a sheet, as it's written in the SVG.
-fn frost_in(svg: Str) -> List<Text> {
-  groups = svg.split_text("<g class=\"frost\"").map(rest => copy rest.cut_text("</g>\n</g>").0)
-  copy groups[1..]
 }
 
 test "draw prints a sheet, or saves the same one" with scenarios {
@@ -399,12 +393,6 @@ test "every sheet can be drawn when the rules grow nothing" with scenarios {
   })
 }
 
-// Each line of lettering in a piece of a sheet.
-fn lettering_in(svg: Str) -> List<Text> {
-  lines = svg.lines().filter(line => line.ends_with("</text>") and not line.contains("></"))
-  lines.map(line => copy line.trim_suffix("</text>").cut_last('>').1 else panic("it has a tag"))
-}
-
 test "the heaviest loss is a word as it was typed" with scenarios {
   (sentence, loss) = each(
     (
@@ -417,8 +405,7 @@ test "the heaviest loss is a word as it was typed" with scenarios {
   with_tool(() => {
     write_file("mine", "Siobhan = shivawn\n")
     printed = run_command("rescue '{sentence}' --words mine").stdout
-    expect lettering_in(printed)
-      .join(" ")
+    expect wording_in(printed)
       .contains("4. The heaviest loss is {loss} twigs. It is not expected to be missed. 5.")
   })
 }
@@ -435,8 +422,7 @@ test "the section has each word as it was typed" with scenarios {
   with_tool(() => {
     write_file("mine", "Siobhan = shivawn\n")
     printed = run_command("rescue '{sentence}' --words mine").stdout
-    section = printed.cut_text("THE SENTENCE</text>").1 else panic("there's a section")
-    expect lettering_in(section.cut_text("</g>").0).filter(line => line.starts_with("“"))
+    expect reading.section_in(printed).quotes.map(quote => quote.text)
       == words.words().map(word => "“{word}”")
   })
 }
@@ -444,7 +430,7 @@ test "the section has each word as it was typed" with scenarios {
 test "a bracket takes in all five percentages of 125" with scenarios {
   with_tool(() => {
     printed = run_command("rescue 'I am 125'").stdout
-    expect lettering_in(printed).join(" ").contains("“125”, at 5,108 of its 59,199 twigs")
+    expect wording_in(printed).contains("“125”, at 5,108 of its 59,199 twigs")
     section = reading.section_in(printed)
     expect section.brackets.map(bracket => section.percentages_in(bracket))
       == [["10%", "10%", "0%", "9%", "0%"]]
@@ -466,32 +452,32 @@ table Twins | one: Str | other: Str {
 
 type TwinList = List<Twins> where 1 <= it.size <= 6
 
-// Every stroke of a sheet, and where each detail looks, without the lettering.
-fn strokes_in(svg: Str) -> List<Text> {
-  kept = svg.lines().filter(line => ["<path", "<circle", "#lens"].any(mark => line.contains(mark)))
-  kept.map(line => copy line)
+fn without_lines(svg: Str, mark: Str) -> Text {
+  svg.lines().filter(line => not line.contains(mark)).join("\n")
 }
 
-// The lines of a rescue sheet, less the sentence, the section's typed words and the name of the
-// heaviest loss. The notes are run together, since that name decides where their lines break.
-fn without_typed_words(svg: Str, sentence: Str) -> List<Text> {
-  (views, some(rest)) = svg.cut_text("1. Tell the subject") else panic("there's a method")
-  (notes, some(block)) = rest.cut_text("</g>") else panic("the method ends")
-  (before, after) = lettering_in("<text>{notes}").join(" ").cut_text("“")
-  figures = after.map(named => copy (named.cut_text("”").1 else panic("the quotation ends")))
-  (above, some(section)) = views.cut_text(">SECTION THROUGH") else panic("there's a section")
-  lines = above.lines().filter(line => not line.contains(">“{sentence}”<"))
-    + section.lines().filter(line => not line.contains(">“"))
-  lines.map(line => copy line) + [before, figures else "", block]
+// A rescue sheet, less the three places where it quotes what was typed. The name of the heaviest
+// loss decides where the method's lines break, so the method is returned apart, as plain wording.
+fn without_typed_words(svg: Str, sentence: Str) -> (Text, Text) {
+  section = reading.section_markup(svg)
+  method = reading.rest_of_group(svg, "1. Tell the subject")
+  drawing = svg.replace(method, "").replace(section, without_lines(section, ">“"))
+  (without_lines(drawing, ">“{sentence}”<"), without_quotation(reading.wording_in(method)))
+}
+
+// There's none if nothing melted.
+fn without_quotation(wording: Str) -> Text {
+  (before, some(rest)) = wording.cut_text("“") else return wording
+  before + (rest.cut_text("”").1 else panic("the quotation ends"))
 }
 
 fn expect_alike_sheets(twins: [Twins], options: Str) {
   one = twins.map(pair => pair.one).join(" ")
   other = twins.map(pair => pair.other).join(" ")
   for command in ["draw", "compare oh"] {
-    strokes = strokes_in(run_command("{command} '{one}' {options}").stdout)
-    expect strokes.size > 100
-    expect strokes == strokes_in(run_command("{command} '{other}' {options}").stdout)
+    linework = linework_in(run_command("{command} '{one}' {options}").stdout)
+    expect linework.size > 100
+    expect linework == linework_in(run_command("{command} '{other}' {options}").stdout)
   }
 
   // The rescue sheets differ in nothing but what they quote as meant. Each of these words comes out
@@ -523,11 +509,13 @@ test "every sheet has the frost of the remark written out, and quotes no respell
     written = run_command(command.replace("@", "'shivawn one thousand twa hundred'")).stdout
 
     // Only the section's bracket shows that "1,200" was one word.
-    section = listed.cut_text(">SECTION THROUGH").1 else ""
-    brackets = section.lines().filter(line => line.starts_with("<path class=\"medium\""))
-    expect brackets.size == if command == "rescue @" { 1 } else { 0 }
-    strokes = strokes_in(listed).filter(stroke => not brackets.has(stroke))
-    expect strokes.size > 50 and strokes == strokes_in(written)
+    var linework = linework_in(listed)
+    if command == "rescue @" {
+      [bracket] = reading.bracket_markup(listed) else panic("just one word has a bracket")
+      linework.retain(line => line != bracket)
+    }
+
+    expect linework.size > 50 and linework == linework_in(written)
     expect not ["shivawn", "thousand", "twa", "hundred"].any(word => listed.contains(word))
   })
 }

@@ -21,8 +21,7 @@ fn section_of(remark: Remark) -> Section {
 // The typed words of a sentence's section, with a space between them.
 fn quoted_in(sentence: Str) -> Text {
   remark = muffle.hear(sentence)
-  lines = section_of(remark).as_meant(remark).text().split_text("</text>").list()
-  lines.filter_map(line => line.cut_last('>').1.map(word => copy word)).join(" ")
+  reading.wording_in(section_of(remark).as_meant(remark).into_text())
 }
 
 test "a word that comes out as several is lettered once, and a repeated one each time" {
@@ -61,7 +60,8 @@ fn expect_percentages_attributed(said: [Said]) {
   expect remark.speech.words.size == said.sum(word => word.count)
   svg = section_of(remark).draw(remark).into_text()
   section = reading.section_in(svg)
-  shown = section.percentages[..section.percentages.size - svg.count(">…<")]
+  ellipses = reading.lettering_in(svg).count(line => line.text == "…")
+  shown = section.percentages[..section.percentages.size - ellipses]
 
   var first = 0
   for at, quote in section.quotes {
