@@ -1,152 +1,10 @@
-// These tests run the real main on a simulated machine.
+// The command line itself. Other files test what each command makes, and share `with_tool`.
 import server/scenarios { CommandResult, read_file, run_command, write_file }
 import ./reading { frost_in, linework_in, wording_in }
 import ./sounds { Sound }
 
-fn with_tool(scene: fn()) { scenarios.run(main, autostart: false, scene) }
-
-test "say prints the muffled sentence and its breaths" with scenarios {
-  with_tool(() => {
-    expect run_command("say 'I did it for science'") == CommandResult {
-      stdout: "I ih ih hor hiyeh\n  breath 1: I ih ih\n  breath 2: hor\n  breath 3: hiyeh\n",
-    }
-  })
-}
-
-test "say doesn't take a contraction for another word" with scenarios {
-  (sentence, stdout) = each(
-    ("He'll be sorry", "hee mee ho-wee\n  breath 1: hee mee\n  breath 2: ho-wee\n"),
-    ("I'll live, I'm not ill", "I ih im o ih\n  breath 1: I ih im\n  breath 2: o ih\n"),
-    ("Well, we’ll see", "weh wee hee\n  breath 1: weh wee\n  breath 2: hee\n"),
-    ("SHE'D say I'd licked it", "hee hay I ihg ih\n  breath 1: hee hay\n  breath 2: I ihg ih\n"),
-    (
-      "You're late, they're cold, we're stuck",
-      "yor ay hehyuh goh weeyuh huhg\n  breath 1: yor ay\n  breath 2: hehyuh\n  breath 3: goh\n  breath 4: weeyuh\n  breath 5: huhg\n",
-    ),
-    (
-      "'Who's there?' What's that? You'd've gone",
-      "hoo hehyuh wo ha yoo goh\n  breath 1: hoo\n  breath 2: hehyuh\n  breath 3: wo ha\n  breath 4: yoo goh\n",
-    ),
-    (
-      "hell shell were id, don't, can't, o'clock",
-      "heh heh wer ih oh ga ogog\n  breath 1: heh heh\n  breath 2: wer ih oh\n  breath 3: ga\n  breath 4: ogog\n",
-    ),
-  )
-  with_tool(() => {
-    expect run_command("say \"{sentence}\"") == CommandResult { stdout }
-  })
-}
-
-test "say takes an acute accent or a backtick for an apostrophe" with scenarios {
-  (sentence, stdout) = each(
-    ("He´ll say I don´t", "hee hay I oh\n  breath 1: hee hay\n  breath 2: I oh\n"),
-    ("He´ll say I don`t", "hee hay I oh\n  breath 1: hee hay\n  breath 2: I oh\n"),
-    (
-      "`Who´s there?´ We`re stuck",
-      "hoo hehyuh weeyuh huhg\n  breath 1: hoo\n  breath 2: hehyuh\n  breath 3: weeyuh\n  breath 4: huhg\n",
-    ),
-  )
-  with_tool(() => {
-    expect run_command("say '{sentence}'") == CommandResult { stdout }
-  })
-}
-
-// What `say` prints for a speech, which is given with a bar between its breaths.
-fn printed_for(speech: Str) -> Text {
-  var text = speech.replace("|", " ") + "\n"
-  for at, breath in speech.split('|').list() { text.add("  breath {at + 1}: {breath}\n") }
-  text
-}
-
-test "say reads numbers in words" with scenarios {
-  (sentence, speech) = each(
-    (
-      "1,205 2005 101000 1000000 90 0",
-      "wuh|howha|oo|huhweh|a hi oo|howha|a hi|wuh|huhweh|a wuh|howha|wuh|mihyihyo|iyee|heewoh",
-    ),
-    (
-      "4th 21ST 100th's 80's 4thly R2 7:45 007 1,200,5",
-      "hor|wehyee|her wuh|huhweh|ayyee|hor hi|w oo|hehheh|horwee|hi|heewoh|heewoh|hehheh|wuh oo|huhweh|hi",
-    ),
-    (
-      "999,999,999 or 1000000000, eleven, 19th",
-      "I|huhweh|a iyee|I|mihyihyo|I|huhweh|a iyee|I|howha|I|huhweh|a iyee|I or wuh|"
-        + "heewoh|".repeat(9)
-        + "ihyehheh|iyee",
-    ),
-    ("11th, Eleventh, 11, 12th, 19th", "ihyehheh|ihyehheh|ihyehheh|weh|iyee"),
-    (
-      "20th thirtieth 40th FIFTIETH 60th seventieth 80th's 90th ninetieth 90",
-      "wehyeeyeh|heryeeyeh|horweeyeh|hihheeyeh|hihgheeyeh|hehhehyeeyeh|ayyeeyeh|iyeeyeh|iyeeyeh|iyee",
-    ),
-  )
-  with_tool(() => {
-    expect run_command("say \"{sentence}\"") == CommandResult { stdout: printed_for(speech) }
-  })
-}
-
-test "say obeys a word list" with scenarios {
-  (sentence, list, speech) = each(
-    (
-      "SIOBHÁN’s laughing. Don't laugh, Dr Lee, ring 999",
-      "# mine\rSiobhan = shivawn\r\n\nlaugh = larf # not lor\nDr. = doctor\n999 = nine nine nine",
-      "hihhor|orwihng|oh ah|ogor ee|wihng I|I I",
-    ),
-    (
-      "tea, coffee, he'd've, he'll, 21, 1200, 4th",
-      "tea = coffee\ncoffee = tea\nhe = she ma\nhe'd = who\none = wan\n1,200 = 12 hundred\nfourth = 1\n",
-      "go-hee|ee hoo|hee mah|wehyee|wa weh|huhweh|wuh",
-    ),
-    ("80's, eighty's, 90th, 20th", "eighty's = oh\nninetieth = ooh\n", "ayyee oh|oo|wehyeeyeh"),
-  )
-  with_tool(() => {
-    write_file("mine", list)
-    expect run_command("say \"{sentence}\" --words mine")
-      == CommandResult { stdout: printed_for(speech) }
-  })
-}
-
-test "a wrong word list is refused, even if its words aren't spoken" with scenarios {
-  command = each("say", "draw", "draw -o a.svg", "rescue -o a.svg", "compare mm")
-  (list, message) = each(
-    ("Zoë = zoey\n\n# again\nZOE = zo\nlaugh =\n", "line 4: 'ZOE' already has an entry"),
-    ("4th = forth\rwell-fed = welfed\r", "line 2: expected just one word or number before the ="),
-  )
-  with_tool(() => {
-    write_file("mine", list)
-    expect run_command("{command} oh --words mine")
-      == CommandResult { exit_code: 2, stderr: "frost: mine, {message}\n" }
-    missing = run_command("{command} oh --words missing")
-    expect missing.exit_code == 2 and missing == run_command("draw oh --rules missing")
-    expect read_file("a.svg") is none
-  })
-}
-
-test "a word list isn't overwritten" with scenarios {
-  with_tool(() => {
-    write_file("mine", "laugh = larf\n")
-    expect run_command("{each("draw", "rescue", "compare mm")} oh -o ./mine --words mine")
-      == CommandResult { exit_code: 2, stderr: "frost: --out would overwrite the word list\n" }
-    expect read_file("mine") == "laugh = larf\n"
-  })
-}
-
-test "a second word list or rules file is refused, and the first isn't overwritten" with scenarios {
-  (command, option) = each(
-    ("say 'a b' --words a.words --words b.words", "--words"),
-    ("draw tea --words a.words --words b.words -o a.words", "--words"),
-    ("compare oh tea --rules my.rules --rules my.rules", "--rules"),
-  )
-  with_tool(() => {
-    write_file("a.words", "a = oh\n")
-    write_file("b.words", "b = ee\n")
-    write_file("my.rules", "oh = F F\n")
-    result = run_command(command)
-    expect read_file("a.words") == "a = oh\n"
-    expect result.exit_code == 2 and result.stdout == "" and result.stderr.contains(option)
-    expect run_command("say a --words a.words") == CommandResult { stdout: "oh\n  breath 1: oh\n" }
-  })
-}
+// Runs `scene` on a simulated machine that has the real main installed.
+pub fn with_tool(scene: fn()) { scenarios.run(main, autostart: false, scene) }
 
 test "any option that's given twice is refused, under either name and with any value"
     with scenarios {
@@ -265,82 +123,6 @@ test "the frost that's drawn depends only on the sounds, the seed and the rules"
     expect frost_in(run_command("draw 'Did it!' --seed 1").stdout) == drawn
     expect frost_in(run_command("draw 'tin lid' --seed 2").stdout) != drawn
     expect frost_in(run_command("draw 'tin lid' --rules mine").stdout) != drawn
-  })
-}
-
-test "bad rules are reported, and nothing is saved or overwritten" with scenarios {
-  with_tool(() => {
-    write_file("bad", "\nee = F [")
-    expect run_command("draw ee --rules bad -o a.svg")
-      == CommandResult { exit_code: 2, stderr: "frost: bad, line 2: the brackets don't match\n" }
-    expect run_command("draw ee --rules missing -o a.svg").exit_code == 2
-    expect read_file("a.svg") is none
-
-    write_file("good", "ee = F")
-    expect run_command("draw ee --rules good -o ./good")
-      == CommandResult { exit_code: 2, stderr: "frost: --out would overwrite the rules\n" }
-    expect read_file("good") == "ee = F"
-    expect run_command("draw ee --rules good -o new.svg") == CommandResult {}
-  })
-}
-
-test "rules after a comment are used, though the lines end in a bare CR" with scenarios {
-  with_tool(() => {
-    write_file("mine", "# mine\roh = F\r")
-    expect run_command("draw oh --rules mine").stdout.contains(">oh = F<")
-  })
-}
-
-test "LF, CR LF and a bare CR each count as one line end in a message" with scenarios {
-  (command, rules, line) = each(
-    ("draw", "# mine\roh = F\rzz = F\r", 3),
-    ("rescue", "# mine\r\n\roh = F # a stick\ree = F\n\rzz = F", 6),
-  )
-  with_tool(() => {
-    write_file("mine", rules)
-    result = run_command("{command} oh --rules mine")
-    expect result.exit_code == 2 and result.stdout == ""
-    expect result.stderr.starts_with("frost: mine, line {line}: 'zz' isn't one of")
-  })
-}
-
-test "a rules file that isn't UTF-8 is refused with the line that's wrong" with scenarios {
-  before = each(0..3)
-  end = each("\n", "\r\n", "\r")
-  with_tool(() => {
-    latin_e: [u8] = [0xe9]
-    write_file("mine", concat(["# é{end}".repeat(before), "oh = F # caf", latin_e, end, latin_e]))
-    expect run_command("draw oh --rules mine") == CommandResult {
-      exit_code: 2,
-      stderr: "frost: mine, line {before + 1}: it isn't UTF-8 text\n",
-    }
-  })
-}
-
-const nineteen_branches = "[+50 30% F]".repeat(19)
-
-test "a rule of 100 steps is drawn" with scenarios {
-  with_tool(() => {
-    write_file("mine", "oh = F {nineteen_branches} flip +3 90% self # F F F\n")
-    expect run_command("draw oh --rules mine -o a.svg") == CommandResult {}
-    expect read_file("a.svg") is some(svg) and svg.ends_with("</svg>\n")
-  })
-}
-
-test "a longer rule is refused, even if it's cheap or its sound isn't spoken" with scenarios {
-  (command, rules, line) = each(
-    ("compare oh mm", "oh = F\nee = F {nineteen_branches} flip +3 ~2 90% self\n", 2),
-    ("rescue oh", "oh = {"F ".repeat(101)}", 1),
-    ("draw oh", "oh = F {"[~360 20% self] ".repeat(200)}[+60 self] [-60 self]\n", 1),
-  )
-  with_tool(() => {
-    write_file("mine", rules)
-    expect run_command("{command} --rules mine -o a.svg") == CommandResult {
-      exit_code: 2,
-      stderr: "frost: mine, line {line}: a rule may have 100 steps at most, counting each [ and ]\n",
-    }
-
-    expect read_file("a.svg") is none
   })
 }
 
