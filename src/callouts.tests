@@ -1,10 +1,12 @@
+import server/scenarios { run_command }
 import ./blueprint
 import ./comparison
 import ./exhibit { Exhibit }
 import ./frost { grow }
 import ./gate
-import ./muffle
 import ./grammar { Grammar }
+import ./main { with_tool }
+import ./muffle
 import ./reading
 import ./word_list { WordList }
 
@@ -131,4 +133,11 @@ test "side by side, each callout quotes the word of its own remark that grew the
   expect found.size == on_left + right.frost.speech.first_uses().size + 2
   expect_true_to(found[..on_left], first, left.frost)
   expect_true_to(found[on_left..], second, right.frost)
+}
+
+test "callouts quote He'll, and not hell" with scenarios {
+  with_tool(() => {
+    printed = run_command(`draw "He'll be sorry"`).stdout
+    expect printed.contains(">“He&#39;ll”<") and not printed.contains("“hell”")
+  })
 }

@@ -1,5 +1,7 @@
+import server/scenarios { run_command }
 import ./frost { grow }
 import ./grammar { Grammar }
+import ./main { with_tool }
 import ./muffle
 import ./reading
 
@@ -13,4 +15,13 @@ test "breaths with five-digit numbers are marked far enough apart to be read" {
   }
 
   expect last_end > 1000.0
+}
+
+test "a sheet with breaths' arcs says once what they mean" with scenarios {
+  (command, count) = each(("draw", 1), ("compare mm", 1), ("rescue", 0))
+  with_tool(() => {
+    printed = run_command("{command} 'I did it for science'").stdout
+    expect printed.count(">R290<") == count
+    expect printed.count(">An arc is how far a breath carried. Frost may lie beyond it.<") == count
+  })
 }

@@ -1,7 +1,9 @@
+import server/scenarios { run_command, write_file }
 import ./frost { grow }
 import ./grammar { Grammar }
+import ./main { with_tool }
 import ./muffle
-import ./reading { takes_in }
+import ./reading { takes_in, wording_in }
 import ./sounds { spell }
 import ./word_list { WordList }
 
@@ -21,7 +23,7 @@ fn section_of(remark: Remark) -> Section {
 // The typed words of a sentence's section, with a space between them.
 fn quoted_in(sentence: Str) -> Text {
   remark = muffle.hear(sentence)
-  reading.wording_in(section_of(remark).as_meant(remark).into_text())
+  wording_in(section_of(remark).as_meant(remark).into_text())
 }
 
 test "a word that comes out as several is lettered once, and a repeated one each time" {
@@ -94,4 +96,31 @@ test "the section shows which percentages belong to each word that it quotes" (s
 
 test "a bracket is open on the right, wherever the ellipsis cuts into its word" {
   expect_percentages_attributed(List.filled(each(0..=22), Said.short) + [:number, :listed])
+}
+
+test "the section has each word as it was typed" with scenarios {
+  (sentence, words) = each(
+    (
+      "Please tell mum that I will be late for tea because of the gate",
+      "Please tell mum that I will be late for tea because of the gate",
+    ),
+    ("Siobhan’s laughing, (1,200)!", "Siobhan’s laughing 1,200"),
+    ("", "mm"),
+  )
+  with_tool(() => {
+    write_file("mine", "Siobhan = shivawn\n")
+    printed = run_command("rescue '{sentence}' --words mine").stdout
+    expect reading.section_in(printed).quotes.map(quote => quote.text)
+      == words.words().map(word => "“{word}”")
+  })
+}
+
+test "a bracket takes in all five percentages of 125" with scenarios {
+  with_tool(() => {
+    printed = run_command("rescue 'I am 125'").stdout
+    expect wording_in(printed).contains("“125”, at 5,108 of its 59,199 twigs")
+    section = reading.section_in(printed)
+    expect section.brackets.map(bracket => section.percentages_in(bracket))
+      == [["10%", "10%", "0%", "9%", "0%"]]
+  })
 }
