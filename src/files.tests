@@ -61,6 +61,23 @@ test "bad rules are reported, and nothing is saved or overwritten" with scenario
   })
 }
 
+test "a rule that calls itself before it grows is refused with its line" with scenarios {
+  with_tool(() => {
+    write_file("my.rules", "ee = F\n\noh = [F] self\n")
+    result = run_command("draw oh --rules my.rules")
+    expect result.exit_code == 2 and result.stdout == "" and result.stderr.contains("line 3")
+  })
+}
+
+test "the rescue doesn't overwrite the rules" with scenarios {
+  with_tool(() => {
+    write_file("my.rules", "oh = F\n")
+    expect run_command("rescue oh --rules my.rules -o ./my.rules")
+      == CommandResult { exit_code: 2, stderr: "frost: --out would overwrite the rules\n" }
+    expect read_file("my.rules") == "oh = F\n"
+  })
+}
+
 test "rules after a comment are used, though the lines end in a bare CR" with scenarios {
   with_tool(() => {
     write_file("mine", "# mine\roh = F\r")

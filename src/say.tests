@@ -70,6 +70,17 @@ test "say reads numbers in words" with scenarios {
   })
 }
 
+test "say makes something of any text" with scenarios {
+  (sentence, speech) = each(
+    ("… 🥶 !", "m"),
+    ("nnn, Мороз! नमस्ते shh aaaaah", "uh uh uh uh|h ah"),
+    ("0,200 4'th ٤٢ Jr.'s", "heewoh|oo|heewoh|heewoh|hor h|horwee|oo hw h"),
+  )
+  with_tool(() => {
+    expect run_command("say \"{sentence}\"") == CommandResult { stdout: printed_for(speech) }
+  })
+}
+
 test "say obeys a word list" with scenarios {
   (sentence, list, speech) = each(
     (
