@@ -8,8 +8,6 @@ import cases
 from paper import (centre, check_in_ring, distance, elevations, groups, lens, numbers, rings, sheet,
                    strokes, twigs, views)
 
-EVERY_SOUND = "See, they buy no new far corner cow; it gets that hot, young ugly mum, wow"
-
 
 def turn(a, b, c):
     return (b[0] - a[0]) * (c[1] - a[1]) - (b[1] - a[1]) * (c[0] - a[0])
@@ -108,12 +106,12 @@ science = sheet("draw", "I did it for science")
 assert check_elevations(science) == [["eh", "h", "i", "ih", "or", "y"]]
 assert check_details(science) == 3
 assert check_elevations(sheet("draw", "\x01 \uffff")) == [["m"]]
-assert len(check_elevations(sheet("draw", EVERY_SOUND, "--seed", "7"))[0]) == 20
+assert len(check_elevations(sheet("draw", cases.EVERY_SOUND, "--seed", "7"))[0]) == 20
 
 # These rules never shrink, double back and aim at each other.
-with open("hostile.rules", "w") as file:
-    file.write("oh = F [+180 self] [+1 next] [~360 self] +91 self\nee = F [+170 F] -7 101% next\n")
-assert check_elevations(sheet("draw", "oh ee", "--rules", "hostile.rules")) == [["ee", "oh"]]
+hostile = cases.with_rules("hostile", {"oh": "F [+180 self] [+1 next] [~360 self] +91 self",
+                                       "ee": "F [+170 F] -7 101% next"})
+assert check_elevations(sheet("draw", "oh ee", *hostile)) == [["ee", "oh"]]
 
 compared = sheet("compare", "Ow", "Help me")
 assert check_elevations(compared) == [["ow"], ["ee", "eh", "h", "m"]]

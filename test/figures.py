@@ -103,7 +103,7 @@ def check_specimen(entry, sound, count):
 def check_legend(drawing, sentence, seed, breaths):
     """It counts each spoken sound's twigs, and its rules, copied off the sheet, grow this frost."""
     ((_, found),) = elevations(drawing)
-    counts, listed, rules = by_sound(found), [], ""
+    counts, listed, rules = by_sound(found), [], dict.fromkeys(cases.SOUNDS, "")
     for entry in panel(drawing, "LEGEND: THE GRAMMAR").findall(SVG + "g"):
         sound, count = (text.text for text in entry.findall(SVG + "text"))
         assert re.search(r", (\S+) twigs?$", count)[1] == f"{counts[sound]:,}", f"{sound}: {count}"
@@ -111,12 +111,10 @@ def check_legend(drawing, sentence, seed, breaths):
         rule = " ".join(texts(entry[-1]))
         assert rule.startswith(f"{sound} =")
         listed.append(sound)
-        rules += rule + "\n"
+        rules[sound] = rule.removeprefix(f"{sound} =")
 
     assert listed == list(dict.fromkeys(sounds_in(" ".join(breaths))))
-    with open("legend.rules", "w") as file:
-        file.write(rules + "".join(f"{sound} =\n" for sound in cases.SOUNDS if sound not in listed))
-    regrown = sheet("draw", sentence, "--seed", seed, "--rules", "legend.rules")
+    regrown = sheet("draw", sentence, "--seed", seed, *cases.with_rules("legend", rules))
     assert elevations(regrown)[0][1] == found, "the legend's rules grow other frost"
 
 

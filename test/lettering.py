@@ -6,8 +6,6 @@ import math
 import cases
 from paper import SVG, box_of, centre, corners, distance, groups, lettered, panel, sheet, views
 
-EVERY_SOUND = "See, they buy no new far corner cow; it gets that hot, young ugly mum, wow"
-
 
 def check_lettering(drawing):
     lines = lettered(drawing)
@@ -73,7 +71,7 @@ def check(*arguments):
 
 for seed in range(1, 21):
     print(f"every sound, seed {seed}")
-    check("draw", EVERY_SOUND, "--seed", str(seed))
+    check("draw", cases.EVERY_SOUND, "--seed", str(seed))
 
 # These have the most twigs, the most breaths, the longest word and the widest letters.
 longest = ["ee " * 30, "mum oh " * 18_000, "wow" * 9_000, "凍った舌 " * 99]
@@ -94,9 +92,7 @@ for sentence in ["I 25", "25", "99 " * 20, "knoll's 99 " * 9, "777,777,777"]:
     check("rescue", sentence)
 
 # This has all of the inspector's notes, with the longest quotation.
-with open("lettering.words", "w") as file:
-    file.write("and = und\n")
-check("draw", "777,777,777 777777777th " * 300, "--words", "lettering.words")
+check("draw", "777,777,777 777777777th " * 300, *cases.with_words("lettering", {"and": "und"}))
 
 # All the heavy twigs of this speech's "ah" are beside the letter of a detail.
 *_, hemmed_in = cases.drawn(dice_seed=77, rounds=45)

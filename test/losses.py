@@ -90,6 +90,5 @@ for case in cases.drawn(dice_seed=3, rounds=12):
 check_losses(["oh", "42", "mm"], [])
 
 # Only the last word grows anything.
-with open("late.rules", "w") as file:
-    file.write("".join(f"{sound} =\n" for sound in cases.SOUNDS if sound != "ee"))
-assert check_losses(["mum" * 9, "gig" * 9, "haha" * 9, "wore" * 9, "ee"], ["--rules", "late.rules"])
+late = cases.with_rules("late", {sound: "" for sound in cases.SOUNDS if sound != "ee"})
+assert check_losses(["mum" * 9, "gig" * 9, "haha" * 9, "wore" * 9, "ee"], late)

@@ -153,9 +153,9 @@ def sounds_in(muffled):
     return re.findall("|".join(sorted(cases.SOUNDS, key=len, reverse=True)), muffled.lower())
 
 
-def heard(sentence):
+def heard(sentence, *options):
     """The muffled text of each breath."""
-    return [line.split(": ")[1] for line in run("say", sentence).decode().splitlines()[1:]]
+    return [line.split(": ")[1] for line in run("say", sentence, *options).decode().splitlines()[1:]]
 
 
 def stated(drawing, title, pattern):

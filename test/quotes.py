@@ -1,12 +1,10 @@
 #!/usr/bin/env python3
 """Checks that whatever a finished sheet puts in quotation marks was really typed, or really heard."""
-import os
 import random
 import re
-import subprocess
-import xml.etree.ElementTree as xml
 
-SVG = "{http://www.w3.org/2000/svg}"
+import cases
+from paper import SVG, heard, sheet, texts
 
 # What's typed, and how a callout quotes it.
 QUOTED = {word: word for word in [
@@ -15,41 +13,34 @@ QUOTED = {word: word for word in [
     "7", "21ST", "80's", "1,000", "٤٠", "Siobhan's", "PC",
 ]} | {"Shouldn't've": "Shouldn't…"}
 AROUND = ["{}", "{},", "'{}'", "‘{}!’", "({})", '"{}?"', "{}…", "`{}´"]
-
-with open("quotes.words", "w") as file:
-    file.write("Siobhan = shivawn\nPC = pee see\none = wan\n")
-
-
-def run(*arguments):
-    command = [os.environ["PROGRAM"], *arguments, "--words", "quotes.words"]
-    return subprocess.run(command, check=True, capture_output=True).stdout
+WORD_LIST = cases.with_words("quotes", {"Siobhan": "shivawn", "PC": "pee see", "one": "wan"})
 
 
 def quotes(element):
-    return set(re.findall("“(.*?)”", " ".join(text.text or "" for text in element.iter(SVG + "text"))))
+    return set(re.findall("“(.*?)”", " ".join(texts(element))))
 
 
 def check_sheet(command, *word_lists):
     sentences = [" ".join(dice.choice(AROUND).format(word) for word in words) for words in word_lists]
-    drawing = xml.fromstring(run(command, *sentences))
+    drawing = sheet(command, *sentences, *WORD_LIST)
     typed = {word for words in word_lists for word in words}
-    heard = {word: run("say", word).decode().splitlines()[0] for word in typed}
+    muffled = {word: " ".join(heard(word, *WORD_LIST)) for word in typed}
 
     # A callout has to quote a word that has its sound.
     sounds = set()
     for callout in drawing.iterfind(f".//{SVG}g[@class='callout']"):
         sound = callout.find("*[@class='bold']").text
         (quote,) = quotes(callout)
-        assert quote in {QUOTED[word] for word in typed if sound in heard[word].lower()}, \
+        assert quote in {QUOTED[word] for word in typed if sound in muffled[word].lower()}, \
             f"the callout for {sound} quotes “{quote}”, but the sheet is of {sentences}"
         sounds.add(sound)
     assert sounds or command == "rescue"
 
     as_meant = set(sentences) | typed | {QUOTED[word] for word in typed}
-    as_heard = sounds | set(heard.values()) | {piece for text in heard.values() for piece in text.split()}
-    as_heard |= {" ".join(heard[word] for word in words) for words in word_lists}
+    as_heard = sounds | set(muffled.values()) | {piece for text in muffled.values() for piece in text.split()}
+    as_heard |= {" ".join(muffled[word] for word in words) for words in word_lists}
     if command == "rescue":
-        as_heard = {" ".join(heard[word] for word in word_lists[0])}  # Only its heading is as heard.
+        as_heard = {" ".join(muffled[word] for word in word_lists[0])}  # Only its heading is as heard.
         assert quotes(drawing) >= {QUOTED[word] for word in typed}, f"a word of {sentences} is missing"
     strays = quotes(drawing) - as_meant - as_heard
     assert not strays, f"{command} quotes {strays}, but the sheet is of {sentences}"

@@ -9,17 +9,10 @@ import xml.etree.ElementTree as xml
 import cases
 from paper import SVG, groups, numbers, panel, run, sheet, strokes, texts
 
-EVERY_SOUND = "See they buy no new far corner cow it gets that hot young ugly mum wow".split()
 POST_WIDTH = 2400  # in a twig's units
 
 # `side` is that of the square that it has to fill, and `scale` takes its twigs to the sheet's units.
 Specimen = collections.namedtuple("Specimen", "own handed_over side scale")
-
-
-def with_rules(rules):
-    with open("specimens.rules", "w") as file:
-        file.write(rules)
-    return "--rules", "specimens.rules"
 
 
 def specimens(drawing):
@@ -79,7 +72,7 @@ def check_stem(sound, specimen):
 
 # Each of these specimens could fill the gate. The sheet takes a few seconds, on a quiet machine.
 maze = "10% F 400% 250% [+60 self] [-60 self] self"
-mazes = with_rules("".join(f"{sound} = {maze}\n" for sound in cases.SOUNDS))
+mazes = cases.with_rules("mazes", dict.fromkeys(cases.SOUNDS, maze))
 started = os.times().children_user
 svg = run("draw", "Please tell mum that I will be late for tea because of the gate", *mazes)
 seconds = os.times().children_user - started
@@ -89,7 +82,7 @@ assert len(found) == 12
 for sound, specimen in found.items():
     check_specimen(sound, specimen)
 
-spurs = with_rules("ih = F [+60 50% self] [-60 50% self] self\n")
+spurs = cases.with_rules("spurs", {"ih": "F [+60 50% self] [-60 50% self] self"})
 found = specimens(sheet("draw", "I did it for science", *spurs))
 for sound in ["ih", "i"]:
     check_stem(sound, found[sound])
@@ -107,10 +100,10 @@ def endless(dice):
 # Half of the sounds keep their standard rules, and hand over to the others.
 dice = random.Random(os.environ.get("DICE", 5))
 for _ in range(int(os.environ.get("ROUNDS", 6))):
-    rules = "".join(f"{sound} = {endless(dice)}\n" for sound in dice.sample(cases.SOUNDS, 10))
-    sentence = " ".join(dice.sample(EVERY_SOUND, len(EVERY_SOUND)))
+    rules = {sound: endless(dice) for sound in dice.sample(cases.SOUNDS, 10)}
+    sentence = " ".join(dice.sample(cases.EVERY_SOUND_WORDS, len(cases.EVERY_SOUND_WORDS)))
     print(sentence, rules, sep="\n")
-    found = specimens(sheet("draw", sentence, *with_rules(rules)))
+    found = specimens(sheet("draw", sentence, *cases.with_rules("endless", rules)))
     assert len(found) == 20
     for sound, specimen in found.items():
         check_specimen(sound, specimen)
