@@ -1,7 +1,6 @@
 #!/usr/bin/env python3
 """Has Chromium measure the lettering of finished sheets, in whichever fonts it takes letters from."""
 import html
-import itertools
 import json
 import os
 import random
@@ -12,7 +11,7 @@ import sys
 import unicodedata
 import xml.etree.ElementTree as xml
 
-from paper import SVG, box_of, on_sheet, placements, run
+from paper import SVG, box_of, check_lines_apart, on_sheet, placements, run
 
 CHROMIUM = shutil.which("chromium") or shutil.which("chromium-browser")
 if not CHROMIUM:
@@ -51,8 +50,7 @@ def check_sheet(command, svg, widths):
             assert width < room + 1 + 0.1 * float(text.get("font-size")), \
                 f"{text.text} is {width:.0f} wide, and has room for {room:.0f}"
             lines.append((text.text, on_sheet((start, top, start + width, bottom), *place)))
-    for (one, a), (other, b) in itertools.combinations(lines, 2):
-        assert a[2] < b[0] or b[2] < a[0] or a[3] < b[1] or b[3] < a[1], f"{one} runs into {other}"
+    check_lines_apart(lines)
     _, heading = lines[[text for text, _ in lines].index("AS MEANT") + 1]
     assert heading[2] < HEADING_ENDS[command] + 2, f"the heading runs on to {heading[2]:.0f}"
 

@@ -1,18 +1,17 @@
 #!/usr/bin/env python3
 """Checks that what's lettered on a finished sheet can be read, and that no callout covers another."""
-import itertools
 import math
 
 import cases
-from paper import SVG, box_of, centre, corners, distance, groups, lettered, panel, sheet, views
+from paper import (SVG, box_of, centre, check_lines_apart, corners, distance, groups, lettered, panel,
+                   sheet, views)
 
 
 def check_lettering(drawing):
     lines = lettered(drawing)
     for text, (left, top, right, bottom) in lines:
         assert 18 < left and right < 1982 and 18 < top and bottom < 1396, f"{text} is off the sheet"
-    for (one, a), (other, b) in itertools.combinations(lines, 2):
-        assert a[2] < b[0] or b[2] < a[0] or a[3] < b[1] or b[3] < a[1], f"{one} runs into {other}"
+    check_lines_apart(lines)
 
 
 def strikes(leader, box):

@@ -1,5 +1,6 @@
 """Reads a finished sheet. It shares nothing with the program, so a slip there isn't repeated here."""
 import functools
+import itertools
 import math
 import os
 import re
@@ -103,6 +104,17 @@ def lettered(drawing):
             if element.tag == SVG + "text" and element.text]
 
 
+def are_apart(one, other):
+    """Whether two boxes, each (left, top, right, bottom), have nothing in common."""
+    return one[2] < other[0] or other[2] < one[0] or one[3] < other[1] or other[3] < one[1]
+
+
+def check_lines_apart(lines):
+    """No two of these lines of text overlap. Each comes with its box on the sheet."""
+    for (one, box), (other, other_box) in itertools.combinations(lines, 2):
+        assert are_apart(box, other_box), f"{one} runs into {other}"
+
+
 def panel(drawing, title):
     """The group that has this title or caption."""
     (found,) = [group for group in drawing.iter(SVG + "g")
@@ -120,25 +132,43 @@ def elevations(drawing):
     return [(view, twigs(groups(view, "frost")[0])) for view in views(drawing, "frost")]
 
 
+def segments(path):
+    """Each command of a path, with its numbers, and its start, control points and end as x + yj."""
+    start, controls = 0j, [0j]
+    for command, text in re.findall(r"([A-Za-z])([^A-Za-z]*)", path.get("d", "")):
+        values, at = numbers(text), controls[-1]
+        origin = at if command.islower() else 0j
+        if command in "hH":
+            given = [complex(origin.real + values[0], at.imag)]
+        elif command in "vV":
+            given = [complex(at.real, origin.imag + values[0])]
+        elif command == "a":
+            given = [at + complex(*values[5:])]
+        elif command == "t":
+            given = [2 * at - controls[-2], at + complex(*values)]
+        elif command == "Z":
+            given = [start]
+        else:
+            given = [origin + complex(x, y) for x, y in zip(values[::2], values[1::2])]
+        if command in "mM":
+            start = given[-1]
+        controls = [at, *given]
+        yield command, values, controls
+
+
 def traced(path):
     """Points close together along a path. Its only arcs are half circles."""
-    points, controls = [], []
-    for command, text in re.findall(r"([A-Za-z])([^A-Za-z]*)", path.get("d")):
-        values, start = numbers(text), points[-1] if points else 0j
-        origin = start if command.islower() else 0j
-        given = [origin + complex(x, y) for x, y in zip(values[::2], values[1::2])]
-        shares = [tick / 100 for tick in range(1, 101)]
-        if command == "M":
-            points += given
+    points, shares = [], [tick / 100 for tick in range(1, 101)]
+    for command, values, controls in segments(path):
+        if command in "MhH":
+            points += controls[1:]
         elif command == "a":
             half = complex(*values[5:]) / 2
             assert abs(half) == values[0] == values[1]
-            points += [start + half - half * 1j ** (share * (2 if values[4] else -2)) for share in shares]
-        elif command in "hH":
-            points += [complex(origin.real + values[0], start.imag)]
+            turn = 2 if values[4] else -2
+            points += [controls[0] + half - half * 1j ** (share * turn) for share in shares]
         elif command != "Z":
             assert command in "LQqCt", command
-            controls = [start] + ([2 * start - controls[-2]] if command == "t" else []) + given
             points += [on_curve(controls, share) for share in shares]
     return [(point.real, point.imag) for point in points]
 
@@ -147,6 +177,18 @@ def on_curve(controls, share):
     while len(controls) > 1:
         controls = [a + (b - a) * share for a, b in zip(controls, controls[1:])]
     return controls[0]
+
+
+def extents(mark):
+    """A box around a circle, or around each line and curve of a path."""
+    if mark.get("cx"):
+        (x, y), radius = centre(mark), float(mark.get("r"))
+        yield x - radius, y - radius, x + radius, y + radius
+    for command, values, controls in segments(mark):
+        if command not in "mM":
+            bulge = values[0] if command == "a" else 0
+            xs, ys = zip(*((point.real, point.imag) for point in controls))
+            yield min(xs) - bulge, min(ys) - bulge, max(xs) + bulge, max(ys) + bulge
 
 
 def sounds_in(muffled):
