@@ -5,8 +5,8 @@ import math
 import re
 
 import cases
-from paper import (SVG, check_metres, corners, elevations, groups, heard, metres, numbers, panel,
-                   placements, sheet, sounds_in, stated, texts, twigs)
+from paper import (breadth, check_metres, corners, elevations, ends, groups, heard, legend, metres,
+                   numbers, panel, placements, sheet, sounds_in, stated, texts)
 
 TONGUE = (296, 450)  # The middle of its tip, on the gate.
 GROUND, GATE_WIDTH, LENS_RADIUS = 860, 1280, 132
@@ -81,37 +81,33 @@ def check_scales(drawing):
         assert (lettered or [1]) == [scale], f"{name} is drawn ×{scale:g}, and lettered {lettered}"
 
 
-def check_specimen(entry, sound, count):
+def check_fit(entry, count):
     """A sound that grew has a specimen of its own twigs, which lies between its cell and its name."""
-    cell, middle, name = entry[:3]
-    if texts(middle) == ["nil"]:
-        assert count == 0, f"{sound} has {count} twigs, but no specimen"
+    if entry.specimen is None:
+        assert count == 0, f"{entry.sound} has {count} twigs, but no specimen"
         return
-    (view,) = middle
-    own, handed_over = twigs(groups(view, "own")[0]), twigs(groups(view, "dim")[0])
-    assert {twig[2] for twig in own} == {sound} and all(twig[2] != sound for twig in handed_over)
-    (x, y, _), (left, top, scale) = numbers(middle.get("transform")), numbers(view.get("transform"))
-    for across, down in (end for twig in own + handed_over for end in twig[:2]):
-        assert 0 < x + left + across * scale / 10 < float(name.get("x"))
-        assert 0 < y + top + down * scale / 10 < numbers(cell.get("d"))[3]
+    own, handed_over, scale, side, (left, top) = entry.specimen
+    assert {twig[2] for twig, _ in own} == {entry.sound}
+    assert all(twig[2] != entry.sound for twig, _ in handed_over)
+    for across, down in ends(own + handed_over):
+        assert 0 < left + across * scale / 10 < entry.name_left
+        assert 0 < top + down * scale / 10 < entry.height
 
     # It's large enough to make out: three times life size, or nearly as large as there's room for.
-    xs, ys = zip(*(end for twig in own + handed_over for end in twig[:2]))
-    assert scale == 3 or max(max(xs) - min(xs), max(ys) - min(ys)) * scale / 10 > 1.6 * x
+    assert scale == 3 or breadth(own + handed_over) * scale > 0.94 * side
 
 
 def check_legend(drawing, sentence, seed, breaths):
     """It counts each spoken sound's twigs, and its rules, copied off the sheet, grow this frost."""
     ((_, found),) = elevations(drawing)
     counts, listed, rules = by_sound(found), [], dict.fromkeys(cases.SOUNDS, "")
-    for entry in panel(drawing, "LEGEND: THE GRAMMAR").findall(SVG + "g"):
-        sound, count = (text.text for text in entry.findall(SVG + "text"))
-        assert re.search(r", (\S+) twigs?$", count)[1] == f"{counts[sound]:,}", f"{sound}: {count}"
-        check_specimen(entry, sound, counts[sound])
-        rule = " ".join(texts(entry[-1]))
-        assert rule.startswith(f"{sound} =")
+    for entry in legend(drawing):
+        sound, note = entry.sound, entry.note
+        assert re.search(r", (\S+) twigs?$", note)[1] == f"{counts[sound]:,}", f"{sound}: {note}"
+        check_fit(entry, counts[sound])
+        assert entry.rule.startswith(f"{sound} =")
         listed.append(sound)
-        rules[sound] = rule.removeprefix(f"{sound} =")
+        rules[sound] = entry.rule.removeprefix(f"{sound} =")
 
     assert listed == list(dict.fromkeys(sounds_in(" ".join(breaths))))
     regrown = sheet("draw", sentence, "--seed", seed, *cases.with_rules("legend", rules))

@@ -1,4 +1,5 @@
 """Reads a finished sheet. It shares nothing with the program, so a slip there isn't repeated here."""
+import collections
 import functools
 import itertools
 import math
@@ -130,6 +131,43 @@ def corners(polygon):
 def elevations(drawing):
     """Each view of a whole frosted gate, with its twigs."""
     return [(view, twigs(groups(view, "frost")[0])) for view in views(drawing, "frost")]
+
+
+# One sound's cell in the legend. `name_left` is where its lettering starts, and `specimen` is None
+# if it's lettered "nil".
+Entry = collections.namedtuple("Entry", "sound note rule height name_left specimen")
+
+# `own` and `handed_over` are strokes, and `scale` is how many times life size they're drawn. It's
+# centred in a square of this `side`, and `origin` is where the gate's own falls in the cell.
+Specimen = collections.namedtuple("Specimen", "own handed_over scale side origin")
+
+
+def legend(drawing):
+    """Each entry of the legend, in order."""
+    for entry in panel(drawing, "LEGEND: THE GRAMMAR").findall(SVG + "g"):
+        cell, square, name, note, rule = entry
+        yield Entry(name.text, note.text, " ".join(texts(rule)), numbers(cell.get("d"))[3],
+                    float(name.get("x")), specimen_in(square))
+
+
+def specimen_in(square):
+    if texts(square) == ["nil"]:
+        return None
+    (view,) = square
+    (x, y, _), (left, top, scale) = numbers(square.get("transform")), numbers(view.get("transform"))
+    return Specimen(strokes(groups(view, "own")[0]), strokes(groups(view, "dim")[0]), scale,
+                    side=1.72 * x, origin=(x + left, y + top))
+
+
+def ends(some):
+    """Both ends of each of these strokes."""
+    return [end for twig, _ in some for end in twig[:2]]
+
+
+def breadth(some):
+    """The longer side of the box around these strokes, in millimetres."""
+    xs, ys = zip(*ends(some))
+    return max(max(xs) - min(xs), max(ys) - min(ys)) / 10
 
 
 def segments(path):

@@ -7,36 +7,20 @@ import random
 import xml.etree.ElementTree as xml
 
 import cases
-from paper import SVG, groups, numbers, panel, run, sheet, strokes, texts
+from paper import breadth, legend, run, sheet
 
-POST_WIDTH = 2400  # in a twig's units
-
-# `side` is that of the square that it has to fill, and `scale` takes its twigs to the sheet's units.
-Specimen = collections.namedtuple("Specimen", "own handed_over side scale")
+POST_WIDTH = 240  # in millimetres
 
 
 def specimens(drawing):
-    found = {}
-    for entry in panel(drawing, "LEGEND: THE GRAMMAR").findall(SVG + "g"):
-        _, middle, name = entry[:3]
-        if texts(middle) != ["nil"]:
-            (view,) = middle
-            found[name.text] = Specimen(
-                strokes(groups(view, "own")[0]), strokes(groups(view, "dim")[0]),
-                side=1.72 * numbers(middle.get("transform"))[0],
-                scale=numbers(view.get("transform"))[2] / 10)
-    return found
+    return {entry.sound: entry.specimen for entry in legend(drawing) if entry.specimen}
 
 
-def breadth(some):
-    xs, ys = zip(*(end for twig, _ in some for end in twig[:2]))
-    return max(max(xs) - min(xs), max(ys) - min(ys))
-
-
-def check_specimen(sound, specimen):
+def check_legible(sound, specimen):
     """No patch of it is solid ink, its own twigs can be seen, and it's in one piece. Returns its foot."""
-    own, handed_over, side, scale = specimen
-    patch, ink = side / 5 / scale, collections.Counter()
+    own, handed_over, scale, side, _ = specimen
+    patch = side / 5 / (scale / 10)  # a fifth of the square, in a twig's units
+    ink = collections.Counter()
     for (root, tip, _), width in own + handed_over:
         ink[tip[0] // patch, tip[1] // patch] += math.dist(root, tip) * width / patch**2
     assert max(ink.values()) < 0.6, f"{sound} is a blot, with ink for {max(ink.values()):.0%} of a patch"
@@ -58,7 +42,7 @@ def check_specimen(sound, specimen):
 
 def check_stem(sound, specimen):
     """It's a stem, whose first three joints have a side branch at 60 degrees on either hand."""
-    joint = check_specimen(sound, specimen)
+    joint = check_legible(sound, specimen)
     for _ in range(3):
         leans = {}
         while len(leans) < 2:
@@ -80,7 +64,7 @@ assert len(svg) < 5_000_000 and seconds < 15, f"{len(svg):,} bytes took {seconds
 found = specimens(xml.fromstring(svg))
 assert len(found) == 12
 for sound, specimen in found.items():
-    check_specimen(sound, specimen)
+    check_legible(sound, specimen)
 
 spurs = cases.with_rules("spurs", {"ih": "F [+60 50% self] [-60 50% self] self"})
 found = specimens(sheet("draw", "I did it for science", *spurs))
@@ -106,4 +90,4 @@ for _ in range(int(os.environ.get("ROUNDS", 6))):
     found = specimens(sheet("draw", sentence, *cases.with_rules("endless", rules)))
     assert len(found) == 20
     for sound, specimen in found.items():
-        check_specimen(sound, specimen)
+        check_legible(sound, specimen)
