@@ -44,25 +44,28 @@ pub fn Specimen.of(frost: Frost, position: Size) -> Specimen {
   // No twig is put down to a sound that wasn't spoken, or whose rule in the legend can't grow.
   claim every twig in result.twigs() { could_grow(frost.speech, frost.grammar, twig.spoken) }
 
-  sound = frost.speech.spoken[position].sound
   origin = Origin {
     speech: frost.speech,
     grammar: frost.grammar,
     seed: frost.seed,
     position,
-    grew_on_gate: frost.twigs().any(twig => frost.sound_of(twig) == sound),
+    on_gate: frost.twigs(),
   }
 
   origin.specimen()
 }
 
-// All that a specimen depends on.
+// All that a specimen depends on. The twigs `on_gate` only matter if its first step grows nothing.
 data Origin {
   speech: read Speech,
   grammar: read Grammar,
   seed: u64,
   position: Size,
-  grew_on_gate: Bool,
+  on_gate: [Twig],
+}
+
+fn Origin.grew_on_gate(self) -> Bool {
+  @on_gate.any(twig => @speech.spoken[twig.spoken].sound == @speech.spoken[@position].sound)
 }
 
 fn Origin.specimen(self) -> Specimen {
@@ -89,7 +92,7 @@ fn Origin.branch(self, max_twigs: Size, rounds: Rounds) -> Thicket {
   var grower = Grower(@speech, @grammar, random.new(@seed), max_twigs), step = first_step
   loop {
     grower.grow([Bud { at: foot, heading: 90.0, step, spoken: @position, rounds }])
-    if not grower.thicket.twigs.is_empty() or not @grew_on_gate { return grower.thicket }
+    if not grower.thicket.twigs.is_empty() or not @grew_on_gate() { return grower.thicket }
 
     // The rule shrinks this step to nothing, so its twigs on the gate came from a longer one.
     step *= 2.0

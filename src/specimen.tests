@@ -3,7 +3,7 @@ import ./sounds { Sound, Word }
 // A specimen doesn't need the gate's frost, unless its rule shrinks the first step to nothing.
 fn specimen_of(breath: Word, grammar: Grammar, seed: u64 = 1) -> Specimen {
   speech = Speech([breath])
-  Origin { speech, grammar, seed, position: 0, grew_on_gate: false }.specimen()
+  Origin { speech, grammar, seed, position: 0, on_gate: [] }.specimen()
 }
 
 test "a specimen is whole, unless it has 3,500 twigs, leaves the post or gets 200 mm away" {
