@@ -1,4 +1,4 @@
-// Reads a sheet, or a piece of one, back from its SVG. Tests do that only through these helpers.
+// Reads a sheet, or a piece of one, back from its SVG, for tests to check.
 import ./frost { Frost }
 import ./plane { Spot, spot }
 import ./sounds { Sound }
